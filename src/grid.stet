@@ -14,6 +14,8 @@ pub type Coordinate = Int where 0 <= it < side
 // A line between pixels. Pixel n lies between edges n and n + 1.
 pub type Edge = Int where 0 <= it <= side
 
+pub data Pixel { x: Coordinate, y: Coordinate }
+
 // There's one bit for each pixel, row after row. A byte's lowest bit is its leftmost pixel.
 pub type Grid { pub readonly bytes: List<u8> } where bytes.size == side * row_bytes
 
@@ -22,6 +24,25 @@ pub fn Grid.new() -> Grid { Grid { bytes: List.filled(side * row_bytes, u8(0)) }
 // Returns whether this pixel is cardboard. There's none outside the grid.
 pub fn Grid.has(self, x: Int, y: Int) -> Bool {
   0 <= x < side and 0 <= y < side and ((@bytes[y * row_bytes + x / 8] >> (x % 8)) & 1) == 1
+}
+
+// Returns the leftmost cardboard pixel of the highest row that has any.
+pub fn Grid.first_pixel(self) -> Pixel? {
+  at = try @bytes.find_where(byte => byte != 0)
+  Pixel { x: at % row_bytes * 8 + @bytes[at].trailing_zeros(), y: at / row_bytes }
+}
+
+// Returns whether there's cardboard here wherever `other` has some.
+pub simd fn Grid.covers(self, other: Grid) -> Bool {
+  var missing: u8 = 0
+  for at, byte in @bytes { missing |= other.bytes[at] & ~byte }
+  missing == 0
+}
+
+// Makes each set pixel invert all of those below it, which turns the top and bottom edges of a
+// shape into the whole shape.
+pub simd fn Grid.fill_between_edges(edit self) {
+  for at in row_bytes..@bytes.size { @bytes[at] ^= @bytes[at - row_bytes] }
 }
 
 // Sets the pixels `from..to` of a row.
