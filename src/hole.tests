@@ -1,0 +1,45 @@
+import ./helpers { expect_good_hole, fill_box }
+
+// Each box is its left, top, right and bottom edges.
+fn boxes(parts: [(Int, Int, Int, Int)]) -> Grid {
+  var silhouette = Grid.new()
+  for (left, top, right, bottom) in parts { fill_box(edit silhouette, left, top, right, bottom) }
+  silhouette
+}
+
+fn center_in(silhouette: Grid) -> Pixel? {
+  hole = try find(silhouette, moments.measure(silhouette))
+  expect_good_hole(silhouette, hole)
+  hole.center
+}
+
+test "a rectangle hangs from its middle, as high as the rim allows" {
+  expect center_in(boxes([(100, 200, 901, 1000)])) == Pixel { x: 500, y: 315 }
+  expect center_in(boxes([(0, 0, side, side)])) == Pixel { x: 1024, y: 115 }
+}
+
+test "a strip has to be as wide as the rim" {
+  expect center_in(boxes([(0, 0, 231, 1000)])) == Pixel { x: 115, y: 115 }
+  expect center_in(boxes([(0, 0, 230, 1000)])) is none
+}
+
+test "a strip has to be tall enough to hang steadily" {
+  expect center_in(boxes([(0, 0, 1001, 595)])) == Pixel { x: 500, y: 115 }
+  expect center_in(boxes([(0, 0, 1001, 594)])) is none
+}
+
+test "a thin horn is passed over for the body below it" {
+  expect center_in(boxes([(490, 0, 511, 500), (0, 500, 1001, 1500)])) == Pixel { x: 500, y: 614 }
+}
+
+test "an arch hangs, though it balances in the air, and a cup doesn't" {
+  left = (0, 0, 300, 1500)
+  right = (1201, 0, 1501, 1500)
+  expect center_in(boxes([left, right, (0, 0, 1501, 300)])) == Pixel { x: 750, y: 115 }
+  expect center_in(boxes([left, right, (0, 1200, 1501, 1500)])) is none
+}
+
+test "an empty grid and a crumb have no spot" {
+  expect center_in(boxes([])) is none
+  expect center_in(boxes([(5, 5, 9, 9)])) is none
+}
