@@ -1,0 +1,69 @@
+// Grows creatures until one can be cut out and hung.
+import parallel
+import random { Rng }
+import vectors { vec2 }
+import ./anatomy { Plan }
+import ./grid
+import ./hole { Hole }
+import ./moments
+import ./outline { Outline }
+import ./sketch { Marking, Sketch }
+
+// A creature is at most 88 by 74 mm, so that six fit on a page, or on one side of a cereal box.
+pub const max_width = 2000
+pub const max_height = 1680
+
+// How far a creature sticks out sideways from its hole, in millimeters. The limit keeps a stick of
+// three creatures within the length of a skewer.
+pub type Reach = Int where 1 <= it <= 60
+
+pub type Creature {
+  pub readonly name: Text,
+  pub readonly outline: Outline,
+  pub readonly hole: Hole,
+  pub readonly reach: Reach,
+  pub readonly markings: List<Marking>,
+}
+
+// The same seed always gives the same creatures. The body plans take turns, so that even a small
+// mobile has a mix.
+pub fn grow_all(seed: u64, count: Size) -> List<Creature> {
+  var plans = copy Plan.all, rng = random.new(seed)
+  rng.shuffle(edit plans)
+  parallel.filled_by(count, index => grow(plans[index % plans.size], random.stream(seed, index)))
+}
+
+fn grow(plan: Plan, take rng: Rng) -> Creature {
+  name = invent_name(edit rng)
+  size = vec2(F64(max_width), F64(max_height))
+  loop {
+    attempt = anatomy.sketch_of(plan, edit rng).fitted(size, is_mirrored: rng.chance(0.5))
+    if from_sketch(name, attempt) is some(creature) { return creature }
+  }
+}
+
+// Returns none if the sketch is in pieces, has no spot for a hole or is too lopsided.
+fn from_sketch(name: Str, fitted: Sketch) -> Creature? {
+  piece = try outline.cut_around(fitted.draw())
+  found = try hole.find(piece.silhouette, moments.measure(piece.silhouette))
+  bounds = piece.outline.bounds()
+  reach = try Reach.of(ceil_mm(max(found.center.x - bounds.left, bounds.right - found.center.x)))
+  Creature { name, outline: piece.outline, hole: found, reach, markings: fitted.markings }
+}
+
+fn ceil_mm(pixels: Int) -> Int { (pixels * 254).ceil_div(grid.pixels_per_inch * 10) }
+
+fn invent_name(edit rng: Rng) -> Text {
+  var name = ""
+  for sounds in [
+    "B Bl D Fl Gl Gr J M N P Pl Qu Sn Spl T Tw W Y Z",
+    "a e i o oo",
+    "bb ff mb mp nd nk pp rb zz",
+    "le et o aroo ius ix y adon opus ina ump ling",
+  ] {
+    choices = sounds.words().list()
+    name.add(choices[rng.below(choices.size)])
+  }
+
+  name
+}

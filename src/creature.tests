@@ -1,0 +1,33 @@
+import ./helpers { expect_good_hole, is_connected }
+import ./sketch { Disc }
+
+test "a creature of any plan is one piece with a good hole" {
+  creature = grow(each(Plan.all), random.new(each(0..3)))
+  silhouette = creature.outline.inside()
+  expect is_connected(silhouette)
+  expect_good_hole(silhouette, creature.hole)
+
+  bounds = creature.outline.bounds()
+  expect bounds.right <= max_width and bounds.bottom <= max_height
+}
+
+test "a seed repeats its creatures, and no two are alike" {
+  creatures = grow_all(7, 7)
+  expect creatures == grow_all(7, 7)
+  areas = (creatures + grow_all(8, 7)).map(creature => creature.hole.punched.area)
+  expect Set.of(areas).size == 14
+}
+
+fn disc(x: F64, y: F64, radius: F64) -> Disc { Disc { center: vec2(x, y), radius } }
+
+fn is_kept(strokes: List<List<Disc>>) -> Bool {
+  from_sketch("Blob", Sketch { strokes }) is not none
+}
+
+test "sketches that are in pieces, too thin or too lopsided are refused" {
+  body = disc(450.0, 450.0, 400.0)
+  expect is_kept([[body]])
+  expect not is_kept([[body], [disc(1000.0, 1000.0, 50.0)]])
+  expect not is_kept([[disc(200.0, 200.0, 100.0), disc(200.0, 1500.0, 100.0)]])
+  expect not is_kept([[body], [disc(450.0, 450.0, 20.0), disc(1980.0, 450.0, 20.0)]])
+}
