@@ -25,6 +25,22 @@ pub type Creature {
   pub readonly markings: List<Marking>,
 }
 
+// What a mobile needs to know of a creature. `weight` is its area in pixels once it's punched, and
+// `above` and `below` are how far it extends from its hole, in millimeters.
+pub data Figure { weight: Weight, reach: Reach, above: Extent, below: Extent }
+pub type Weight = Int where 1 <= it <= grid.side * grid.side
+pub type Extent = Int where 0 <= it <= 91  // the grid's side
+
+pub fn Creature.figure(self) -> Figure {
+  bounds = @outline.bounds()
+  Figure {
+    weight: @hole.punched.area,
+    reach: @reach,
+    above: ceil_mm(@hole.center.y - bounds.top),
+    below: ceil_mm(bounds.bottom - @hole.center.y),
+  }
+}
+
 // The same seed always gives the same creatures. The body plans take turns, so that even a small
 // mobile has a mix.
 pub fn grow_all(seed: u64, count: Size) -> List<Creature> {
@@ -33,7 +49,8 @@ pub fn grow_all(seed: u64, count: Size) -> List<Creature> {
   parallel.filled_by(count, index => grow(plans[index % plans.size], random.stream(seed, index)))
 }
 
-fn grow(plan: Plan, take rng: Rng) -> Creature {
+fn grow(plan: Plan, genes: Rng) -> Creature {
+  var rng = copy genes
   name = invent_name(edit rng)
   size = vec2(F64(max_width), F64(max_height))
   loop {

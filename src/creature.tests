@@ -31,3 +31,10 @@ test "sketches that are in pieces, too thin or too lopsided are refused" {
   expect not is_kept([[disc(200.0, 200.0, 100.0), disc(200.0, 1500.0, 100.0)]])
   expect not is_kept([[body], [disc(450.0, 450.0, 20.0), disc(1980.0, 450.0, 20.0)]])
 }
+
+test "a disc's figure is measured from its hole" {
+  // It's two inches across, and its hole is a little over 5 mm from the top.
+  blob = from_sketch("Blob", Sketch { strokes: [[disc(700.5, 800.0, 576.0)]] })
+    else panic("a disc hangs")
+  expect blob.figure() == Figure { weight: blob.hole.punched.area, reach: 26, above: 6, below: 46 }
+}

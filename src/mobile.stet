@@ -1,0 +1,93 @@
+// Arranges creatures on a ladder of sticks. Each stick carries two or three creatures and the
+// thread to the next stick down. Lengths are in millimeters, and a weight is an area in pixels.
+import random { Rng }
+import ./creature { Figure }
+
+// Every stick can be cut from a skewer.
+pub const max_stick_length = 300
+
+const overhang = 12   // bare stick beyond the outer knots
+const clearance = 10  // between anything and its neighbor
+
+// A creature is named by its position in the list that was arranged.
+pub type Hanging = creature(Size) | next_stick
+
+// `at` is measured from the stick's left end, and `drop` is the length of the thread.
+pub data Load { hanging: Hanging, weight: Size, at: Size, drop: Int }
+
+pub type Stick { pub readonly length: Int, pub readonly tie: Int, pub readonly loads: List<Load> }
+  // The tie is within half a millimeter of where the loads balance.
+  claim weight_of(@loads) > 0
+  claim 2 * (moment_of(@loads) - @tie * weight_of(@loads)).abs() <= weight_of(@loads)
+
+spec fn weight_of(loads: [Load]) -> Int { loads.sum(load => load.weight) }
+spec fn moment_of(loads: [Load]) -> Int { loads.sum(load => load.weight * load.at) }
+
+fn Stick.balanced(length: Int, take loads: List<Load>) -> Stick {
+  weight = loads.sum(load => load.weight)
+  moment = loads.sum(load => load.weight * load.at)
+  if weight <= 0 { panic("every stick carries a creature") }
+  Stick { length, tie: (2 * moment + weight).floor_div(2 * weight), loads }
+}
+
+// Returns the sticks, from the top down.
+pub fn arrange(figures: [Figure], seed: u64) -> List<Stick> {
+  var sticks = List<Stick>(), rng = random.new(seed)
+  var first = 0, weight_below = figures.sum(figure => figure.weight)
+  while first < figures.size {
+    tier = figures[first..first + tier_size(figures.size - first, sticks.size)]
+    weight_below -= tier.sum(figure => figure.weight)
+    sticks.push(space_out(pendants_of(tier, first, weight_below, edit rng), edit rng))
+    first += tier.size
+  }
+
+  sticks
+}
+
+// Twos and threes alternate, but no creature is left to hang by itself.
+fn tier_size(unhung: Size, level: Size) -> Size {
+  if unhung <= 3 { unhung } else if unhung == 4 { 2 } else { 2 + level % 2 }
+}
+
+// A load that has no place on its stick yet. It sweeps a circle of radius `reach` as it turns.
+data Pendant { hanging: Hanging, weight: Size, drop: Int, reach: Int }
+
+// The next stick hangs below all of this one's creatures, so only its thread has to clear them.
+fn pendants_of(tier: [Figure], first: Size, weight_below: Size, edit rng: Rng) -> List<Pendant> {
+  var pendants = List<Pendant>(), lowest = 0
+  for at, figure in tier {
+    drop = (figure.above + clearance + rng.between(5, 30)).round_up(5)
+    lowest = max(lowest, drop + figure.below)
+    pendants.push(Pendant {
+      hanging: :creature(first + at),
+      weight: figure.weight,
+      drop,
+      reach: figure.reach,
+    })
+  }
+
+  if weight_below > 0 {
+    drop = (lowest + clearance).round_up(5)
+    thread = Pendant { hanging: :next_stick, weight: weight_below, drop, reach: 0 }
+    pendants.insert(rng.between(1, tier.size - 1), thread)
+  }
+
+  pendants
+}
+
+// Gives each pendant room to turn, and a random share of what's left of a skewer.
+fn space_out(pendants: [Pendant], edit rng: Rng) -> Stick {
+  require 1 <= pendants.size <= 4
+
+  gaps =
+    List.filled_by(pendants.size - 1, at => pendants[at].reach + clearance + pendants[at + 1].reach)
+  spare = max_stick_length - 2 * overhang - gaps.sum()
+
+  var loads = List<Load>(), at = overhang
+  for index, pendant in pendants {
+    if index > 0 { at += gaps[index - 1] + rng.between(0, spare / 3) }
+    loads.push(Load { hanging: pendant.hanging, weight: pendant.weight, at, drop: pendant.drop })
+  }
+
+  Stick.balanced(at + overhang, loads)
+}

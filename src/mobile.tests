@@ -1,0 +1,68 @@
+// Checks a mobile from the figures alone, without trusting the weights in its loads.
+fn expect_sound(figures: [Figure], sticks: [Stick]) {
+  var hung = List<Int>(), weight_below = 0
+  for level, stick in reverse sticks {
+    var weight = 0, torque = 0
+    for load in stick.loads {
+      load_weight = match load.hanging {
+        :creature(index) => figures[index].weight
+        :next_stick => weight_below
+      }
+
+      if load.hanging is :creature(index) { hung.push(index) }
+      weight += load_weight
+      torque += load_weight * (load.at - stick.tie)
+      expect 0 < load.at < stick.length
+    }
+
+    expect 2 * torque.abs() <= weight
+    expect 0 < stick.tie < stick.length <= 300
+    expect stick.loads.count(load => load.hanging is :next_stick) == Int(level < sticks.size - 1)
+    expect_room_to_turn(figures, stick)
+    weight_below = weight
+  }
+
+  expect hung.sorted() == List.filled_by(figures.size, index => index)
+}
+
+fn expect_room_to_turn(figures: [Figure], stick: Stick) {
+  for load in stick.loads {
+    :creature(index) = load.hanging else continue
+    figure = figures[index]
+    expect load.drop - figure.above >= 10
+    for other in stick.loads {
+      room = (other.at - load.at).abs() - figure.reach
+      match other.hanging {
+        :creature(neighbor) => expect neighbor == index or room - figures[neighbor].reach >= 10
+        :next_stick => expect room >= 10 and other.drop - (load.drop + figure.below) >= 10
+      }
+    }
+  }
+}
+
+test "every stick balances, every creature hangs once, and nothing collides" (
+  figures: List<Figure>,
+  seed: u64,
+) {
+  expect_sound(figures, arrange(figures, seed))
+}
+
+test "the widest creatures fit on skewers, with very uneven weights" {
+  figures = List.filled_by(each(1..30), index => {
+    Figure { weight: if index % 4 == 0 { 4_000_000 } else { 1 }, reach: 60, above: 30, below: 45 }
+  })
+
+  expect_sound(figures, arrange(figures, u64(each(0..5))))
+}
+
+test "a creature that's twice as heavy hangs half as far from the tie" {
+  stick = Stick.balanced(110, [
+    Load { hanging: :creature(0), weight: 2000, at: 10, drop: 30 },
+    Load { hanging: :creature(1), weight: 1000, at: 100, drop: 30 },
+  ])
+  expect stick.tie == 40
+}
+
+test "a dozen creatures take five sticks" {
+  expect arrange(List.filled(12, Figure { weight: 9, reach: 40, above: 9, below: 50 }), 1).size == 5
+}
