@@ -1,0 +1,84 @@
+// The pages to cut out. Their layout fits both A4 and Letter paper.
+import vectors { vec2 }
+import ./creature { Creature }
+import ./grid { pixels_per_mm }
+import ./hole
+import ./pdf { Page }
+import ./sketch { Disc, Marking, Point }
+
+pub const margin = 12.0
+
+const columns = 2
+const per_page = 6
+const first_cell = vec2(margin, 19.0)
+const cell_size = vec2(93.0, 83.0)
+const label_height = 7.0
+
+pub fn page_count(creatures: [Creature]) -> Size { creatures.size.ceil_div(per_page) }
+
+pub fn label(creatures: [Creature], index: Size) -> Text { "{index + 1}. {creatures[index].name}" }
+
+pub fn draw_page(creatures: [Creature], number: Size) -> Page {
+  var page = Page.new()
+  page.write(
+    vec2(margin, 15.0),
+    :plain,
+    "Cut along the black lines and punch the red circles. A gray cross marks each balance point.",
+  )
+
+  first = number * per_page
+  for slot, beast in creatures[first..].first_items(per_page) {
+    cell = first_cell + cell_size.times(vec2(F64(slot % columns), F64(slot / columns)))
+    middle = cell + vec2(cell_size.x, cell_size.y - label_height) * 0.5
+    bounds = beast.outline.bounds()
+    center = vec2(F64(bounds.left + bounds.right), F64(bounds.top + bounds.bottom)) * 0.5
+    with_pixels(edit page, center, middle, (edit pixels) => draw_template(edit pixels, beast))
+
+    baseline = middle.y + (F64(bounds.bottom) - center.y) / pixels_per_mm + 5.0
+    page.write(vec2(middle.x - 11.0, baseline), :heading, label(creatures, first + slot))
+  }
+
+  page
+}
+
+// Lets `draw` work in a creature's pixels, with the one at `anchor` put at `place` on the page.
+fn with_pixels(edit page: Page, anchor: Point, place: Point, draw: fn(edit Page)) {
+  scale = 1.0 / pixels_per_mm
+  page.within(place - anchor * scale, scale, draw)
+}
+
+// A pixel's coordinates name its top left corner, but its weight is at its center.
+const half_pixel = vec2(0.5, 0.5)
+
+fn hole_center(beast: Creature) -> Point {
+  vec2(F64(beast.hole.center.x), F64(beast.hole.center.y)) + half_pixel
+}
+
+fn draw_template(edit page: Page, beast: Creature) {
+  page.pen(:gray, 0.25 * pixels_per_mm)
+  for marking in beast.markings { draw_marking(edit page, marking) }
+
+  sums = beast.hole.punched
+  balance_point = vec2(F64(sums.x), F64(sums.y)) * (1.0 / F64(sums.area)) + half_pixel
+  draw_cross(edit page, balance_point, 1.2 * pixels_per_mm)
+
+  page.pen(:black, 0.35 * pixels_per_mm)
+  page.polygon(beast.outline.corners.map(corner => (Int(corner.x), Int(corner.y))))
+
+  page.pen(:red, 0.2 * pixels_per_mm)
+  page.circle(hole_center(beast), F64(hole.radius))
+  draw_cross(edit page, hole_center(beast), 2.0 * pixels_per_mm)
+}
+
+fn draw_cross(edit page: Page, center: Point, arm: F64) {
+  for offset in [vec2(arm, 0.0), vec2(0.0, arm)] { page.line(center - offset, center + offset) }
+}
+
+fn draw_marking(edit page: Page, marking: Marking) {
+  Disc { center, radius } = marking.disc
+  match marking.feature {
+    :eye => for share in [1.0, 0.4] { page.circle(center, radius * share) }
+    :smile => page.arc(center, radius, quarters: 2)
+    :spot => page.circle(center, radius)
+  }
+}

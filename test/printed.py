@@ -1,0 +1,125 @@
+#!/usr/bin/env python3
+"""Runs the built program, and measures what its PDF would put on paper.
+
+It shares nothing with the program: areas and balance points come from the printed polygons.
+"""
+import math
+import os
+import re
+import subprocess
+from dataclasses import dataclass
+
+MM_PER_POINT = 25.4 / 72
+PIXEL = 25.4 / 576
+PAPERS = {"a4": (210, 297), "letter": (215.9, 279.4)}
+RED = (0.85, 0.1, 0.1)
+
+
+@dataclass
+class Path:
+    color: tuple
+    points: list  # in millimeters from the page's bottom left corner
+    is_closed: bool
+
+
+def read_page(content):
+    """Returns a page's paths and its lines of text."""
+    paths, texts, numbers, points, saved = [], [], [], [], []
+    (sx, sy, tx, ty), color = (MM_PER_POINT, MM_PER_POINT, 0, 0), (0, 0, 0)
+    for token in re.findall(r"\((?:\\.|[^\\)])*\)|\S+", content):
+        if token[0] in "-0123456789":
+            numbers.append(float(token))
+            continue
+        if token[0] == "(":
+            texts.append(token[1:-1])
+        elif token == "q":
+            saved.append((sx, sy, tx, ty, color))
+        elif token == "Q":
+            sx, sy, tx, ty, color = saved.pop()
+        elif token == "cm":
+            a, b, c, d, e, f = numbers
+            assert b == c == 0
+            sx, sy, tx, ty = sx * a, sy * d, tx + sx * e, ty + sy * f
+        elif token == "RG":
+            color = tuple(numbers)
+        elif token in ("m", "l", "c"):
+            assert len(numbers) == (6 if token == "c" else 2)
+            points.append((sx * numbers[-2] + tx, sy * numbers[-1] + ty))
+        elif token in ("S", "s"):
+            paths.append(Path(color, points, token == "s"))
+            points = []
+        else:
+            assert token in ("w", "J", "j", "BT", "ET", "Tf", "Tm", "Tj", "/Plain", "/Bold"), token
+        numbers = []
+    assert not saved and not points
+    return paths, texts
+
+
+def box(points):
+    xs, ys = zip(*points)
+    return min(xs), min(ys), max(xs), max(ys)
+
+
+def check_creature(outline, circle):
+    """Checks the hole against the outline, and returns the area that's left, in square mm."""
+    left, bottom, right, top = box(circle)
+    hole_x, hole_y, radius = (left + right) / 2, (bottom + top) / 2, (right - left) / 2
+    assert 1 <= radius <= 1.02
+
+    # With the origin at the hole, punching it takes away area but no moment.
+    points = [(x - hole_x, y - hole_y) for x, y in outline]
+    area = moment_x = moment_y = crossings = 0
+    for (x1, y1), (x0, y0) in zip(points, points[1:] + points[:1]):
+        cross = x0 * y1 - x1 * y0
+        area += cross / 2
+        moment_x += (x0 + x1) * cross / 6
+        moment_y += (y0 + y1) * cross / 6
+        crossings += (y0 < 0) != (y1 < 0) and x0 > 0
+        assert x0 == x1 or y0 == y1
+        nearest = sorted((x0, 0, x1))[1], sorted((y0, 0, y1))[1]
+        assert math.hypot(*nearest) - radius >= 4, "the hole is too near the edge"
+    area -= math.pi * radius**2
+
+    assert crossings % 2 == 1, "the hole is outside the creature"
+    assert abs(moment_x / area) <= PIXEL, "the hole isn't in line with the balance point"
+    assert moment_y / area <= -8, "the hole isn't well above the balance point"
+    return area
+
+
+def check_templates(paths):
+    """Returns the areas of a page's creatures."""
+    outlines = [path.points for path in paths if path.is_closed]
+    circles = [path.points for path in paths if path.color == RED and len(path.points) == 5]
+    assert len(outlines) == len(circles)
+    boxes = [box(outline) for outline in outlines]
+    for index, a in enumerate(boxes):
+        for b in boxes[:index]:
+            assert a[2] < b[0] or b[2] < a[0] or a[3] < b[1] or b[3] < a[1], "templates overlap"
+    return [check_creature(*pair) for pair in zip(outlines, circles)]
+
+
+def check_mobile(seed, count, paper):
+    command = ["out.pdf", "--seed", str(seed), "-n", str(count), "--paper", paper]
+    subprocess.run([os.environ["PROGRAM"], *command], check=True)
+    with open("out.pdf", encoding="ascii") as file:
+        pdf = file.read()
+
+    size = re.search(r"/MediaBox \[0 0 (\S+) (\S+)\]", pdf).groups()
+    width, height = (round(float(points) * MM_PER_POINT, 1) for points in size)
+    assert (width, height) == PAPERS[paper]
+
+    areas = {}
+    for length, content in re.findall(r"/Length (\d+) >>\nstream\n(.*?)\nendstream", pdf, re.S):
+        assert int(length) == len(content)
+        paths, texts = read_page(content)
+        left, bottom, right, top = box([point for path in paths for point in path.points])
+        assert min(left, bottom, width - right, height - top) >= 10, "a printer would clip this"
+        areas.update(zip(texts[1:], check_templates(paths)))
+    assert len(areas) == count
+
+
+for count in (1, 2, 3, 4, 7):
+    check_mobile(count, count, "a4")
+for seed in (0, 2027, 2**64 - 1):
+    check_mobile(seed, 12, "a4")
+check_mobile(5, 120, "letter")
