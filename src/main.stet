@@ -1,12 +1,13 @@
 // mobile FILE [-n COUNT] [--seed SEED] [--paper a4|letter]
 import cli
 import io
-import ./creature
+import ./creature { Creature }
+import ./guide
+import ./mobile { Stick }
 import ./pdf
 import ./templates
 
-// Grows cardboard creatures for a hanging mobile, and saves their cutting templates in FILE, as a
-// PDF.
+// Grows a mobile of cardboard creatures, and saves its guide and templates in FILE, as a PDF.
 data Options {
   file: cli.File,
   creatures: Count = 12,   // how many creatures to grow
@@ -24,22 +25,27 @@ type Count = Int where 1 <= it <= 100_000
 // A fresh seed is short enough to copy from the printed page.
 const fresh_seeds = 1_000_000_000_000
 
+// The guide comes first, and then the templates.
+fn save(options: Options, seed: u64, creatures: [Creature], sticks: [Stick]) {
+  guide_pages = guide.page_count(sticks)
+  pages = guide_pages + templates.page_count(creatures)
+  io.save_with(
+    options.file.path(),
+    add => pdf.write(options.paper, pages, number => {
+      if number < guide_pages { return guide.draw_page(seed, creatures, sticks, number) }
+      templates.draw_page(creatures, number - guide_pages)
+    }, add),
+  )
+}
+
 fn main() -> u8 {
   options = cli.read<Options>("mobile") catch e { return cli.report(e) }
   seed = options.seed else u64(Random.below(fresh_seeds))
   creatures = creature.grow_all(seed, options.creatures)
+  sticks = mobile.arrange(creatures.map(Creature.figure), seed)
+  save(options, seed, creatures, sticks) catch e { return io.report(1, "mobile: {e}") }
 
-  io.save_with(options.file.path(), add => {
-    pdf.write(
-      options.paper,
-      templates.page_count(creatures),
-      number => templates.draw_page(creatures, number),
-      add,
-    )
-  }) catch e {
-    return io.report(1, "mobile: {e}")
-  }
-
-  Console.print("Mobile {seed} has {creatures.size.with_noun("creature", "creatures")}.")
+  creature_count = creatures.size.with_noun("creature", "creatures")
+  Console.print("Mobile {seed} has {creature_count} on {sticks.size.with_noun("stick", "sticks")}.")
   0
 }

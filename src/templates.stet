@@ -54,16 +54,34 @@ fn hole_center(beast: Creature) -> Point {
   vec2(F64(beast.hole.center.x), F64(beast.hole.center.y)) + half_pixel
 }
 
-fn draw_template(edit page: Page, beast: Creature) {
+// Draws a finished creature, with its hole at the origin.
+pub fn draw_hanging(edit page: Page, beast: Creature) {
+  with_pixels(
+    edit page,
+    hole_center(beast),
+    vec2(0.0, 0.0),
+    (edit pixels) => draw_creature(edit pixels, beast, corner_step: 16),
+  )
+}
+
+// A template needs every corner of the outline, but a small picture can skip most of them.
+fn draw_creature(edit page: Page, beast: Creature, corner_step: Int) {
+  require corner_step >= 1
+
   page.pen(:gray, 0.25 * pixels_per_mm)
   for marking in beast.markings { draw_marking(edit page, marking) }
 
+  page.pen(:black, 0.35 * pixels_per_mm)
+  page.polygon(beast.outline.corners.chunks(corner_step).map(run => (Int(run[0].x), Int(run[0].y))))
+}
+
+fn draw_template(edit page: Page, beast: Creature) {
+  draw_creature(edit page, beast, corner_step: 1)
+
   sums = beast.hole.punched
   balance_point = vec2(F64(sums.x), F64(sums.y)) * (1.0 / F64(sums.area)) + half_pixel
+  page.pen(:gray, 0.2 * pixels_per_mm)
   draw_cross(edit page, balance_point, 1.2 * pixels_per_mm)
-
-  page.pen(:black, 0.35 * pixels_per_mm)
-  page.polygon(beast.outline.corners.map(corner => (Int(corner.x), Int(corner.y))))
 
   page.pen(:red, 0.2 * pixels_per_mm)
   page.circle(hole_center(beast), F64(hole.radius))

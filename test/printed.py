@@ -98,6 +98,21 @@ def check_templates(paths):
     return [check_creature(*pair) for pair in zip(outlines, circles)]
 
 
+def check_sticks(guide, areas):
+    """Follows the guide from the lowest stick up, with printed areas as weights."""
+    unhung = dict(areas)
+    sticks = re.findall(r"Stick (\d+): (\d+) mm long\nHang it by the (\d+) mm mark((?:\n\d+ mm: .*)+)", guide)
+    for number, length, tie, lines in reversed(sticks):
+        loads = [(int(at), unhung.pop(name)) for at, name in re.findall(r"(\d+) mm: (.*),", lines)]
+        weight = sum(area for _, area in loads)
+        balance_point = sum(at * area for at, area in loads) / weight
+        # A true circle is 9 pixels larger than the hole that the program weighs.
+        assert abs(balance_point - int(tie)) <= 0.501, f"stick {number} would tilt"
+        assert all(0 < at < int(length) <= 300 for at, _ in loads)
+        unhung[f"stick {number}"] = weight
+    assert list(unhung) == ["stick 1"]
+
+
 def check_mobile(seed, count, paper):
     command = ["out.pdf", "--seed", str(seed), "-n", str(count), "--paper", paper]
     subprocess.run([os.environ["PROGRAM"], *command], check=True)
@@ -108,14 +123,18 @@ def check_mobile(seed, count, paper):
     width, height = (round(float(points) * MM_PER_POINT, 1) for points in size)
     assert (width, height) == PAPERS[paper]
 
-    areas = {}
+    areas, guide = {}, []
     for length, content in re.findall(r"/Length (\d+) >>\nstream\n(.*?)\nendstream", pdf, re.S):
         assert int(length) == len(content)
         paths, texts = read_page(content)
         left, bottom, right, top = box([point for path in paths for point in path.points])
         assert min(left, bottom, width - right, height - top) >= 10, "a printer would clip this"
-        areas.update(zip(texts[1:], check_templates(paths)))
+        if texts[0] == f"Creature mobile {seed}":
+            guide += texts
+        else:
+            areas.update(zip(texts[1:], check_templates(paths)))
     assert len(areas) == count
+    check_sticks("\n".join(guide), areas)
 
 
 for count in (1, 2, 3, 4, 7):

@@ -1,0 +1,133 @@
+// The pages that say how to put a mobile together, with a picture of each stick and its marks.
+import vectors { vec2 }
+import ./creature { Creature }
+import ./mobile { Stick }
+import ./pdf { Page }
+import ./sketch { Point }
+import ./templates { margin }
+
+const sticks_per_page = 5
+const max_scale = 0.28  // At this scale, five of the longest threads fit on Letter paper.
+const picture_top = 66.0
+const picture_width = 122.0
+const notes_left = 138.0
+const line_height = 4.4
+
+const instructions = """
+  You need a cereal box, thread, glue, scissors, a needle, a ruler and thin sticks, such as 30 cm skewers.
+  1. Print the templates at actual size, glue them to flat cardboard without folds, and cut the creatures out.
+  2. Punch each red circle. Color both sides however you like.
+  3. Cut the sticks and mark them. Every mark is measured from the left end of its stick.
+  4. Tie things on, from the lowest stick up. A thread's length is from hole or stick to stick, so cut it longer.
+  5. Sticks weigh a little too, so slide each red knot until its stick is level, and then fix the knots with glue.
+  """
+
+pub fn page_count(sticks: [Stick]) -> Size { sticks.size.ceil_div(sticks_per_page) }
+
+pub fn draw_page(seed: u64, creatures: [Creature], sticks: [Stick], number: Size) -> Page {
+  var page = Page.new()
+
+  // allow(slow-guard): checking that a few short lines are ASCII costs nothing.
+  page.write(vec2(margin, 20.0), :title, "Creature mobile {seed}")
+  for row, line in instructions.lines() {
+    page.write(vec2(margin, 29.0 + F64(row) * line_height), :plain, line)
+  }
+
+  first = number * sticks_per_page
+  shown = sticks[first..].first_items(sticks_per_page)
+  (left, right) = spread(creatures, shown)
+  scale = min(max_scale, picture_width / F64(right - left))
+  var tie = vec2(margin + (picture_width - F64(left + right) * scale) / 2.0, picture_top)
+  page.pen(:gray, 0.2)
+  page.line(tie - vec2(0.0, 9.0), tie)
+
+  for slot, stick in shown {
+    for row, note in notes(creatures, stick, first + slot) {
+      page.write(
+        vec2(notes_left, tie.y + F64(row) * line_height),
+        if row == 0 { :heading } else { :plain },
+        note,
+      )
+    }
+
+    if draw_stick(edit page, creatures, stick, tie, scale) is some(next_tie) { tie = next_tie }
+  }
+
+  page
+}
+
+// Returns the left and right limits of these sticks and their creatures, from the first stick's
+// tie.
+fn spread(creatures: [Creature], sticks: [Stick]) -> (Int, Int) {
+  var left = 0, right = 0, tie = 0
+  for stick in sticks {
+    start = tie - stick.tie
+    (left, right) = (min(left, start), max(right, start + stick.length))
+    for load in stick.loads {
+      knot = start + load.at
+      match load.hanging {
+        :creature(index) => {
+          reach = creatures[index].reach
+          (left, right) = (min(left, knot - reach), max(right, knot + reach))
+        }
+        :next_stick => tie = knot
+      }
+    }
+  }
+
+  (left, right)
+}
+
+fn notes(creatures: [Creature], stick: Stick, level: Size) -> List<Text> {
+  var lines: List<Text> = [
+    "Stick {level + 1}: {stick.length} mm long",
+    "Hang it by the {stick.tie} mm mark",
+  ]
+  for load in stick.loads {
+    name = match load.hanging {
+      :creature(index) => templates.label(creatures, index)
+      :next_stick => "stick {level + 2}"
+    }
+
+    lines.push("{load.at} mm: {name}, thread {load.drop} mm")
+  }
+
+  lines
+}
+
+// Returns where the next stick is tied, if there is one.
+fn draw_stick(
+  edit page: Page,
+  creatures: [Creature],
+  stick: Stick,
+  tie: Point,
+  scale: F64,
+) -> Point? {
+  left_end = tie - vec2(F64(stick.tie) * scale, 0.0)
+  page.pen(:wood, 0.9)
+  page.line(left_end, left_end + vec2(F64(stick.length) * scale, 0.0))
+  page.pen(:red, 0.8)
+  page.circle(tie, 0.4)
+
+  var next_tie: Point? = none
+  for load in stick.loads {
+    knot = left_end + vec2(F64(load.at) * scale, 0.0)
+    var end = knot + vec2(0.0, F64(load.drop) * scale)
+    match load.hanging {
+      :creature(index) => page.within(
+        end,
+        scale,
+        (edit small) => templates.draw_hanging(edit small, creatures[index]),
+      )
+      :next_stick => {
+        end.y = max(end.y, tie.y + F64(stick.loads.size + 3) * line_height)  // The notes need room.
+        next_tie = end
+      }
+    }
+
+    page.pen(:gray, 0.2)
+    page.line(knot, end)
+  }
+
+  next_tie
+}
