@@ -6,7 +6,7 @@ import ./parts {
 }
 import ./sketch { Sketch }
 
-pub type Plan = swimmer | walker | flyer | drifter | crawler | serpent
+pub type Plan = swimmer | walker | flyer | drifter | snail | grub | serpent
 
 const origin = vec2(0.0, 0.0)
 
@@ -17,7 +17,8 @@ pub fn sketch_of(plan: Plan, edit rng: Rng) -> Sketch {
     :walker => grow_walker(edit embryo)
     :flyer => grow_flyer(edit embryo)
     :drifter => grow_drifter(edit embryo)
-    :crawler => grow_crawler(edit embryo)
+    :snail => grow_snail(edit embryo)
+    :grub => grow_grub(edit embryo)
     :serpent => grow_serpent(edit embryo)
   }
 
@@ -35,7 +36,10 @@ fn grow_swimmer(edit embryo: Embryo) {
     bend,
   })
 
-  embryo.tail(embryo.pick([Tail.fan, :fork, :fork, :plumes]), body[0], back - bend / 2.0)
+  // A plump body would swallow its tail, so that grows on a stalk.
+  astern = back - bend / 2.0
+  stalk = embryo.limb(origin, Curve { heading: astern, length: 12.0, radii: (12.0, 7.0) })
+  embryo.tail(embryo.pick([Tail.fan, :fork, :fork, :plumes]), stalk, astern)
   embryo.ridge(embryo.pick([Ridge.spikes, :sail, :fin, :wing]), body)
 
   chest = inside(along(body, 0.65), down, 0.7)
@@ -66,7 +70,8 @@ fn grow_walker(edit embryo: Embryo) {
     embryo.leg(leg, along(body, t), down + mix(16.0, -16.0, t), leg_length)
   }
 
-  embryo.tail(embryo.pick(Tail.all), body[0], back + 20.0)
+  rump = embryo.ball(inside(body[0], back + 10.0, 0.8), 10.0)
+  embryo.tail(embryo.pick(Tail.all), rump, back + 10.0)
   if embryo.rng.chance(0.75) { embryo.ridge(embryo.pick(Ridge.all), body) }
   neck = Curve {
     heading: embryo.roll(-45.0, -20.0),
@@ -134,28 +139,52 @@ fn grow_drifter(edit embryo: Embryo) {
   embryo.mark(:smile, inside(dome, down, 0.3), 11.0)
 }
 
-// Something like a snail or a caterpillar.
-fn grow_crawler(edit embryo: Embryo) {
-  has_shell = embryo.rng.chance(0.5)
-  arch = if has_shell { 0.0 } else { embryo.roll(70.0, 130.0) }
+// Something like a snail or a tortoise.
+fn grow_snail(edit embryo: Embryo) {
   body = embryo.body(origin, Curve {
-    heading: -arch / 2.0,
-    length: embryo.roll(80.0, 95.0) + arch * 0.3,
+    heading: 0.0,
+    length: embryo.roll(80.0, 95.0),
     radii: (10.0, 13.0),
-    bend: arch,
   })
 
   leg = embryo.pick([Leg.stump, :paw])
-  for t in spaced(embryo.rng.between(4, 5), 0.0, 0.95) {
-    segment = along(body, t)
-    if not has_shell { _ = embryo.ball(segment.center, embryo.roll(17.0, 22.0)) }
-    embryo.leg(leg, segment, down + mix(15.0, -15.0, t), if has_shell { 18.0 } else { 30.0 })
+  for t in spaced(embryo.rng.between(3, 4), 0.1, 0.95) {
+    embryo.leg(leg, along(body, t), down + mix(15.0, -15.0, t), 20.0)
   }
 
-  if has_shell { grow_shell(edit embryo, along(body, 0.42)) }
+  grow_shell(edit embryo, along(body, 0.42))
   embryo.tail(embryo.pick([Tail.fork, :fan, :whip]), body[0], back)
   neck = Curve { heading: -20.0, length: embryo.roll(35.0, 55.0), radii: (13.0, 10.0), bend: -60.0 }
   embryo.head(along(body, 1.0).center, neck, embryo.pick([Nose.snout, :snout, :trunk]))
+}
+
+// A row of plump segments. The arch in its back gives it somewhere high to hang from.
+fn grow_grub(edit embryo: Embryo) {
+  segments = embryo.rng.between(3, 4)
+  arch = embryo.roll(70.0, 110.0)
+  body = embryo.body(origin, Curve {
+    heading: -arch / 2.0,
+    length: 36.0 * F64(segments - 1),
+    radii: (17.0, 18.0),
+    belly: embryo.roll(10.0, 16.0),
+    bend: arch,
+  })
+
+  leg = embryo.pick([Leg.stump, :boot, :paw])
+  has_bristles = embryo.rng.chance(0.5)
+  for t in spaced(segments, 0.0, 1.0) {
+    core = along(body, t)
+    segment = embryo.ball(inside(core, up + mix(-30.0, 20.0, t), 0.55), core.radius * 0.5 + 8.0)
+    embryo.leg(leg, core, down, core.radius * 0.5 + 20.0)
+    embryo.mark(:spot, inside(segment, down, 0.4), embryo.roll(4.0, 6.0))
+    heading = up + mix(-40.0, 0.0, t)
+    if has_bristles {
+      embryo.spike(inside(segment, heading, 0.8), heading, 20.0, 8.0)
+    }
+  }
+
+  neck = Curve { heading: 0.0, length: embryo.roll(36.0, 44.0), radii: (13.0, 10.0), bend: -45.0 }
+  embryo.head(along(body, 1.0).center, neck, embryo.pick([Nose.snout, :jaws]))
 }
 
 fn grow_shell(edit embryo: Embryo, base: sketch.Disc) {
@@ -167,7 +196,7 @@ fn grow_shell(edit embryo: Embryo, base: sketch.Disc) {
       embryo.spike(inside(shell, heading, 0.9), heading, 17.0, 9.0)
     }
 
-    embryo.mark(:spot, inside(shell, heading + 180.0, 0.6), embryo.roll(3.0, 4.5))
+    embryo.mark(:spot, inside(shell, heading + 180.0, 0.7), embryo.roll(3.0, 4.5))
   }
 }
 

@@ -38,3 +38,14 @@ test "a disc's figure is measured from its hole" {
     else panic("a disc hangs")
   expect blob.figure() == Figure { weight: blob.hole.punched.area, reach: 26, above: 6, below: 46 }
 }
+
+test "every plan often gives a creature, so regrowing soon ends" {
+  plan = each(Plan.all)
+  var rng = random.new(1), kept = 0
+  for _ in 0..20 {
+    attempt = anatomy.sketch_of(plan, edit rng).fitted(vec2(F64(max_width), F64(max_height)), false)
+    kept += Int(from_sketch("Blob", attempt) is not none)
+  }
+
+  expect kept >= 5
+}

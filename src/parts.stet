@@ -102,7 +102,7 @@ pub fn Embryo.fan(
   lengths: (F64, F64),
   bend: F64 = 0.0,
 ) {
-  rays = @rng.between(3, 5)
+  rays = @rng.between(4, 5)
   spacing = (headings.1 - headings.0).abs().to_radians() / F64(rays - 1)
   for t in spaced(rays, 0.0, 1.0) {
     heading = mix(headings.0, headings.1, t)
