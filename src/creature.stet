@@ -70,15 +70,18 @@ fn from_sketch(name: Str, fitted: Sketch) -> Creature? {
 
 fn ceil_mm(pixels: Int) -> Int { (pixels * 254).ceil_div(grid.pixels_per_inch * 10) }
 
+// The stems are whole, since letters that were picked at random would sometimes spell a rude word.
+const name_stems = """
+  Blib Blomb Bramb Bumb Crink Dibb Dood Fizz Flemb Floof Frizz Glimm Gloop Gromb Hobb Jang Jumb Kerp
+  Loll Mizz Momb Murb Nimb Nood Plimb Pudd Quibb Quop Rumb Scrimb Snarf Snooz Splink Squizz Thimb
+  Tood Trund Twizz Waff Whiff Wobb Wumb Yabb Yod Zigg Zimb Zonk Zorb
+  """
+const name_endings = "le et o aroo ius ix y adon opus ina ump ling osaur ella ington ert"
+
 fn invent_name(edit rng: Rng) -> Text {
   var name = ""
-  for sounds in [
-    "B Bl D Fl Gl Gr J M N P Pl Qu Sn Spl T Tw W Y Z",
-    "a e i o oo",
-    "bb ff mb mp nd nk pp rb zz",
-    "le et o aroo ius ix y adon opus ina ump ling",
-  ] {
-    choices = sounds.words().list()
+  for words in [name_stems, name_endings] {
+    choices = words.words().list()
     name.add(choices[rng.below(choices.size)])
   }
 
