@@ -1,7 +1,8 @@
 // Turns a drawing into one piece of cardboard, and the line to cut it out by.
 import ./grid { Edge, Grid }
 
-pub data Corner { x: Edge, y: Edge }
+// Outlines have thousands of corners, and are most of what a mobile keeps in memory.
+pub data Corner { x: u16, y: u16 }
 
 // A closed line along the edges of pixels, so that it encloses exactly the pixels that are weighed.
 // It runs clockwise, and its sides are level and upright in turn, starting with a level one.
@@ -23,7 +24,7 @@ pub fn cut_around(drawing: Grid) -> Piece? {
 
 // Walks from the top left corner of the first pixel, with cardboard on the right hand, and back.
 fn follow_edge(drawing: Grid, first: grid.Pixel) -> Outline {
-  var corners: List<Corner> = [Corner { x: first.x, y: first.y }]
+  var corners: List<Corner> = [Corner { x: u16(first.x), y: u16(first.y) }]
   var x: Int = first.x, y: Int = first.y, dx = 1, dy = 0
   loop {
     (x, y) = (x + dx, y + dy)
@@ -33,7 +34,7 @@ fn follow_edge(drawing: Grid, first: grid.Pixel) -> Outline {
     ahead_left = drawing.has(x + (dx + dy - 1) / 2, y + (dy - dx - 1) / 2)
     if ahead_right and not ahead_left { continue }
 
-    corners.push(Corner { x, y })
+    corners.push(Corner { x: u16(x), y: u16(y) })
     (dx, dy) = if ahead_right { (dy, -dx) } else { (-dy, dx) }
   }
 }
