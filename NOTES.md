@@ -17,3 +17,17 @@
    creatures are printed whole, at one scale.
 6. Every stick hangs level when it's tied where the guide says, and every creature is hung once.
 7. Nothing bumps into anything else as the mobile turns.
+
+## Other rules
+- A mobile has 1 to 100,000 creatures. Many more wouldn't fit in a PDF, which ends at 10 GB.
+- An existing FILE is replaced, and is left as it was if the run fails.
+- A wrong option exits with 2, and a file that can't be saved with 1.
+- A creature is at most 88 by 74 mm, and is drawn with strokes at least 3 mm wide.
+- A gap that a creature's limbs enclose stays cardboard, so there's never an inside cut.
+- A creature is also regrown if it sticks out more than 60 mm to one side of its hole.
+- The hole is at the highest spot that qualifies.
+- The kinds of body take turns, so any seven creatures in a row are all different kinds.
+- Each stick carries two or three creatures and the thread to the next stick. A lone creature gets
+  one short stick.
+- Neighbors stay at least 10 mm apart, however they turn.
+- Marks on sticks are whole millimeters.
