@@ -28,9 +28,9 @@ for the plain loop. A whole mobile of twelve takes about 30 ms and 9 MB.
 ## What's proved, and what isn't
 
 Proved:
-- Every pixel within 5 mm of a hole's center is cardboard before it's punched.
+- Everything within 115 pixels (5 mm) of a hole's center is cardboard before it's punched.
 - Going by the sums for the punched creature, its balance point is within a pixel of the hole's
-  column, and at least 8 mm below the hole. That those sums are right is only tested.
+  column, and at least 182 pixels (8 mm) below the hole. That those sums are right is only tested.
 - Each stick is tied within half a millimeter of where its loads balance. That the loads have the
   right weights is only tested.
 
