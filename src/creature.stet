@@ -3,6 +3,7 @@ import parallel
 import random { Rng }
 import vectors { vec2 }
 import ./anatomy { Plan }
+import ./brush
 import ./grid
 import ./hole { Hole }
 import ./moments
@@ -61,7 +62,7 @@ fn grow(plan: Plan, genes: Rng) -> Creature {
 
 // Returns none if the sketch is in pieces, has no spot for a hole or is too lopsided.
 fn from_sketch(name: Str, fitted: Sketch) -> Creature? {
-  piece = try outline.cut_around(fitted.draw())
+  piece = try outline.cut_around(brush.draw(fitted))
   found = try hole.find(piece.silhouette, moments.measure(piece.silhouette))
   bounds = piece.outline.bounds()
   reach = try Reach.of(ceil_mm(max(found.center.x - bounds.left, bounds.right - found.center.x)))

@@ -14,6 +14,12 @@ pub type Coordinate = Int where 0 <= it < side
 // A line between pixels. Pixel n lies between edges n and n + 1.
 pub type Edge = Int where 0 <= it <= side
 
+// Vector code works on a band of rows at a time, with a lane for each row.
+pub const band_rows = 32
+pub type Band = Int where 0 <= it < side / band_rows
+pub type ShortEdge = i16 where 0 <= it <= side
+pub type BandEdges = [ShortEdge; band_rows]
+
 pub data Pixel { x: Coordinate, y: Coordinate }
 
 // There's one bit for each pixel, row after row. A byte's lowest bit is its leftmost pixel.
@@ -48,6 +54,11 @@ pub simd fn Grid.fill_between_edges(edit self) {
 // Sets the pixels `from..to` of a row.
 pub fn Grid.fill_span(edit self, y: Coordinate, from: Edge, to: Edge) {
   @change_span(y, from, to, (byte, mask) => byte | mask)
+}
+
+// Sets the pixels `lefts[k]..rights[k]` in each row k of a band.
+pub fn Grid.fill_band(edit self, band: Band, lefts: BandEdges, rights: BandEdges) {
+  for k in 0..band_rows { @fill_span(band * band_rows + k, lefts[k], rights[k]) }
 }
 
 // Inverts the pixels `from..to` of a row.

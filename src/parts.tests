@@ -1,12 +1,13 @@
+import ./brush
 import ./outline
 
 // Grows a part on a small body, and checks that it shows and that it's attached.
 fn expect_attached(grow: fn(edit Embryo, Stroke)) {
   var embryo = Embryo { rng: random.new(1) }
   body = embryo.body(vec2(0.0, 0.0), Curve { heading: 0.0, length: 2.0, radii: (16.0, 16.0) })
-  bare = embryo.sketch.fitted(vec2(1500.0, 1500.0), false).draw()
+  bare = brush.draw(embryo.sketch.fitted(vec2(1500.0, 1500.0), false))
   grow(edit embryo, body)
-  grown = embryo.sketch.fitted(vec2(1500.0, 1500.0), false).draw()
+  grown = brush.draw(embryo.sketch.fitted(vec2(1500.0, 1500.0), false))
   expect grown != bare
   expect outline.cut_around(grown) is not none
 }

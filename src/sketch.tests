@@ -1,11 +1,12 @@
 import math { pi }
+import ./brush
 import ./moments
 import ./outline
 
 fn disc_at(x: F64, y: F64, radius: F64) -> Disc { Disc { center: vec2(x, y), radius } }
 
 fn area_of(stroke: Stroke) -> F64 {
-  F64(moments.measure(Sketch { strokes: [stroke] }.draw()).area)
+  F64(moments.measure(brush.draw(Sketch { strokes: [stroke] })).area)
 }
 
 test "strokes cover the areas that geometry gives" {
@@ -25,7 +26,7 @@ test "any stroke, however thin, is fitted as one piece inside its box" (
   is_mirrored: Bool,
 ) {
   stroke = steps.map(((x, y, radius)) => disc_at(F64(x), F64(y), 0.001 + F64(radius)))
-  drawing = Sketch { strokes: [stroke] }.fitted(vec2(2048.0, 900.0), is_mirrored).draw()
+  drawing = brush.draw(Sketch { strokes: [stroke] }.fitted(vec2(2048.0, 900.0), is_mirrored))
   bounds = (outline.cut_around(drawing) else panic("it fell apart")).outline.bounds()
   expect bounds.bottom <= 900
   expect bounds.right >= 2048 - 35 or bounds.bottom >= 900 - 35
