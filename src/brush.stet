@@ -10,13 +10,6 @@ import ./route { DiscNumber, Line, Route, max_links }
 import ./shapes
 import ./sketch { Disc, Sketch }
 
-// Sets each pixel whose center the brush passes over. The sketch has to be fitted to the grid.
-pub fn draw(fitted: Sketch) -> Grid {
-  var pixels = Grid.new(), brush = Brush.new()
-  brush.draw(fitted, edit pixels)
-  pixels
-}
-
 const line_lanes = 16
 const arc_lanes = 8
 
@@ -35,6 +28,7 @@ pub fn Brush.new() -> Brush {
   brush
 }
 
+// Sets each pixel whose center the brush passes over. The sketch has to be fitted to the grid.
 pub fn Brush.draw(edit self, fitted: Sketch, edit pixels: Grid) {
   for stroke in fitted.strokes {
     // A stroke that's longer than a route is drawn in parts, which share a disc.

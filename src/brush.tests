@@ -1,9 +1,12 @@
 import random
 import vectors { vec2 }
 import ./anatomy { Plan }
-import ./plain
+import ./helpers
+import ./plain { Bitmap }
 
-fn expect_same_pixels(fitted: Sketch) { expect draw(fitted) == plain.draw(fitted) }
+fn expect_same_pixels(fitted: Sketch) {
+  expect Bitmap.of(helpers.draw(fitted)) == plain.draw(fitted)
+}
 
 test "a creature has the pixels that its discs and links give" (seed: u64, plan: Plan) {
   var rng = random.new(seed)

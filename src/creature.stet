@@ -3,8 +3,9 @@ import parallel
 import random { Rng }
 import vectors { vec2 }
 import ./anatomy { Plan }
-import ./brush
-import ./grid
+import ./brush { Brush }
+import ./cut
+import ./grid { Grid }
 import ./hole { Hole }
 import ./moments
 import ./outline { Outline }
@@ -33,7 +34,7 @@ pub type Weight = Int where 1 <= it <= grid.side * grid.side
 pub type Extent = Int where 0 <= it <= 91  // the grid's side
 
 pub fn Creature.figure(self) -> Figure {
-  bounds = @outline.bounds()
+  bounds = @outline.bounds
   Figure {
     weight: @hole.punched.area,
     reach: @reach,
@@ -47,26 +48,37 @@ pub fn Creature.figure(self) -> Figure {
 pub fn grow_all(seed: u64, count: Size) -> List<Creature> {
   var plans = copy Plan.all, rng = random.new(seed)
   rng.shuffle(edit plans)
-  parallel.filled_by(count, index => grow(plans[index % plans.size], random.stream(seed, index)))
+  parallel.filled_by(count, index => {
+    var easel = Easel.new()
+    grow(plans[index % plans.size], random.stream(seed, index), edit easel)
+  })
 }
 
-fn grow(plan: Plan, genes: Rng) -> Creature {
+// Where sketches are drawn, one after another.
+type Easel { brush: Brush, pixels: Grid }
+
+fn Easel.new() -> Easel { Easel { brush: Brush.new(), pixels: Grid.new() } }
+
+fn grow(plan: Plan, genes: Rng, edit easel: Easel) -> Creature {
   var rng = copy genes
   name = invent_name(edit rng)
   size = vec2(F64(max_width), F64(max_height))
   loop {
     attempt = anatomy.sketch_of(plan, edit rng).fitted(size, is_mirrored: rng.chance(0.5))
-    if from_sketch(name, attempt) is some(creature) { return creature }
+    if from_sketch(name, attempt, edit easel) is some(creature) { return creature }
   }
 }
 
 // Returns none if the sketch is in pieces, has no spot for a hole or is too lopsided.
-fn from_sketch(name: Str, fitted: Sketch) -> Creature? {
-  piece = try outline.cut_around(brush.draw(fitted))
-  found = try hole.find(piece.silhouette, moments.measure(piece.silhouette))
-  bounds = piece.outline.bounds()
+fn from_sketch(name: Str, fitted: Sketch, edit easel: Easel) -> Creature? {
+  easel.pixels.clear()
+  easel.brush.draw(fitted, edit easel.pixels)
+  path = try cut.around(edit easel.pixels)
+  found = try hole.find(easel.pixels, moments.measure(easel.pixels))
+  outline = Outline.of(path, easel.pixels)
+  bounds = outline.bounds
   reach = try Reach.of(ceil_mm(max(found.center.x - bounds.left, bounds.right - found.center.x)))
-  Creature { name, outline: piece.outline, hole: found, reach, markings: fitted.markings }
+  Creature { name, outline, hole: found, reach, markings: fitted.markings }
 }
 
 fn ceil_mm(pixels: Int) -> Int { (pixels * 254).ceil_div(grid.pixels_per_inch * 10) }

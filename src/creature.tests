@@ -1,13 +1,15 @@
 import ./helpers { expect_good_hole, is_connected }
+import ./plain
 import ./sketch { Disc }
 
 test "a creature of any plan is one piece with a good hole" {
-  creature = grow(each(Plan.all), random.new(each(0..3)))
-  silhouette = creature.outline.inside()
+  var easel = Easel.new()
+  creature = grow(each(Plan.all), random.new(each(0..3)), edit easel)
+  silhouette = plain.inside(creature.outline.corners())
   expect is_connected(silhouette)
   expect_good_hole(silhouette, creature.hole)
 
-  bounds = creature.outline.bounds()
+  bounds = creature.outline.bounds
   expect bounds.right <= max_width and bounds.bottom <= max_height
 }
 
@@ -20,9 +22,12 @@ test "a seed repeats its creatures, and no two are alike" {
 
 fn disc(x: F64, y: F64, radius: F64) -> Disc { Disc { center: vec2(x, y), radius } }
 
-fn is_kept(strokes: List<List<Disc>>) -> Bool {
-  from_sketch("Blob", Sketch { strokes }) is not none
+fn blob_from(fitted: Sketch) -> Creature? {
+  var easel = Easel.new()
+  from_sketch("Blob", fitted, edit easel)
 }
+
+fn is_kept(strokes: List<List<Disc>>) -> Bool { blob_from(Sketch { strokes }) is not none }
 
 test "sketches that are in pieces, too thin or too lopsided are refused" {
   body = disc(450.0, 450.0, 400.0)
@@ -34,8 +39,7 @@ test "sketches that are in pieces, too thin or too lopsided are refused" {
 
 test "a disc's figure is measured from its hole" {
   // It's two inches across, and its hole is a little over 5 mm from the top.
-  blob = from_sketch("Blob", Sketch { strokes: [[disc(700.5, 800.0, 576.0)]] })
-    else panic("a disc hangs")
+  blob = blob_from(Sketch { strokes: [[disc(700.5, 800.0, 576.0)]] }) else panic("a disc hangs")
   expect blob.figure() == Figure { weight: blob.hole.punched.area, reach: 26, above: 6, below: 46 }
 }
 
@@ -44,8 +48,23 @@ test "every plan often gives a creature, so regrowing soon ends" {
   var rng = random.new(1), kept = 0
   for _ in 0..20 {
     attempt = anatomy.sketch_of(plan, edit rng).fitted(vec2(F64(max_width), F64(max_height)), false)
-    kept += Int(from_sketch("Blob", attempt) is not none)
+    kept += Int(blob_from(attempt) is not none)
   }
 
   expect kept >= 5
+}
+
+test "sketches on one easel are cut and hung as the plain methods would" (seed: u64, plan: Plan) {
+  var rng = random.new(seed), easel = Easel.new()
+  for _ in 0..3 {
+    attempt = anatomy.sketch_of(plan, edit rng).fitted(vec2(F64(max_width), F64(max_height)), false)
+    found = from_sketch("Blob", attempt, edit easel)
+    piece = plain.cut_around(plain.draw(attempt)) else panic("every part is attached")
+    expect plain.Bitmap.of(easel.pixels) == piece.silhouette
+    if found is some(creature) {
+      expect creature.outline.corners() == piece.corners
+      center = creature.hole.center
+      expect plain.highest_rim(piece.silhouette, center.x, center.y) == center.y
+    }
+  }
 }

@@ -1,3 +1,6 @@
+import random
+import ./plain { Bitmap }
+
 test "a span sets its own pixels and no others" (y: Coordinate, from: Edge, to: Edge) {
   var grid = Grid.new()
   grid.fill_span(y, from, to)
@@ -7,11 +10,36 @@ test "a span sets its own pixels and no others" (y: Coordinate, from: Edge, to: 
   }
 }
 
-test "flipping inverts a span, wherever its ends fall in their bytes" {
-  from = each(0..18)
-  to = each(0..26)
-  var grid = Grid.new()
-  grid.fill_span(3, 5, 13)
-  grid.flip_span(3, from, to)
-  for x in 0..32 { expect grid.has(x, 3) == ((5 <= x < 13) != (from <= x < to)) }
+// Returns a row's runs, in the order of their layers, with the empty ones.
+fn runs_in(pixels: Grid, y: Coordinate) -> List<(Int, Int)> {
+  pixels.layers.map(layer => (Int(layer.lefts[y]), Int(layer.rights[y])))
+}
+
+test "spans join into runs that have a bitmap's pixels, and never touch" (seed: u64, count: u8) {
+  var rng = random.new(seed), pixels = Grid.new(), bitmap = Bitmap.new()
+  for _ in 0..Int(count) {
+    (y, from) = (rng.between(30, 33), rng.between(side - 90, side))
+    to = min(from + rng.between(-2, 9), side)
+    pixels.fill_span(y, from, to)
+    bitmap.fill_span(y, from, to)
+  }
+
+  expect Bitmap.of(pixels) == bitmap
+  pixels.sort_runs()
+  expect Bitmap.of(pixels) == bitmap
+  for y in 30..=33 {
+    runs = runs_in(pixels, y)
+    for at in 1..runs.size {
+      expect runs[at] == (side, side) or runs[at - 1].1 < runs[at].0
+    }
+  }
+
+  pixels.clear()
+  expect Bitmap.of(pixels) == Bitmap.new()
+}
+
+test "a row can have a run at every other pixel" {
+  var pixels = Grid.new()
+  for x in 0..side by 2 { pixels.fill_span(0, x, x + 1) }
+  for x in 0..side { expect pixels.has(x, 0) == (x % 2 == 0) }
 }

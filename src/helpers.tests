@@ -1,7 +1,16 @@
 // Slow and obvious ways to make and inspect grids, for the tests of several modules.
+import ./brush { Brush }
 import ./grid { Grid }
 import ./hole { Hole }
 import ./moments { Moments }
+import ./plain { Bitmap }
+import ./sketch { Sketch }
+
+pub fn draw(fitted: Sketch) -> Grid {
+  var pixels = Grid.new(), pen = Brush.new()
+  pen.draw(fitted, edit pixels)
+  pixels
+}
 
 pub fn fill_box(edit pixels: Grid, left: Int, top: Int, right: Int, bottom: Int) {
   for y in top..bottom { pixels.fill_span(y, left, right) }
@@ -9,7 +18,7 @@ pub fn fill_box(edit pixels: Grid, left: Int, top: Int, right: Int, bottom: Int)
 
 // Erases all that can be reached from one pixel by steps up, down, left and right, and sees whether
 // anything is left.
-pub fn is_connected(take pixels: Grid) -> Bool {
+pub fn is_connected(take pixels: Bitmap) -> Bool {
   first = pixels.first_pixel() else return false
   var waiting = Deque<(Int, Int)>()
   waiting.push_back((first.x, first.y))
@@ -23,7 +32,7 @@ pub fn is_connected(take pixels: Grid) -> Bool {
 }
 
 // Punches the hole pixel by pixel, and checks its rim and the balance of what's left.
-pub fn expect_good_hole(silhouette: Grid, found: Hole) {
+pub fn expect_good_hole(silhouette: Bitmap, found: Hole) {
   var left = Moments { area: 0, x: 0, y: 0 }, nearest_gap_squared = Int.max_value()
   for y in -1..=grid.side {
     for x in -1..=grid.side {

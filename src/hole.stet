@@ -1,5 +1,5 @@
 // Finds where to punch a silhouette so that it hangs upright. All distances are in pixels.
-import ./grid { Coordinate, Grid, Pixel, side }
+import ./grid { Coordinate, Grid, Pixel, band_rows, side }
 import ./moments { Moments }
 
 pub const radius = 23  // 1 mm
@@ -56,43 +56,73 @@ spec fn has_rim(silhouette: Grid, x: Int, y: Int) -> Bool {
   }
 }
 
+// The rows that a rim spans, rounded up to whole vectors.
+const window = 256
+
+// How far it is along a row to a pixel that isn't cardboard, or one more than a rim could reach.
+type Gap = i16 where 0 <= it <= rim_radius + 1
+
 // Returns the first row, down to `lowest`, where a hole in column `x` would have a full rim.
-fn highest_rim(silhouette: Grid, x: Coordinate, lowest: Int) -> Coordinate? {
+simd fn highest_rim(silhouette: Grid, x: Coordinate, lowest: Int) -> Coordinate? {
   require lowest + rim_radius < side
-  claim if result is some(y) { y <= lowest and has_rim(silhouette, x, y) }
+  tested claim if result is some(y) { y <= lowest and has_rim(silhouette, x, y) }
 
   if lowest < rim_radius { return none }
-  gaps = List.filled_by(lowest + rim_radius + 1, y => nearest_gap(silhouette, x, y))
-  for y in rim_radius..=lowest {
-    if every row in y - rim_radius..=y + rim_radius { is_beyond_rim(gaps[row], row - y) } {
-      return y
+
+  // A row's gap spoils the rim of any hole that's within its `shadow` of rows.
+  var gaps: [Gap; side + band_rows] = [0; side + band_rows]
+  var shadows: [Gap; side + band_rows] = [0; side + band_rows]
+  for band in 0..=(lowest + rim_radius) / band_rows {
+    found = nearest_gaps(silhouette, x, band)
+    for k in 0..band_rows {
+      gaps[band * band_rows + k] = found[k]
+      shadows[band * band_rows + k] = shadow_of(found[k])
     }
+  }
+
+  var y: Int = rim_radius
+  while y <= lowest {
+    var jump: i16 = 0
+    for k in 0..window {
+      (row, down) = (y - rim_radius + k, i16(k - rim_radius))
+      is_in_the_way = gaps[row] * gaps[row] <= room_across[k]
+      jump = max(jump, if is_in_the_way { max(down + shadows[row] + 1, 1) } else { 0 })
+    }
+
+    if jump == 0 { return y }
+    y += jump
   }
 
   none
 }
 
-fn is_beyond_rim(across: Size, down: Int) -> Bool {
-  claim if result {
-    every dx in -rim_radius..=rim_radius {
-      if is_in_rim(dx, down) { -across < dx < across }
-    }
+// For each row of the window, the square of how far the rim reaches across it.
+const room_across: [i16; window] = rim_rooms()
+
+fn rim_rooms() -> [i16; window] {
+  var rooms = [i16(0); window]
+  for k in 0..window {
+    rooms[k] = i16(rim_radius * rim_radius - (k - rim_radius) * (k - rim_radius))
   }
 
-  across * across + down * down > rim_radius * rim_radius
+  rooms
 }
 
-// Returns how far it is along the row to a pixel that isn't cardboard. It looks no further than a
-// rim could reach.
-fn nearest_gap(silhouette: Grid, x: Coordinate, y: Int) -> Int {
-  claim 0 <= result <= rim_radius + 1
-  claim every column in x - result + 1..x + result { silhouette.has(column, y) }
+inline fn shadow_of(gap: Gap) -> Gap {
+  room = F32(max(i32(rim_radius * rim_radius) - i32(gap) * i32(gap), 0))
+  i16(room.sqrt().to_int(0, rim_radius) else panic("a rim is no taller than its radius"))
+}
 
-  for distance in 0..=rim_radius {
-    if not silhouette.has(x - distance, y) or not silhouette.has(x + distance, y) {
-      return distance
+inline fn nearest_gaps(silhouette: Grid, x: Coordinate, band: grid.Band) -> [Gap; band_rows] {
+  top = band * band_rows
+  var gaps: [Gap; band_rows] = [0; band_rows]
+  for layer in silhouette.layers_of(band) {
+    for k in 0..band_rows {
+      // This isn't above 0 unless the run has the column.
+      gap = min(i16(x) + 1 - layer.lefts[top + k], layer.rights[top + k] - i16(x))
+      gaps[k] = max(gaps[k], min(gap, rim_radius + 1))
     }
   }
 
-  rim_radius + 1
+  gaps
 }

@@ -1,4 +1,5 @@
 import ./helpers { expect_good_hole, fill_box }
+import ./plain { Bitmap }
 
 // Each box is its left, top, right and bottom edges.
 fn boxes(parts: [(Int, Int, Int, Int)]) -> Grid {
@@ -9,7 +10,7 @@ fn boxes(parts: [(Int, Int, Int, Int)]) -> Grid {
 
 fn center_in(silhouette: Grid) -> Pixel? {
   hole = try find(silhouette, moments.measure(silhouette))
-  expect_good_hole(silhouette, hole)
+  expect_good_hole(Bitmap.of(silhouette), hole)
   hole.center
 }
 
@@ -42,4 +43,16 @@ test "an arch hangs, though it balances in the air, and a cup doesn't" {
 test "an empty grid and a crumb have no spot" {
   expect center_in(boxes([])) is none
   expect center_in(boxes([(5, 5, 9, 9)])) is none
+}
+
+test "the search finds the row that trying each in turn does" (parts: [(u8, u8, u8, u8); 6]) {
+  silhouette = boxes(parts.map(((left, top, width, height)) => {
+    (2 * Int(left), 4 * Int(top), 2 * Int(left) + 2 * Int(width), 4 * Int(top) + 4 * Int(height))
+  }))
+
+  bitmap = Bitmap.of(silhouette)
+  for x in 0..1000 by 111 {
+    lowest = side - rim_radius - 1 - x
+    expect highest_rim(silhouette, x, lowest) == plain.highest_rim(bitmap, x, lowest)
+  }
 }

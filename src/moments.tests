@@ -16,22 +16,24 @@ test "one pixel's moments are its coordinates" {
   expect measure(silhouette) == Moments { area: 1, x, y }
 }
 
-test "every byte is summed rightly in every row of a cell" {
-  for row in 0..8 {
-    for pixels in 0..256 {
-      var band = [u8(0); band_bytes]
-      band[row * row_bytes + 5] = u8(pixels)
-      set = [0, 1, 2, 3, 4, 5, 6, 7].filter(bit => ((pixels >> bit) & 1) == 1)
-      expect measure_cell(band, 5) == (u8(set.size), u8(set.sum()), u8(row * set.size))
+test "runs of every length sum rightly" {
+  var silhouette = Grid.new(), expected = Moments { area: 0, x: 0, y: 0 }
+  for y in 0..side {
+    from = y * 89 % (side - y)
+    silhouette.fill_span(y, from, from + y + 1)
+    for x in from..=from + y {
+      expected = Moments { area: expected.area + 1, x: expected.x + x, y: expected.y + y }
     }
   }
+
+  expect measure(silhouette) == expected
 }
 
 test "ragged rows sum as they do pixel by pixel" {
   var rng = random.new(each(0..4)), silhouette = Grid.new()
   for _ in 0..each(10, 20_000) {
     from = rng.below(side)
-    silhouette.flip_span(rng.below(side), from, rng.between(from, side))
+    silhouette.fill_span(rng.below(side), from, min(from + rng.below(400), side))
   }
 
   expect measure(silhouette) == measure_plainly(silhouette)

@@ -1,66 +1,58 @@
-// Turns a drawing into one piece of cardboard, and the line to cut it out by.
-import ./grid { Edge, Grid }
+// The line to cut a creature out by.
+import ./cut { Leg }
+import ./grid { Edge, Grid, ShortEdge, side }
 
-// Outlines have thousands of corners, and are most of what a mobile keeps in memory.
-pub data Corner { x: u16, y: u16 }
-
-// A closed line along the edges of pixels, so that it encloses exactly the pixels that are weighed.
-// It runs clockwise, and its sides are level and upright in turn, starting with a level one.
-pub type Outline { pub readonly corners: List<Corner> }
+// A step goes straight up or down to `y`, and then level to `x`, so it makes two corners. Outlines
+// have thousands of steps, and are most of what a mobile keeps in memory.
+pub data Step { x: ShortEdge, y: ShortEdge }
 
 pub data Bounds { left: Edge, top: Edge, right: Edge, bottom: Edge }
 
-pub data Piece { outline: Outline, silhouette: Grid }
+// A closed line along the edges of pixels, so that it encloses exactly the pixels that are weighed.
+// It runs clockwise, and its first step follows on from its last.
+pub type Outline { pub readonly steps: List<Step>, pub readonly bounds: Bounds }
 
-// Returns what one cut around the drawing gives. Any gap that the drawing encloses, as between
-// crossed legs, stays cardboard. Returns none if the drawing is empty, or if the cut would leave
-// some of it behind. Pixels that only meet at a corner don't hold together.
-pub fn cut_around(drawing: Grid) -> Piece? {
-  outline = follow_edge(drawing, try drawing.first_pixel())
-  silhouette = outline.inside()
-  if not silhouette.covers(drawing) { return none }
-  Piece { outline, silhouette }
-}
+// `silhouette` is the grid as `cut.around` left it.
+pub simd fn Outline.of(legs: [Leg], silhouette: Grid) -> Outline {
+  var steps = List.filled(legs.sum(leg => leg.bottom - leg.top), Step { x: 0, y: 0 })
+  var count = 0, x = silhouette.layers[0].lefts[legs[0].top]
+  var left: ShortEdge = side, right: ShortEdge = 0, bottom: Edge = 0
+  for leg in legs {
+    // Every row writes a step, but it's only kept if it moves, which a branch would often miss.
+    layer = silhouette.layers[leg.layer]
+    match leg.way {
+      :down => {
+        for y in leg.top..leg.bottom {
+          steps[count] = Step { x: layer.rights[y], y: i16(y) }
+          count += Int(layer.rights[y] != x)
+          x = layer.rights[y]
+        }
 
-// Walks from the top left corner of the first pixel, with cardboard on the right hand, and back.
-fn follow_edge(drawing: Grid, first: grid.Pixel) -> Outline {
-  var corners: List<Corner> = [Corner { x: u16(first.x), y: u16(first.y) }]
-  var x: Int = first.x, y: Int = first.y, dx = 1, dy = 0
-  loop {
-    (x, y) = (x + dx, y + dy)
-    if x == first.x and y == first.y { return Outline { corners } }
+        for y in leg.top..leg.bottom { right = max(right, layer.rights[y]) }
+      }
+      :up => {
+        for y in reverse leg.top..leg.bottom {
+          steps[count] = Step { x: layer.lefts[y], y: i16(y + 1) }
+          count += Int(layer.lefts[y] != x)
+          x = layer.lefts[y]
+        }
 
-    ahead_right = drawing.has(x + (dx - dy - 1) / 2, y + (dy + dx - 1) / 2)
-    ahead_left = drawing.has(x + (dx + dy - 1) / 2, y + (dy - dx - 1) / 2)
-    if ahead_right and not ahead_left { continue }
-
-    corners.push(Corner { x: u16(x), y: u16(y) })
-    (dx, dy) = if ahead_right { (dy, -dx) } else { (-dy, dx) }
-  }
-}
-
-// Returns the pixels that the outline encloses.
-pub fn Outline.inside(self) -> Grid {
-  var pixels = Grid.new()
-  for at in 0..@corners.size by 2 {
-    (from, to) = (@corners[at], @corners[at + 1])
-    if from.y < grid.side {
-      pixels.flip_span(from.y, min(from.x, to.x), max(from.x, to.x))
+        for y in leg.top..leg.bottom { left = min(left, layer.lefts[y]) }
+      }
     }
+
+    bottom = max(bottom, leg.bottom)
   }
 
-  pixels.fill_between_edges()
-  pixels
+  Outline { steps: copy steps[..count], bounds: Bounds { left, top: legs[0].top, right, bottom } }
 }
 
-pub fn Outline.bounds(self) -> Bounds {
-  var bounds = Bounds { left: grid.side, top: grid.side, right: 0, bottom: 0 }
-  for corner in @corners {
-    bounds.left = min(bounds.left, corner.x)
-    bounds.top = min(bounds.top, corner.y)
-    bounds.right = max(bounds.right, corner.x)
-    bounds.bottom = max(bounds.bottom, corner.y)
+pub fn Outline.corners(self) -> List<(Int, Int)> {
+  var corners = List<(Int, Int)>(), x = @steps[@steps.size - 1].x
+  for step in @steps {
+    corners.extend([(Int(x), Int(step.y)), (Int(step.x), Int(step.y))])
+    x = step.x
   }
 
-  bounds
+  corners
 }

@@ -1,15 +1,16 @@
-import ./brush
-import ./outline
+import ./cut
+import ./helpers { draw }
+import ./plain { Bitmap }
 
 // Grows a part on a small body, and checks that it shows and that it's attached.
 fn expect_attached(grow: fn(edit Embryo, Stroke)) {
   var embryo = Embryo { rng: random.new(1) }
   body = embryo.body(vec2(0.0, 0.0), Curve { heading: 0.0, length: 2.0, radii: (16.0, 16.0) })
-  bare = brush.draw(embryo.sketch.fitted(vec2(1500.0, 1500.0), false))
+  bare = draw(embryo.sketch.fitted(vec2(1500.0, 1500.0), false))
   grow(edit embryo, body)
-  grown = brush.draw(embryo.sketch.fitted(vec2(1500.0, 1500.0), false))
-  expect grown != bare
-  expect outline.cut_around(grown) is not none
+  var grown = draw(embryo.sketch.fitted(vec2(1500.0, 1500.0), false))
+  expect Bitmap.of(grown) != Bitmap.of(bare)
+  expect cut.around(edit grown) is not none
 }
 
 test "every tail is attached" {

@@ -1,10 +1,88 @@
 // The program's plain methods, from before it was tuned. Tests compare the fast code with these.
-import ./grid { Grid }
+import ./grid { Coordinate, Edge, Grid, Pixel, side }
+import ./hole { rim_radius }
 import ./sketch { Disc, Point, Sketch }
 
+const row_bytes = side / 8
+
+// There's one bit for each pixel, row after row. A byte's lowest bit is its leftmost pixel.
+pub type Bitmap { pub readonly bytes: List<u8> } where bytes.size == side * row_bytes
+
+pub fn Bitmap.new() -> Bitmap { Bitmap { bytes: List.filled(side * row_bytes, u8(0)) } }
+
+// Returns whether this pixel is cardboard. There's none outside the grid.
+pub fn Bitmap.has(self, x: Int, y: Int) -> Bool {
+  0 <= x < side and 0 <= y < side and ((@bytes[y * row_bytes + x / 8] >> (x % 8)) & 1) == 1
+}
+
+// Returns the leftmost cardboard pixel of the highest row that has any.
+pub fn Bitmap.first_pixel(self) -> Pixel? {
+  at = try @bytes.find_where(byte => byte != 0)
+  Pixel { x: at % row_bytes * 8 + @bytes[at].trailing_zeros(), y: at / row_bytes }
+}
+
+// Returns whether there's cardboard here wherever `other` has some.
+pub fn Bitmap.covers(self, other: Bitmap) -> Bool {
+  var missing: u8 = 0
+  for at, byte in @bytes { missing |= other.bytes[at] & ~byte }
+  missing == 0
+}
+
+// Makes each set pixel invert all of those below it, which turns the top and bottom edges of a
+// shape into the whole shape.
+pub fn Bitmap.fill_between_edges(edit self) {
+  for at in row_bytes..@bytes.size { @bytes[at] ^= @bytes[at - row_bytes] }
+}
+
+// Sets the pixels `from..to` of a row.
+pub fn Bitmap.fill_span(edit self, y: Coordinate, from: Edge, to: Edge) {
+  @change_span(y, from, to, (byte, mask) => byte | mask)
+}
+
+// Inverts the pixels `from..to` of a row.
+pub fn Bitmap.flip_span(edit self, y: Coordinate, from: Edge, to: Edge) {
+  @change_span(y, from, to, (byte, mask) => byte ^ mask)
+}
+
+// Passes `change` each byte that the span touches, with a mask of its bits that are in the span.
+inline fn Bitmap.change_span(
+  edit self,
+  y: Coordinate,
+  from: Edge,
+  to: Edge,
+  change: fn(u8, u8) -> u8,
+) {
+  if from >= to { return }
+
+  first = y * row_bytes + from / 8
+  last = y * row_bytes + (to - 1) / 8
+  first_mask = u8(0xff) <<% (from % 8)
+  last_mask = u8(0xff) >> (7 - (to - 1) % 8)
+  if first == last {
+    @bytes[first] = change(@bytes[first], first_mask & last_mask)
+    return
+  }
+
+  @bytes[first] = change(@bytes[first], first_mask)
+  for at in first + 1..last { @bytes[at] = change(@bytes[at], 0xff) }
+  @bytes[last] = change(@bytes[last], last_mask)
+}
+
+pub fn Bitmap.of(pixels: Grid) -> Bitmap {
+  expect pixels.is_sound()
+  var bitmap = Bitmap.new()
+  for y in 0..side {
+    for layer in pixels.layers_of(y / grid.band_rows) {
+      bitmap.fill_span(y, layer.lefts[y], layer.rights[y])
+    }
+  }
+
+  bitmap
+}
+
 // Sets each pixel whose center the brush passes over. The sketch has to be fitted to the grid.
-pub fn draw(drawing: Sketch) -> Grid {
-  var pixels = Grid.new()
+pub fn draw(drawing: Sketch) -> Bitmap {
+  var pixels = Bitmap.new()
   for stroke in drawing.strokes {
     for at, disc in stroke {
       draw_disc(edit pixels, disc)
@@ -19,7 +97,7 @@ fn nearest_edge(position: F64) -> grid.Edge {
   position.round().to_int(0, grid.side) else panic("a fitted sketch stays on the grid")
 }
 
-fn draw_disc(edit pixels: Grid, disc: Disc) {
+fn draw_disc(edit pixels: Bitmap, disc: Disc) {
   Disc { center, radius } = disc
   for y in nearest_edge(center.y - radius)..nearest_edge(center.y + radius) {
     down = F64(y) + 0.5 - center.y
@@ -29,7 +107,7 @@ fn draw_disc(edit pixels: Grid, disc: Disc) {
 }
 
 // Fills the space between the two lines that touch both discs.
-fn draw_link(edit pixels: Grid, from: Disc, to: Disc) {
+fn draw_link(edit pixels: Bitmap, from: Disc, to: Disc) {
   distance = (to.center - from.center).length()
   if distance <= (from.radius - to.radius).abs() { return }  // One disc holds the other.
 
@@ -46,7 +124,7 @@ fn draw_link(edit pixels: Grid, from: Disc, to: Disc) {
   ])
 }
 
-fn draw_convex(edit pixels: Grid, corners: [Point; 4]) {
+fn draw_convex(edit pixels: Bitmap, corners: [Point; 4]) {
   var top = corners[0].y, bottom = top
   for corner in corners { (top, bottom) = (min(top, corner.y), max(bottom, corner.y)) }
 
@@ -63,4 +141,72 @@ fn draw_convex(edit pixels: Grid, corners: [Point; 4]) {
 
     if left < right { pixels.fill_span(y, nearest_edge(left), nearest_edge(right)) }
   }
+}
+
+pub data Piece { corners: List<(Int, Int)>, silhouette: Bitmap }
+
+// Returns what one cut around the drawing gives. Any gap that the drawing encloses, as between
+// crossed legs, stays cardboard. Returns none if the drawing is empty, or if the cut would leave
+// some of it behind. Pixels that only meet at a corner don't hold together.
+pub fn cut_around(drawing: Bitmap) -> Piece? {
+  corners = follow_edge(drawing, try drawing.first_pixel())
+  silhouette = inside(corners)
+  if not silhouette.covers(drawing) { return none }
+  Piece { corners, silhouette }
+}
+
+// Walks from the top left corner of the first pixel, with cardboard on the right hand, and back.
+fn follow_edge(drawing: Bitmap, first: Pixel) -> List<(Int, Int)> {
+  var corners: List<(Int, Int)> = [(first.x, first.y)]
+  var x: Int = first.x, y: Int = first.y, dx = 1, dy = 0
+  loop {
+    (x, y) = (x + dx, y + dy)
+    if x == first.x and y == first.y { return corners }
+
+    ahead_right = drawing.has(x + (dx - dy - 1) / 2, y + (dy + dx - 1) / 2)
+    ahead_left = drawing.has(x + (dx + dy - 1) / 2, y + (dy - dx - 1) / 2)
+    if ahead_right and not ahead_left { continue }
+
+    corners.push((x, y))
+    (dx, dy) = if ahead_right { (dy, -dx) } else { (-dy, dx) }
+  }
+}
+
+// Returns the pixels that an outline's corners enclose.
+pub fn inside(corners: [(Int, Int)]) -> Bitmap {
+  var pixels = Bitmap.new()
+  for at in 0..corners.size by 2 {
+    ((from, y), (to, _)) = (corners[at], corners[at + 1])
+    if y < grid.side { pixels.flip_span(y, min(from, to), max(from, to)) }
+  }
+
+  pixels.fill_between_edges()
+  pixels
+}
+
+// Returns the first row, down to `lowest`, where a hole in column `x` would have a full rim.
+pub fn highest_rim(silhouette: Bitmap, x: Coordinate, lowest: Int) -> Coordinate? {
+  if lowest < rim_radius { return none }
+  gaps = List.filled_by(lowest + rim_radius + 1, y => nearest_gap(silhouette, x, y))
+  for y in rim_radius..=lowest {
+    if every row in y - rim_radius..=y + rim_radius { is_beyond_rim(gaps[row], row - y) } {
+      return y
+    }
+  }
+
+  none
+}
+
+fn is_beyond_rim(across: Size, down: Int) -> Bool {
+  across * across + down * down > rim_radius * rim_radius
+}
+
+fn nearest_gap(silhouette: Bitmap, x: Coordinate, y: Int) -> Int {
+  for distance in 0..=rim_radius {
+    if not silhouette.has(x - distance, y) or not silhouette.has(x + distance, y) {
+      return distance
+    }
+  }
+
+  rim_radius + 1
 }

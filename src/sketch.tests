@@ -1,12 +1,13 @@
 import math { pi }
-import ./brush
+import ./cut
+import ./helpers { draw }
 import ./moments
-import ./outline
+import ./outline { Outline }
 
 fn disc_at(x: F64, y: F64, radius: F64) -> Disc { Disc { center: vec2(x, y), radius } }
 
 fn area_of(stroke: Stroke) -> F64 {
-  F64(moments.measure(brush.draw(Sketch { strokes: [stroke] })).area)
+  F64(moments.measure(draw(Sketch { strokes: [stroke] })).area)
 }
 
 test "strokes cover the areas that geometry gives" {
@@ -26,8 +27,9 @@ test "any stroke, however thin, is fitted as one piece inside its box" (
   is_mirrored: Bool,
 ) {
   stroke = steps.map(((x, y, radius)) => disc_at(F64(x), F64(y), 0.001 + F64(radius)))
-  drawing = brush.draw(Sketch { strokes: [stroke] }.fitted(vec2(2048.0, 900.0), is_mirrored))
-  bounds = (outline.cut_around(drawing) else panic("it fell apart")).outline.bounds()
+  var drawing = draw(Sketch { strokes: [stroke] }.fitted(vec2(2048.0, 900.0), is_mirrored))
+  legs = cut.around(edit drawing) else panic("it fell apart")
+  bounds = Outline.of(legs, drawing).bounds
   expect bounds.bottom <= 900
   expect bounds.right >= 2048 - 35 or bounds.bottom >= 900 - 35
 }

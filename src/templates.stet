@@ -30,7 +30,7 @@ pub fn draw_page(creatures: [Creature], number: Size) -> Page {
   for slot, beast in creatures[first..].first_items(per_page) {
     cell = first_cell + cell_size.times(vec2(F64(slot % columns), F64(slot / columns)))
     middle = cell + vec2(cell_size.x, cell_size.y - label_height) * 0.5
-    bounds = beast.outline.bounds()
+    bounds = beast.outline.bounds
     center = vec2(F64(bounds.left + bounds.right), F64(bounds.top + bounds.bottom)) * 0.5
     with_pixels(edit page, center, middle, (edit pixels) => draw_template(edit pixels, beast))
 
@@ -72,7 +72,7 @@ fn draw_creature(edit page: Page, beast: Creature, corner_step: Int) {
   for marking in beast.markings { draw_marking(edit page, marking) }
 
   page.pen(:black, 0.35 * pixels_per_mm)
-  page.polygon(beast.outline.corners.chunks(corner_step).map(run => (Int(run[0].x), Int(run[0].y))))
+  page.polygon(beast.outline.corners().chunks(corner_step).map(run => run[0]))
 }
 
 fn draw_template(edit page: Page, beast: Creature) {
