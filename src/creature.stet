@@ -21,7 +21,7 @@ pub type Reach = Int where 1 <= it <= 60
 
 pub type Creature {
   pub readonly name: Text,
-  pub readonly outline: Outline,
+  pub readonly outline: Frozen<Outline>,
   pub readonly hole: Hole,
   pub readonly reach: Reach,
   pub readonly markings: List<Marking>,
@@ -78,7 +78,7 @@ fn from_sketch(name: Str, fitted: Sketch, edit easel: Easel) -> Creature? {
   outline = Outline.of(path, easel.pixels)
   bounds = outline.bounds
   reach = try Reach.of(ceil_mm(max(found.center.x - bounds.left, bounds.right - found.center.x)))
-  Creature { name, outline, hole: found, reach, markings: fitted.markings }
+  Creature { name, outline: Frozen.of(outline), hole: found, reach, markings: fitted.markings }
 }
 
 fn ceil_mm(pixels: Int) -> Int { (pixels * 254).ceil_div(grid.pixels_per_inch * 10) }

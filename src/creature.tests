@@ -1,11 +1,11 @@
-import ./helpers { expect_good_hole, is_connected }
+import ./helpers { corners_of, expect_good_hole, is_connected }
 import ./plain
 import ./sketch { Disc }
 
 test "a creature of any plan is one piece with a good hole" {
   var easel = Easel.new()
   creature = grow(each(Plan.all), random.new(each(0..3)), edit easel)
-  silhouette = plain.inside(creature.outline.corners())
+  silhouette = plain.inside(corners_of(creature.outline))
   expect is_connected(silhouette)
   expect_good_hole(silhouette, creature.hole)
 
@@ -62,7 +62,7 @@ test "sketches on one easel are cut and hung as the plain methods would" (seed: 
     piece = plain.cut_around(plain.draw(attempt)) else panic("every part is attached")
     expect plain.Bitmap.of(easel.pixels) == piece.silhouette
     if found is some(creature) {
-      expect creature.outline.corners() == piece.corners
+      expect corners_of(creature.outline) == piece.corners
       center = creature.hole.center
       expect plain.highest_rim(piece.silhouette, center.x, center.y) == center.y
     }

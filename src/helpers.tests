@@ -3,6 +3,7 @@ import ./brush { Brush }
 import ./grid { Grid }
 import ./hole { Hole }
 import ./moments { Moments }
+import ./outline { Outline }
 import ./plain { Bitmap }
 import ./sketch { Sketch }
 
@@ -10,6 +11,13 @@ pub fn draw(fitted: Sketch) -> Grid {
   var pixels = Grid.new(), pen = Brush.new()
   pen.draw(fitted, edit pixels)
   pixels
+}
+
+pub fn corners_of(line: Outline) -> List<(Int, Int)> {
+  List.filled_by(line.corner_count(), index => {
+    (x, y) = line.corner(index)
+    (Int(x), Int(y))
+  })
 }
 
 pub fn fill_box(edit pixels: Grid, left: Int, top: Int, right: Int, bottom: Int) {

@@ -47,12 +47,12 @@ pub simd fn Outline.of(legs: [Leg], silhouette: Grid) -> Outline {
   Outline { steps: copy steps[..count], bounds: Bounds { left, top: legs[0].top, right, bottom } }
 }
 
-pub fn Outline.corners(self) -> List<(Int, Int)> {
-  var corners = List<(Int, Int)>(), x = @steps[@steps.size - 1].x
-  for step in @steps {
-    corners.extend([(Int(x), Int(step.y)), (Int(step.x), Int(step.y))])
-    x = step.x
-  }
+pub inline fn Outline.corner_count(self) -> Int { 2 * @steps.size }
 
-  corners
+// The sides between corners are level and upright in turn, starting with a level one.
+pub inline fn Outline.corner(self, index: Size) -> (Edge, Edge) {
+  require index < @corner_count()
+
+  x_from = if index == 0 { @steps.size - 1 } else { (index - 1) / 2 }
+  (@steps[x_from].x, @steps[index / 2].y)
 }

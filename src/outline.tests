@@ -1,5 +1,5 @@
 import random
-import ./helpers { fill_box, is_connected }
+import ./helpers { corners_of, fill_box, is_connected }
 import ./plain { Bitmap }
 
 data Piece { outline: Outline, silhouette: Bitmap }
@@ -13,7 +13,8 @@ fn cut_around(take drawing: Grid) -> Piece? {
   }
 
   piece = Piece { outline: Outline.of(legs, drawing), silhouette: Bitmap.of(drawing) }
-  expect expected == plain.Piece { corners: piece.outline.corners(), silhouette: piece.silhouette }
+  expect expected
+    == plain.Piece { corners: corners_of(piece.outline), silhouette: piece.silhouette }
   piece
 }
 
@@ -35,7 +36,7 @@ fn cuts_to(drawing: Str, expected: Str) -> Bool {
 
 test "an L has six corners" {
   piece = cut_around(picture("... .#. .##")) else panic("an L is one piece")
-  expect piece.outline.corners().map(((x, y)) => "{x},{y}").join(" ") == "1,1 2,1 2,2 3,2 3,3 1,3"
+  expect corners_of(piece.outline).map(((x, y)) => "{x},{y}").join(" ") == "1,1 2,1 2,2 3,2 3,3 1,3"
   expect piece.outline.bounds == Bounds { left: 1, top: 1, right: 3, bottom: 3 }
 }
 

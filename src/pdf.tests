@@ -1,3 +1,7 @@
+import ./cut
+import ./helpers { corners_of }
+import ./sketch { Disc, Sketch }
+
 test "the index leads to every object" {
   page_count = each(1..4)
   var file = List<u8>(), page = Page.new()
@@ -24,7 +28,30 @@ test "text can't close its own brackets" {
 }
 
 test "an object that the index couldn't point to is refused" {
-  var index = Index { end: max_offset }
-  _ = index.object("null")
-  expect index.object("null") fails TooLarge {}
+  var file = File { passed_on: max_offset }
+  file.add_object("null", _ => {})
+  expect file.add_object("null", _ => {}) fails TooLarge {}
+}
+
+test "a polygon has a line for each corner, wherever the pieces end" (padding: u8, stride: u8) {
+  disc = Disc { center: vec2(1000.2, 1000.2), radius: 1000.0 }
+  var pixels = helpers.draw(Sketch { strokes: [[disc]] })
+  line = Frozen.of(Outline.of(cut.around(edit pixels) else panic("a disc is whole"), pixels))
+
+  var page = Page.new(), expected = " ".repeat(padding)
+  page.content.extend(expected)
+  for skip in [1, 1 + Int(stride) % 3, 1 + Int(stride)] {
+    page.polygon(line, skip)
+    for at, run in corners_of(line).chunks(skip).list() {
+      expected.add("{run[0].0} {run[0].1} {if at == 0 { "m" } else { "l" }}\n")
+    }
+
+    expected.add("s\n")
+  }
+
+  var file = File {}, bytes = List<u8>()
+  file.add_page_content("", page, piece => bytes.extend(piece))
+  file.finish(piece => bytes.extend(piece))
+  expect bytes.size > piece_size
+  expect bytes.starts_with("1 0 obj\n<< /Length {expected.size} >>\nstream\n{expected}\nendstream")
 }

@@ -65,14 +65,12 @@ pub fn draw_hanging(edit page: Page, beast: Creature) {
 }
 
 // A template needs every corner of the outline, but a small picture can skip most of them.
-fn draw_creature(edit page: Page, beast: Creature, corner_step: Int) {
-  require corner_step >= 1
-
+fn draw_creature(edit page: Page, beast: Creature, corner_step: pdf.Stride) {
   page.pen(:gray, 0.25 * pixels_per_mm)
   for marking in beast.markings { draw_marking(edit page, marking) }
 
   page.pen(:black, 0.35 * pixels_per_mm)
-  page.polygon(beast.outline.corners().chunks(corner_step).map(run => run[0]))
+  page.polygon(beast.outline, corner_step)
 }
 
 fn draw_template(edit page: Page, beast: Creature) {
