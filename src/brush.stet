@@ -6,7 +6,7 @@
 // in 32-bit floats, many rows at a time, and leaves a row to shapes.stet if their error could
 // matter.
 import ./grid { Band, BandEdges, Edge, Grid, ShortEdge, band_rows, side }
-import ./route { DiscNumber, Line, Route, max_links }
+import ./route { DiscNumber, Line, Route, Ticks, max_links, middle, tick_bits, ticks_per_pixel }
 import ./shapes
 import ./sketch { Disc, Sketch }
 
@@ -16,17 +16,12 @@ const arc_lanes = 8
 // Each row's leftmost x is at its own number, and its rightmost is `rightward` further on. That one
 // is negated, so that on both sides the least is the outermost. A vector may overhang the last row.
 const rightward = side + line_lanes
-const no_left = F32(side)
-const no_right = F32(0)
+const untraced = F32(middle)
 
 // A brush is only scratch space, which is worth reusing.
 pub type Brush { outermost: [F32; 2 * rightward], route: Route = Route.new() }
 
-pub fn Brush.new() -> Brush {
-  var brush = Brush { outermost: [no_right; 2 * rightward] }
-  brush.outermost[..rightward].fill(no_left)
-  brush
-}
+pub fn Brush.new() -> Brush { Brush { outermost: [untraced; 2 * rightward] } }
 
 // Sets each pixel whose center the brush passes over. The sketch has to be fitted to the grid.
 pub fn Brush.draw(edit self, fitted: Sketch, edit pixels: Grid) {
@@ -66,10 +61,9 @@ simd fn Brush.draw_discs(edit self, discs: [Disc], edit pixels: Grid) {
 inline fn Brush.trace_sweep(edit self, discs: [Disc], first: DiscNumber, last: DiscNumber) {
   require first <= last < discs.size
 
-  links = (u32(1) << last) - (u32(1) << first)
-  joints = links & ~(u32(1) << first)
-  for hand in 0..2 {
-    each_bit(links & @route.flanks[hand].has_line, k => @trace_line(@route.flanks[hand].line(k)))
+  joints = ((u32(1) << last) - (u32(1) << first)) & ~(u32(1) << first)
+  for k in first..last {
+    for hand in 0..2 { @trace_line(@route.flanks[hand].line(k)) }
   }
 
   for hand in 0..2 {
@@ -93,16 +87,18 @@ inline fn each_bit(mask: u32, visit: fn(Int)) {
 }
 
 inline fn Brush.trace_line(edit self, line: Line) {
-  Line { top, bottom, x, slope, faces_right } = line
-  base = rightward * Int(faces_right)
-  var done = F32(0)
-  for y in top..bottom by line_lanes {
+  Line { top, rows, x, slope, faces_right } = line
+  var at = rightward * Int(faces_right) + top, done = F32(0)
+  loop {
     for k in 0..line_lanes {
-      (found, known) = (x + slope * (done + F32(k)), @outermost[base + y + k])
-      @outermost[base + y + k] = if (k < bottom - y) & (found < known) { found } else { known }
+      row = done + F32(k)
+      (found, known) = (x + slope * row, @outermost[at + k])
+      @outermost[at + k] = if (row < rows) & (found < known) { found } else { known }
     }
 
     done += F32(line_lanes)
+    if done >= rows { return }
+    at += line_lanes
   }
 }
 
@@ -115,7 +111,7 @@ inline fn Brush.trace_disc(edit self, disc: Disc, at: DiscNumber, rows: (Edge, E
   (pole_top, pole_bottom) = (Int(@route.tops[at]), Int(@route.bottoms[at]))
   top_fraction = F32(F64(pole_top) + 0.5 - (disc.center.y - disc.radius))
   bottom_fraction = F32(disc.center.y + disc.radius - (F64(pole_bottom) - 0.5))
-  x = F32(disc.center.x)
+  x = F32(disc.center.x - F64(middle))
   var above = F32(top - pole_top), below = F32(pole_bottom - 1 - top)
   for y in top..bottom by arc_lanes {
     var halves = [F32(0); arc_lanes]
@@ -140,24 +136,38 @@ inline fn least(found: F32, known: F32) -> F32 {
 // Fills the spans that were traced in one band, and forgets them.
 inline fn Brush.fill_band(edit self, band: Band, discs: [Disc], edit pixels: Grid) {
   top = band * band_rows
-  sure_within = 0.5 - @route.error
-  var lefts: BandEdges = [0; band_rows], rights: BandEdges = [0; band_rows], doubtful: u32 = 0
+  error = @route.error
+  var lefts: BandEdges = [0; band_rows], rights: BandEdges = [0; band_rows]
+  var margins = [i16(0); band_rows]
   for k in 0..band_rows {
-    (left, right) = (@outermost[top + k], -@outermost[rightward + top + k])
-    (left_edge, right_edge) = (left.round_half_even(), right.round_half_even())
-    is_sure = ((left - left_edge).abs() < sure_within) & ((right - right_edge).abs() < sure_within)
-    doubtful |= if is_sure { 0 } else { u32(1) << k }
-    lefts[k] = short_edge(if is_sure { left_edge } else { no_left })
-    rights[k] = short_edge(right_edge)
+    (left, left_margin) = nearest_edge(@outermost[top + k], error)
+    (right, right_margin) = nearest_edge(-@outermost[rightward + top + k], error)
+    (lefts[k], rights[k], margins[k]) = (left, right, min(left_margin, right_margin))
   }
 
-  for k in 0..band_rows { @outermost[top + k] = no_left }
-  for k in 0..band_rows { @outermost[rightward + top + k] = no_right }
+  var doubtful: u32 = 0
+  for k in 0..band_rows {
+    doubtful |= if margins[k] <= 2 * error { u32(1) << k } else { 0 }
+  }
+
+  for k in 0..band_rows {
+    rights[k] = if margins[k] <= 2 * error { 0 } else { rights[k] }
+  }
+
+  for k in 0..band_rows { @outermost[top + k] = untraced }
+  for k in 0..band_rows { @outermost[rightward + top + k] = untraced }
 
   pixels.fill_band(band, lefts, rights)
   each_bit(doubtful, k => shapes.draw_row(edit pixels, discs, top + k))
 }
 
-inline fn short_edge(whole: F32) -> ShortEdge {
-  i16(whole.to_int(0, side) else panic("a fitted sketch stays on the grid"))
+const to_middle = middle * ticks_per_pixel
+
+// Returns the nearest edge to `x + error`, and by how many ticks that has passed a half. If it's by
+// more than twice the error, the true x has the same nearest edge.
+inline fn nearest_edge(x: F32, error: Ticks) -> (ShortEdge, i16) {
+  // The route is on the grid, so this only clamps what rounds to the grid's own edge anyway.
+  ticks = i32((x * F32(ticks_per_pixel)).to_int_clamped(-to_middle, to_middle))
+  shifted = ticks + to_middle + ticks_per_pixel / 2 + i32(error)
+  (i16(shifted >> tick_bits), i16(min(shifted & (ticks_per_pixel - 1), i16.max_value())))
 }

@@ -1,5 +1,4 @@
 // Grows creatures until one can be cut out and hung.
-import parallel
 import random { Rng }
 import vectors { vec2 }
 import ./anatomy { Plan }
@@ -48,8 +47,10 @@ pub fn Creature.figure(self) -> Figure {
 pub fn grow_all(seed: u64, count: Size) -> List<Creature> {
   var plans = copy Plan.all, rng = random.new(seed)
   rng.shuffle(edit plans)
-  parallel.filled_by(count, index => {
-    var easel = Easel.new()
+
+  // A dozen creatures take less time than it would to start threads for them.
+  var easel = Easel.new()
+  List.filled_by(count, index => {
     grow(plans[index % plans.size], random.stream(seed, index), edit easel)
   })
 }

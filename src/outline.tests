@@ -86,8 +86,10 @@ test "a tangle of boxes is cut as it is pixel by pixel, in any part of the grid"
     }
 
     piece = cut_around(drawing) else continue
-    (xs, ys) =
-      (piece.outline.steps.map(step => Int(step.x)), piece.outline.steps.map(step => Int(step.y)))
+    (xs, ys) = (
+      piece.outline.steps.map(step => Int(x_of(step))),
+      piece.outline.steps.map(step => Int(y_of(step))),
+    )
     Bounds { left, top, right, bottom } = piece.outline.bounds
     expect xs.min() == left and ys.min() == top and xs.max() == right and ys.max() == bottom
   }

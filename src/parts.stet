@@ -23,16 +23,38 @@ pub data Curve {
 
 const curve_steps = 24
 
-pub fn Curve.stroke(self, root: Point) -> Stroke {
-  var discs = List<Disc>(), center = root
-  for step in 0..=curve_steps {
-    t = F64(step) / F64(curve_steps)
-    discs.push(Disc { center, radius: mix(@radii.0, @radii.1, t) + @belly * (pi * t).sin() })
-    heading = @heading + @bend * t + @curl * t * t * t + @wave * (tau * t).sin()
-    center += toward(heading) * (@length / F64(curve_steps))
+// These have an item for each disc of a curve.
+const fractions = at_each_disc(t => t)
+const bulges = at_each_disc(t => (pi * t).sin())
+const swings = at_each_disc(t => (tau * t).sin())
+
+fn at_each_disc(shape: fn(F64) -> F64) -> [F64; curve_steps + 1] {
+  var values = [0.0; curve_steps + 1]
+  for step in 0..=curve_steps { values[step] = shape(F64(step) / F64(curve_steps)) }
+  values
+}
+
+pub simd fn Curve.stroke(self, root: Point) -> Stroke {
+  var cosines = [0.0; curve_steps], sines = [0.0; curve_steps]
+  if @bend == 0.0 and @curl == 0.0 and @wave == 0.0 {
+    direction = toward(@heading)
+    (cosines, sines) = ([direction.x; curve_steps], [direction.y; curve_steps])
+  } else {
+    for step in 0..curve_steps {
+      t = fractions[step]
+      angle = (@heading + @bend * t + @curl * t * t * t + @wave * swings[step]).to_radians()
+      (cosines[step], sines[step]) = (angle.cos(), angle.sin())
+    }
   }
 
-  discs
+  var center = root
+  List.filled_by(curve_steps + 1, step => {
+    if step > 0 {
+      center += vec2(cosines[step - 1], sines[step - 1]) * (@length / F64(curve_steps))
+    }
+
+    Disc { center, radius: mix(@radii.0, @radii.1, fractions[step]) + @belly * bulges[step] }
+  })
 }
 
 pub fn mix(from: F64, to: F64, t: F64) -> F64 { from + (to - from) * t }

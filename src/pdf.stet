@@ -3,7 +3,7 @@
 import vectors { Vec2, vec2 }
 import ./grid { Edge }
 import ./numerals { add_decimal }
-import ./outline { Outline }
+import ./outline { Outline, x_of, y_of }
 
 pub table Paper | width: F64 | height: F64 {
   a4            | 210.0      | 297.0
@@ -114,20 +114,20 @@ simd fn Polygon.size(self) -> Int {
   var size = 0
   if @stride == 1 {
     // Each step's x and y are in two corners.
-    for step in @outline.steps { size += 2 * line_size(step.x, step.y) }
+    for step in @outline.steps { size += 2 * Int(line_size(x_of(step), y_of(step))) }
   } else {
     for index in 0..@outline.corner_count() by @stride {
       (x, y) = @outline.corner(index)
-      size += line_size(i16(x), i16(y))
+      size += line_size(u32(x), u32(y))
     }
   }
 
   (x, y) = @outline.corner(0)
-  size - line_size(i16(x), i16(y))
+  size - line_size(u32(x), u32(y))
 }
 
-inline fn line_size(x: i16, y: i16) -> i16 {
-  numerals.digit_count(x) + numerals.digit_count(y) + i16("  l\n".size)
+inline fn line_size(x: u32, y: u32) -> u32 {
+  numerals.digit_count(x) + numerals.digit_count(y) + u32("  l\n".size)
 }
 
 // A PDF's index has ten digits for a position in the file.
@@ -188,11 +188,11 @@ fn File.add_polygon<E>(edit self, polygon: Polygon, add: fn([u8]) fails E) {
   steps = outline.steps[..]
   var next = 1
   while next < steps.size {
-    var end: Size = @buffered, x = numerals.spaced(steps[next - 1].x)
+    var end: Size = @buffered, x = numerals.spaced(x_of(steps[next - 1]))
     while next < steps.size and end < piece_size {
-      y = numerals.ending_line(steps[next].y)
+      y = numerals.ending_line(y_of(steps[next]))
       end = y.store(edit @buffer, x.store(edit @buffer, end))
-      x = numerals.spaced(steps[next].x)
+      x = numerals.spaced(x_of(steps[next]))
       end = y.store(edit @buffer, x.store(edit @buffer, end))
       next += 1
     }

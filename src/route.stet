@@ -11,19 +11,26 @@ pub const max_links = 24
 pub type LinkNumber = Int where 0 <= it < max_links
 pub type DiscNumber = Int where 0 <= it <= max_links
 
+pub const tick_bits = 18
+pub const ticks_per_pixel = 1 << tick_bits
+pub type Ticks = i16 where 0 <= it <= 1000
+
+// Floats are more precise near 0, so an x that's kept in one is measured from the grid's middle.
+pub const middle = side / 2
+
 // Arrays that are read at k + 1 are padded to a whole number of vectors.
 const padded = 32
 type Rows = [ShortEdge; padded]
 
 // A line is at `x` in the middle of its top row, and moves by `slope` in each row. If it faces
 // right, both are negated.
-pub data Line { top: Edge, bottom: Edge, x: F32, slope: F32, faces_right: Bool }
+pub data Line { top: Edge, rows: F32, x: F32, slope: F32, faces_right: Bool }
 
 // One side of a route: a line along each link, and an arc after it if the route turns away.
 pub type Flank {
-  pub readonly has_line: u32 = 0,
   starts: Rows = [0; padded],
   ends: Rows = [0; padded],
+  heights: [F32; max_links] = [0.0; max_links],
   xs: [F32; max_links] = [0.0; max_links],
   slopes: [F32; max_links] = [0.0; max_links],
   normals_x: [F32; padded] = [0.0; padded],
@@ -42,7 +49,7 @@ pub type Route {
   pub readonly is_gentle: u32 = 0,
 
   // How far a point may be from its true x, if it's worked out in 32-bit floats.
-  pub readonly error: F32 = 0.0,
+  pub readonly error: Ticks = 0,
 
   // Whether a corner or a pole is off the grid, or so near the middle of a row that rounding could
   // matter. If so, the rest of the route can't be trusted.
@@ -90,7 +97,8 @@ pub simd fn Route.survey(edit self, discs: [Disc]) {
     (top, is_top_close) = row_at(ys[k] - radii[k])
     (bottom, is_bottom_close) = row_at(ys[k] + radii[k])
     (@tops[k], @bottoms[k]) = (top, bottom)
-    close_calls |= bit(k, is_top_close | is_bottom_close)
+    is_off_side = (xs[k] - radii[k] <= -0.5) | (xs[k] + radii[k] >= F64(side) + 0.5)
+    close_calls |= bit(k, is_top_close | is_bottom_close | is_off_side)
   }
 
   var has_link: u32 = 0, is_steady: u32 = 0, sizes = [F32(0); max_links]
@@ -109,14 +117,14 @@ pub simd fn Route.survey(edit self, discs: [Disc]) {
   var largest: Int = 0
   for k in 0..max_links { largest = max(largest, sizes[k].to_int_clamped(0, 4 * side)) }
 
-  // Two roundings of a coordinate are off by 2^-14 each. Those of a line's run or an arc's width
-  // come to less than four parts in 2^24 of it, and no disc is larger than a link's size.
-  @error = 1.3e-4 + 2.5e-7 * F32(max(largest, last.radius.to_int_clamped(0, side)) + 1)
+  // Two roundings of an x are off by 8 ticks each, and turning it into ticks by one. Those of a
+  // line's run or an arc's width come to less than 2^-22 of it, which is a tick in 16 pixels.
+  @error = i16(19 + max(largest, last.radius.to_int_clamped(0, side)) / 16)
   @is_close_call = close_calls != 0
   @has_link = has_link
   @is_gentle = is_steady & (is_steady << 1)
-  @is_gentle &= @flanks[0].set_arcs(@tops, @bottoms, has_link, 1.0)
-  @is_gentle &= @flanks[1].set_arcs(@tops, @bottoms, has_link, -1.0)
+  @is_gentle &= @flanks[0].set_arcs(@tops, @bottoms, 1.0)
+  @is_gentle &= @flanks[1].set_arcs(@tops, @bottoms, -1.0)
 
   var top_sinks: u32 = 0, top_rises: u32 = 0, bottom_sinks: u32 = 0, bottom_rises: u32 = 0
   for k in 0..max_links {
@@ -145,18 +153,25 @@ inline fn Flank.set_line(
   (end_row, is_end_close) = row_at(end.y)
   slope = (end.x - start.x) / (end.y - start.y)
   top = (if start.y < end.y { start.y } else { end.y }).round_half_even()
-  x = start.x + slope * (top + 0.5 - start.y)
+  x = start.x - F64(middle) + slope * (top + 0.5 - start.y)
 
   (@starts[k], @ends[k]) = (start_row, end_row)
-  (@xs[k], @slopes[k]) = (F32(x), F32(slope))
+  sign: F32 = if F32(normal.x) > 0.0 { -1.0 } else { 1.0 }
+  (@xs[k], @slopes[k]) = (sign * F32(x), sign * F32(slope))
+  @heights[k] = if exists {
+    F32(end.y.round_half_even() - start.y.round_half_even()).abs()
+  } else {
+    0.0
+  }
+
   (@normals_x[k], @normals_y[k]) = (F32(normal.x), F32(normal.y))
   is_start_close | is_end_close
 }
 
 // Returns the discs where this side turns by less than 18 degrees. `hand` is the sign of a turn
 // toward this side, which hides the arc.
-inline fn Flank.set_arcs(edit self, tops: Rows, bottoms: Rows, has_link: u32, hand: F32) -> u32 {
-  var has_line: u32 = 0, has_arc: u32 = 0, is_slight: u32 = 0
+inline fn Flank.set_arcs(edit self, tops: Rows, bottoms: Rows, hand: F32) -> u32 {
+  var has_arc: u32 = 0, is_slight: u32 = 0
   for k in 0..max_links {
     before = vec2(@normals_x[k], @normals_y[k])
     after = vec2(@normals_x[k + 1], @normals_y[k + 1])
@@ -166,24 +181,21 @@ inline fn Flank.set_arcs(edit self, tops: Rows, bottoms: Rows, has_link: u32, ha
     bottom = if passes_pole & (before.y > 0.0) { bottoms[k + 1] } else { max(from, to) }
     (@arc_tops[k], @arc_bottoms[k]) = (top, bottom)
 
-    has_line |= bit(k, @starts[k] != @ends[k])
     has_arc |= bit(k, (top < bottom) & (hand * before.cross(after) < 1e-5))
     is_slight |= bit(k, before.dot(after) > 0.95)
   }
 
-  (@has_line, @has_arc) = (has_line & has_link, has_arc <<% 1)
+  @has_arc = has_arc <<% 1
   is_slight <<% 1
 }
 
 pub inline fn Flank.line(self, k: LinkNumber) -> Line {
-  faces_right = @normals_x[k] > 0.0
-  sign: F32 = if faces_right { -1.0 } else { 1.0 }
   Line {
     top: min(@starts[k], @ends[k]),
-    bottom: max(@starts[k], @ends[k]),
-    x: sign * @xs[k],
-    slope: sign * @slopes[k],
-    faces_right,
+    rows: @heights[k],
+    x: @xs[k],
+    slope: @slopes[k],
+    faces_right: @normals_x[k] > 0.0,
   }
 }
 
