@@ -1,5 +1,6 @@
 // mobile FILE [-n COUNT] [--seed SEED] [--paper a4|letter]
 import cli
+import file_changes
 import io
 import ./creature { Creature }
 import ./guide
@@ -26,16 +27,32 @@ type Count = Int where 1 <= it <= 100_000
 const fresh_seeds = 1_000_000_000_000
 
 // The guide comes first, and then the templates.
-fn save(options: Options, seed: u64, creatures: [Creature], sticks: [Stick]) {
+fn write<E>(
+  paper: pdf.Paper,
+  seed: u64,
+  creatures: [Creature],
+  sticks: [Stick],
+  add: fn([u8]) fails E,
+) {
   guide_pages = guide.page_count(sticks)
   pages = guide_pages + templates.page_count(creatures)
-  io.save_with(
-    options.file.path(),
-    add => pdf.write(options.paper, pages, number => {
-      if number < guide_pages { return guide.draw_page(seed, creatures, sticks, number) }
-      templates.draw_page(creatures, number - guide_pages)
-    }, add),
-  )
+  pdf.write(paper, pages, number => {
+    if number < guide_pages { return guide.draw_page(seed, creatures, sticks, number) }
+    templates.draw_page(creatures, number - guide_pages)
+  }, add)
+}
+
+fn save(options: Options, seed: u64, creatures: [Creature], sticks: [Stick]) {
+  // Flushing each piece saves filling the writer's own, much larger, buffer.
+  file_changes.save_by_writer(options.file.path(), (edit out) => {
+    write(options.paper, seed, creatures, sticks, piece => {
+      out.add(piece)
+      out.flush()
+    })
+  }) catch io.Error { reason: :invalid, .. } {
+    // A writer refuses /dev/null, which this accepts.
+    io.save_with(options.file.path(), add => write(options.paper, seed, creatures, sticks, add))
+  }
 }
 
 fn main() -> u8 {

@@ -28,3 +28,7 @@ CASES = {
 for name, (runs, expected) in CASES.items():
     found = digest(runs)
     assert found == expected, f"{name} has the digest {found}"
+
+# /dev/null is saved to in another way than a file is.
+summary = subprocess.check_output([os.environ["PROGRAM"], "/dev/null", "--seed", "1"])
+assert summary == b"Mobile 1 has 12 creatures on 5 sticks.\n"
