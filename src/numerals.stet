@@ -34,8 +34,8 @@ pub inline fn spaced(number: Edge) -> Numeral { spaced_table[number] }
 // Returns the number and the PDF operator that draws a line.
 pub inline fn ending_line(number: Edge) -> Numeral { line_table[number] }
 
-pub inline fn digit_count(number: u32) -> u32 {
-  1 + u32(number >= 10) + u32(number >= 100) + u32(number >= 1000)
+pub inline fn digit_count(number: i32) -> i32 {
+  1 + i32(number >= 10) + i32(number >= 100) + i32(number >= 1000)
 }
 
 // Adds the number with three decimal places, and a space. PDF has no exponents, so a float can't be

@@ -20,6 +20,6 @@ test "every coordinate has its numerals" {
     var bytes = [u8(0); 16]
     end = ending_line(number).store(edit bytes, spaced(number).store(edit bytes, 0))
     expect bytes[..end].utf8() == "{number} {number} l\n"
-    expect digit_count(u32(number)) == "{number}".size
+    expect digit_count(i32(number)) == "{number}".size
   }
 }

@@ -2,7 +2,7 @@
 // an exact size. Positions are in millimeters from a page's top left corner.
 import vectors { Vec2, vec2 }
 import ./grid { Edge }
-import ./numerals { add_decimal }
+import ./numerals { add_decimal, digit_count }
 import ./outline { Outline, x_of, y_of }
 
 pub table Paper | width: F64 | height: F64 {
@@ -112,22 +112,29 @@ pub fn Page.within(edit self, origin: Vec2<F64>, scale: F64, draw: fn(edit Page)
 // Returns how many bytes `File.add_polygon` adds: a line for each corner but the first.
 simd fn Polygon.size(self) -> Int {
   var size = 0
-  if @stride == 1 {
-    // Each step's x and y are in two corners.
-    for step in @outline.steps { size += 2 * Int(line_size(x_of(step), y_of(step))) }
-  } else {
-    for index in 0..@outline.corner_count() by @stride {
-      (x, y) = @outline.corner(index)
-      size += line_size(u32(x), u32(y))
+  if @stride > 1 {
+    for index in @stride..@outline.corner_count() by @stride {
+      size += line_size(@outline.corner(index))
     }
+
+    return size
   }
 
-  (x, y) = @outline.corner(0)
-  size - line_size(u32(x), u32(y))
+  // Each step's x and y are in two corners. A short batch can be summed in narrow lanes.
+  for batch in @outline.steps.chunks(1024) {
+    var digits: i32 = 0
+    for step in batch {
+      digits += digit_count(i32(x_of(step))) + digit_count(i32(y_of(step)))
+    }
+
+    size += 2 * (Int(digits) + batch.size * "  l\n".size)
+  }
+
+  size - line_size(@outline.corner(0))
 }
 
-inline fn line_size(x: u32, y: u32) -> u32 {
-  numerals.digit_count(x) + numerals.digit_count(y) + u32("  l\n".size)
+inline fn line_size(corner: (Edge, Edge)) -> Int {
+  numerals.spaced(corner.0).size() + numerals.ending_line(corner.1).size()
 }
 
 // A PDF's index has ten digits for a position in the file.

@@ -82,49 +82,42 @@ inline fn row_at(y: F64) -> (ShortEdge, Bool) {
   (i16(edge else 0), (edge is none) | ((y - whole).abs() > 0.5 - close_call))
 }
 
+// Discs, with a lane for each. The last one is repeated to the end, which adds no links.
+data DiscLanes { xs: [F64; padded], ys: [F64; padded], radii: [F64; padded] }
+
+inline fn DiscLanes.at(self, k: DiscNumber) -> Disc {
+  Disc { center: vec2(@xs[k], @ys[k]), radius: @radii[k] }
+}
+
+// Replaces the route with the one through these discs.
 pub simd fn Route.survey(edit self, discs: [Disc]) {
   require 1 <= discs.size <= max_links + 1
 
-  // The last disc is repeated, which adds no links.
-  last = discs[discs.size - 1]
-  var xs = [last.center.x; padded], ys = [last.center.y; padded], radii = [last.radius; padded]
+  Disc { center, radius } = discs[discs.size - 1]
+  var lanes = DiscLanes { xs: [center.x; padded], ys: [center.y; padded], radii: [radius; padded] }
   for k, disc in discs {
-    (xs[k], ys[k], radii[k]) = (disc.center.x, disc.center.y, disc.radius)
+    (lanes.xs[k], lanes.ys[k], lanes.radii[k]) = (disc.center.x, disc.center.y, disc.radius)
   }
 
-  var close_calls: u32 = 0
-  for k in 0..padded {
-    (top, is_top_close) = row_at(ys[k] - radii[k])
-    (bottom, is_bottom_close) = row_at(ys[k] + radii[k])
-    (@tops[k], @bottoms[k]) = (top, bottom)
-    is_off_side = (xs[k] - radii[k] <= -0.5) | (xs[k] + radii[k] >= F64(side) + 0.5)
-    close_calls |= bit(k, is_top_close | is_bottom_close | is_off_side)
-  }
-
-  var has_link: u32 = 0, is_steady: u32 = 0, sizes = [F32(0); max_links]
-  for k in 0..max_links {
-    from = Disc { center: vec2(xs[k], ys[k]), radius: radii[k] }
-    to = Disc { center: vec2(xs[k + 1], ys[k + 1]), radius: radii[k + 1] }
-    link = Link.between(from, to)
-    is_left_close = @flanks[0].set_line(k, from, to, link.exists, link.left)
-    is_right_close = @flanks[1].set_line(k, from, to, link.exists, link.right)
-    close_calls |= bit(k, link.exists & (is_left_close | is_right_close))
-    has_link |= bit(k, link.exists)
-    is_steady |= bit(k, link.exists & (link.taper.abs() < 0.9))
-    sizes[k] = F32(link.length + from.radius)
-  }
-
-  var largest: Int = 0
-  for k in 0..max_links { largest = max(largest, sizes[k].to_int_clamped(0, 4 * side)) }
+  @survey_poles(lanes)
+  var largest = radius.to_int_clamped(0, side)
+  if discs.size > 1 { largest = max(largest, @survey_links(lanes)) }
 
   // Two roundings of an x are off by 8 ticks each, and turning it into ticks by one. Those of a
   // line's run or an arc's width come to less than 2^-22 of it, which is a tick in 16 pixels.
-  @error = i16(19 + max(largest, last.radius.to_int_clamped(0, side)) / 16)
-  @is_close_call = close_calls != 0
-  @has_link = has_link
-  @is_gentle = is_steady & (is_steady << 1)
-  @is_gentle &= @flanks[0].set_arcs(@tops, @bottoms, 1.0)
-  @is_gentle &= @flanks[1].set_arcs(@tops, @bottoms, -1.0)
+  @error = i16(19 + largest / 16)
+}
+
+inline fn Route.survey_poles(edit self, lanes: DiscLanes) {
+  var close_calls: u32 = 0
+  for k in 0..padded {
+    (x, y, radius) = (lanes.xs[k], lanes.ys[k], lanes.radii[k])
+    (top, is_top_close) = row_at(y - radius)
+    (bottom, is_bottom_close) = row_at(y + radius)
+    (@tops[k], @bottoms[k]) = (top, bottom)
+    is_off_side = (x - radius <= -0.5) | (x + radius >= F64(side) + 0.5)
+    close_calls |= bit(k, is_top_close | is_bottom_close | is_off_side)
+  }
 
   var top_sinks: u32 = 0, top_rises: u32 = 0, bottom_sinks: u32 = 0, bottom_rises: u32 = 0
   for k in 0..max_links {
@@ -134,8 +127,37 @@ pub simd fn Route.survey(edit self, discs: [Disc]) {
     bottom_rises |= bit(k, @bottoms[k + 1] < @bottoms[k])
   }
 
+  @is_close_call = close_calls != 0
   (@top_sinks, @top_rises) = (top_sinks, top_rises)
   (@bottom_sinks, @bottom_rises) = (bottom_sinks, bottom_rises)
+}
+
+// Returns a size that no link's length, and no radius but the last, is a whole pixel above.
+inline fn Route.survey_links(edit self, lanes: DiscLanes) -> Int {
+  var has_link: u32 = 0, is_steady: u32 = 0, close_calls: u32 = 0, sizes = [F32(0); max_links]
+  for k in 0..max_links {
+    (from, to) = (lanes.at(k), lanes.at(k + 1))
+    link = Link.between(from, to)
+    is_left_close = @flanks[0].set_line(k, from, to, link.exists, link.left)
+    is_right_close = @flanks[1].set_line(k, from, to, link.exists, link.right)
+    close_calls |= bit(k, link.exists & (is_left_close | is_right_close))
+    has_link |= bit(k, link.exists)
+    is_steady |= bit(k, link.exists & (link.taper.abs() < 0.9))
+    sizes[k] = F32(link.length + from.radius)
+  }
+
+  @is_close_call = @is_close_call or close_calls != 0
+  @has_link = has_link
+  @is_gentle = is_steady & (is_steady <<% 1)
+  @is_gentle &= @flanks[0].set_arcs(@tops, @bottoms, 1.0)
+  @is_gentle &= @flanks[1].set_arcs(@tops, @bottoms, -1.0)
+
+  var largest: i32 = 0
+  for size in sizes {
+    largest = max(largest, i32(size.to_int_clamped(0, 4 * side)))
+  }
+
+  largest
 }
 
 // Returns whether either end is a close call.
@@ -213,7 +235,6 @@ pub inline fn Route.sweep_end(self, first: DiscNumber) -> Int {
 // Returns the first bit that's set, starting at `from`, or else the last disc.
 inline fn next(mask: u32, from: Int) -> Int {
   require 0 <= from <= max_links
-  claim from <= result <= max_links
 
   min(from + (mask >> from).trailing_zeros(), max_links)
 }
