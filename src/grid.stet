@@ -81,7 +81,7 @@ pub fn Grid.has(self, x: Int, y: Int) -> Bool {
   0 <= y < side and @layers_of(y / band_rows).any(layer => layer.lefts[y] <= x < layer.rights[y])
 }
 
-pub inline fn Grid.layers_of(self, band: Band) -> [Layer] { @layers[..@depths[band]] }
+pub inline fn Grid.layers_of(self, band: Band) -> [Layer] { @layers.first_items(@depths[band]) }
 
 // Sets the pixels `from..to` of a row.
 pub simd fn Grid.fill_span(edit self, y: Coordinate, from: Edge, to: Edge) {

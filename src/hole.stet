@@ -65,7 +65,7 @@ type Gap = i16 where 0 <= it <= rim_radius + 1
 // Returns the first row, down to `lowest`, where a hole in column `x` would have a full rim.
 simd fn highest_rim(silhouette: Grid, x: Coordinate, lowest: Int) -> Coordinate? {
   require lowest + rim_radius < side
-  tested claim if result is some(y) { y <= lowest and has_rim(silhouette, x, y) }
+  claim if result is some(y) { y <= lowest and has_rim(silhouette, x, y) }
 
   if lowest < rim_radius { return none }
 
@@ -73,8 +73,12 @@ simd fn highest_rim(silhouette: Grid, x: Coordinate, lowest: Int) -> Coordinate?
   var gaps: [Gap; side + band_rows] = [0; side + band_rows]
   var shadows: [Gap; side + band_rows] = [0; side + band_rows]
   for band in 0..=(lowest + rim_radius) / band_rows {
+    invariant every row in 0..side + band_rows { is_solid(silhouette, x, row, gaps[row]) }
+
     found = nearest_gaps(silhouette, x, band)
     for k in 0..band_rows {
+      invariant every row in 0..side + band_rows { is_solid(silhouette, x, row, gaps[row]) }
+
       gaps[band * band_rows + k] = found[k]
       shadows[band * band_rows + k] = shadow_of(found[k])
     }
@@ -84,9 +88,14 @@ simd fn highest_rim(silhouette: Grid, x: Coordinate, lowest: Int) -> Coordinate?
   while y <= lowest {
     var jump: i16 = 0
     for k in 0..window {
+      invariant jump >= 0
+      invariant if jump == 0 {
+        every row in y - rim_radius..y - rim_radius + k { is_beyond_rim(gaps[row], i16(row - y)) }
+      }
+
       (row, down) = (y - rim_radius + k, i16(k - rim_radius))
-      is_in_the_way = gaps[row] * gaps[row] <= room_across[k]
-      jump = max(jump, if is_in_the_way { max(down + shadows[row] + 1, 1) } else { 0 })
+      clears_row = max(down + shadows[row] + 1, 1)
+      jump = max(jump, if is_beyond_rim(gaps[row], down) { 0 } else { clears_row })
     }
 
     if jump == 0 { return y }
@@ -96,16 +105,20 @@ simd fn highest_rim(silhouette: Grid, x: Coordinate, lowest: Int) -> Coordinate?
   none
 }
 
-// For each row of the window, the square of how far the rim reaches across it.
-const room_across: [i16; window] = rim_rooms()
+// There's cardboard along the row wherever it's less than `gap` from column `x`.
+spec fn is_solid(silhouette: Grid, x: Int, row: Int, gap: Int) -> Bool {
+  every column in x - gap + 1..x + gap { silhouette.has(column, row) }
+}
 
-fn rim_rooms() -> [i16; window] {
-  var rooms = [i16(0); window]
-  for k in 0..window {
-    rooms[k] = i16(rim_radius * rim_radius - (k - rim_radius) * (k - rim_radius))
+inline fn is_beyond_rim(across: Gap, down: i16) -> Bool {
+  require -rim_radius <= down < window - rim_radius
+  claim if result {
+    every dx in -rim_radius..=rim_radius {
+      if is_in_rim(dx, down) { -across < dx < across }
+    }
   }
 
-  rooms
+  across * across > rim_radius * rim_radius - down * down
 }
 
 inline fn shadow_of(gap: Gap) -> Gap {
@@ -114,10 +127,16 @@ inline fn shadow_of(gap: Gap) -> Gap {
 }
 
 inline fn nearest_gaps(silhouette: Grid, x: Coordinate, band: grid.Band) -> [Gap; band_rows] {
+  claim every k in 0..band_rows { is_solid(silhouette, x, band * band_rows + k, result[k]) }
+
   top = band * band_rows
   var gaps: [Gap; band_rows] = [0; band_rows]
   for layer in silhouette.layers_of(band) {
+    invariant every k in 0..band_rows { is_solid(silhouette, x, top + k, gaps[k]) }
+
     for k in 0..band_rows {
+      invariant every j in 0..band_rows { is_solid(silhouette, x, top + j, gaps[j]) }
+
       // This isn't above 0 unless the run has the column.
       gap = min(i16(x) + 1 - layer.lefts[top + k], layer.rights[top + k] - i16(x))
       gaps[k] = max(gaps[k], min(gap, rim_radius + 1))
