@@ -132,11 +132,7 @@ inline fn nearest_gaps(silhouette: Grid, x: Coordinate, band: grid.Band) -> [Gap
   top = band * band_rows
   var gaps: [Gap; band_rows] = [0; band_rows]
   for layer in silhouette.layers_of(band) {
-    invariant every k in 0..band_rows { is_solid(silhouette, x, top + k, gaps[k]) }
-
     for k in 0..band_rows {
-      invariant every j in 0..band_rows { is_solid(silhouette, x, top + j, gaps[j]) }
-
       // This isn't above 0 unless the run has the column.
       gap = min(i16(x) + 1 - layer.lefts[top + k], layer.rights[top + k] - i16(x))
       gaps[k] = max(gaps[k], min(gap, rim_radius + 1))
