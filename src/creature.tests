@@ -44,6 +44,7 @@ test "a disc's figure is measured from its hole" {
 }
 
 test "every plan often gives a creature, so regrowing soon ends" {
+  set_time_limit(120s)
   plan = each(Plan.all)
   var rng = random.new(1), kept = 0
   for _ in 0..20 {

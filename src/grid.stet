@@ -1,8 +1,6 @@
 // The square of pixels that a creature is drawn on. A pixel that's set is cardboard. x counts from
 // the left, and y from the top.
 
-import hint
-
 pub const side = 2048
 
 // A pixel is an eighth of a printer's point, so the grid is about 90 mm square.
@@ -137,7 +135,6 @@ pub inline fn Grid.fill_band(edit self, band: Band, from: BandEdges, to: BandEdg
 }
 
 fn Grid.add_layer(edit self) {
-  hint.no_inline()
   @layers.push(Layer { lefts: [no_run; side + band_rows], rights: [no_run; side + band_rows] })
 }
 
