@@ -6,6 +6,8 @@
   knot until its stick is level.
 - How much cardboard holds a thread? The spec gives no number. Here it's 4 mm all around a hole that
   is 2 mm across.
+- Do the vector sums have to read a bitmap? The spec asks for vector instructions, many pixels at a
+  time. Here the grid is kept as runs of pixels, and each lane of a vector adds a whole run.
 
 ## Rules that must always hold
 1. A creature's area and balance moments are exactly those that a pixel-by-pixel loop gives.
@@ -19,6 +21,7 @@
 7. Nothing bumps into anything else as the mobile turns.
 
 ## Other rules
+- A mobile's number always grows the same PDF, given the same count and paper.
 - A mobile has 1 to 100,000 creatures. Many more wouldn't fit in a PDF, which ends at 10 GB.
 - An existing FILE is replaced, and is left as it was if the run fails.
 - A wrong option exits with 2, and a file that can't be saved with 1.

@@ -15,15 +15,18 @@ You also need thread, glue, a needle, a ruler and five 30 cm skewers.
 | In src/ | Job |
 |-|-|
 | anatomy, parts | Put random fins, legs, tails and heads on one of seven kinds of body. |
-| sketch, grid | Draw that on a grid of 2,048 by 2,048 pixels, one bit each. |
-| outline | Trace one cut around it. |
-| moments | Sum its area and balance moments, 256 pixels to an AVX2 instruction. |
+| sketch, shapes | Fit that to the grid, and say which pixels its strokes cover. |
+| route, brush | Draw those pixels quickly, by following only the lines and arcs that can show. |
+| grid | Keep the 2,048 by 2,048 pixels as runs along each row. |
+| cut, outline | Trace one cut around them. |
+| moments | Sum the area and balance moments, with a run of pixels in each lane of a vector. |
 | hole, creature | Find a spot for the hole, or grow the creature again. |
 | mobile | Space the creatures out on sticks, and balance each stick. |
-| guide, templates, pdf | Draw the pages. |
+| guide, templates, pdf, numerals | Draw the pages, and stream them to the file. |
 
-On a four-core Xeon, summing one grid takes 39 µs with AVX2 and 29 µs with AVX-512, against 4,500 µs
-for the plain loop. A whole mobile of twelve takes about 30 ms and 9 MB.
+On a shared Xeon, a mobile of twelve takes 3.5 to 6 ms and 1.1 MB. About 60% of that time goes to
+starting a program and to writing and syncing 850 KB. It uses one core, since starting threads takes
+longer than they save. The largest mobile, of 100,000 creatures, takes 16 s and 1.3 GB.
 
 ## What's proved, and what isn't
 
@@ -40,6 +43,9 @@ Only tested:
 - The vector sums equal those of a plain pixel-by-pixel loop, and punching takes the right amount
   from them.
 - What's inside the cut is one connected piece.
+- The fast drawing, cut and search for a hole give the same pixels, corners and spot as the plain
+  methods in src/plain.tests.
+- A mobile's number still grows the same PDF, byte for byte. test/same_mobiles.py tries 515 of them.
 - Regrowing soon finds a creature that can be hung.
 - Every creature is hung once, has room to turn, and needs no stick over 30 cm.
 - The PDF shows what was worked out. test/printed.py measures the printed outlines on its own, and

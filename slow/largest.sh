@@ -1,5 +1,5 @@
 #!/bin/sh
-# Grows the largest mobile with the built program, $PROGRAM. It takes a few minutes, 4 GB of memory
+# Grows the largest mobile with the built program, $PROGRAM. It takes about 20 s, 1.5 GB of memory
 # and 8 GB of disk.
 set -eu
 
