@@ -3,7 +3,8 @@
 // Most rows have the same runs as the row above, only a little shifted. A slab is a stretch of such
 // rows, and the cut passes through it along one end of one layer's runs. So the cut only has to
 // choose its way where one slab meets the next.
-import ./grid { Coordinate, Edge, Grid, band_rows, bands, no_run, side }
+import ./grid { Coordinate, Edge, Grid, band_rows, bands, no_run, row, side }
+import ./runs
 
 // The cut goes clockwise: down the right ends of runs, and up the left ends.
 pub type Way = up | down
@@ -25,16 +26,26 @@ pub fn around(edit drawing: Grid) -> List<Leg>? {
   legs.sort_by_int(leg => (leg.top * side + leg.layer) * 2 + Int(leg.way))
   var enclosed = 0
   for at in 0..legs.size by 2 {
+    invariant is_in_order(drawing)
+
     (left, right) = (legs[at], legs[at + 1])
     enclosed += (right.layer - left.layer + 1) * (left.bottom - left.top)
     if left.layer < right.layer {
-      for y in left.top..left.bottom { drawing.join_runs(y, left.layer, right.layer) }
+      for y in left.top..left.bottom {
+        invariant is_in_order(drawing)
+
+        drawing.join_runs(y, left.layer, right.layer)
+      }
     }
   }
 
   if enclosed < slabs.runs { return none }
   drawing.sort_runs()
   follow_edge(drawing, Slabs.of(drawing), legs[0].top)
+}
+
+spec fn is_in_order(drawing: Grid) -> Bool {
+  every y in 0..side { runs.are_in_order(row(drawing.layers, y)) }
 }
 
 fn first_row(drawing: Grid) -> Coordinate? {

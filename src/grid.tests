@@ -43,3 +43,11 @@ test "a row can have a run at every other pixel" {
   for x in 0..side by 2 { pixels.fill_span(0, x, x + 1) }
   for x in 0..side { expect pixels.has(x, 0) == (x % 2 == 0) }
 }
+
+test "joining runs fills the gaps between them, and leaves the others in their layers" {
+  var pixels = Grid.new()
+  for x in 0..50 by 10 { pixels.fill_span(7, x, x + 3) }
+  pixels.sort_runs()
+  pixels.join_runs(7, 1, 3)
+  expect runs_in(pixels, 7) == [(0, 3), (10, 33), (side, side), (side, side), (40, 43)]
+}

@@ -7,8 +7,6 @@ pub data Moments { area: Int, x: Int, y: Int }
 
 // This says what the sums are. Only the claim on `measure` and the tests use it.
 fn measure_plainly(silhouette: Grid) -> Moments {
-  if not silhouette.is_sound() { panic("a grid's methods keep it sound") }
-
   var sums = Moments { area: 0, x: 0, y: 0 }
   for y in 0..side {
     for x in 0..side {

@@ -1,5 +1,5 @@
 // The program's plain methods, from before it was tuned. Tests compare the fast code with these.
-import ./grid { Coordinate, Edge, Grid, Pixel, side }
+import ./grid { Coordinate, Edge, Grid, Layer, Pixel, band_rows, no_run, side }
 import ./hole { rim_radius }
 import ./sketch { Disc, Point, Sketch }
 
@@ -68,11 +68,35 @@ inline fn Bitmap.change_span(
   @bytes[last] = change(@bytes[last], last_mask)
 }
 
+// Tests the grid's layout, without the words that its claim uses.
+fn is_sound(pixels: Grid) -> Bool {
+  pixels.depths.all(depth => depth <= pixels.layers.size) and every y in 0..side + band_rows {
+    has_sound_runs(pixels.layers, if y < side { pixels.depths[y / band_rows] } else { 0 }, y)
+  }
+}
+
+fn has_sound_runs(layers: [Layer], depth: Size, y: Size) -> Bool {
+  require y < side + band_rows
+
+  for at, layer in layers {
+    (left, right) = (layer.lefts[y], layer.rights[y])
+    if left == no_run and right == no_run { continue }
+    if at >= depth or left >= right { return false }
+    for other in layers[..at] {
+      if other.lefts[y] != no_run and other.lefts[y] <= right and left <= other.rights[y] {
+        return false
+      }
+    }
+  }
+
+  true
+}
+
 pub fn Bitmap.of(pixels: Grid) -> Bitmap {
-  expect pixels.is_sound()
+  expect is_sound(pixels)
   var bitmap = Bitmap.new()
   for y in 0..side {
-    for layer in pixels.layers_of(y / grid.band_rows) {
+    for layer in pixels.layers_of(y / band_rows) {
       bitmap.fill_span(y, layer.lefts[y], layer.rights[y])
     }
   }
