@@ -57,6 +57,11 @@ pub spec fn row(layers: [Layer], y: Int) -> [Run] {
   layers.map(layer => Run { left: layer.lefts[y], right: layer.rights[y] })
 }
 
+// A pixel is cardboard if any layer's run has it.
+pub spec fn Grid.is_cardboard(self, x: Int, y: Int) -> Bool {
+  0 <= x < side and 0 <= y < side and runs.cover(row(@layers, y), x)
+}
+
 pub fn Grid.new() -> Grid {
   var layers = List<Layer>()
   layers.reserve(10)  // Few creatures need more, so the layers are seldom moved.
@@ -88,7 +93,7 @@ pub simd fn Grid.clear(edit self) {
 
 // Returns whether this pixel is cardboard. There's none outside the grid.
 pub fn Grid.has(self, x: Int, y: Int) -> Bool {
-  claim result == (0 <= x < side and 0 <= y < side and runs.cover(row(@layers, y), x))
+  claim result == @is_cardboard(x, y)
 
   0 <= y < side and @layers_of(y / band_rows).any(layer => layer.lefts[y] <= x < layer.rights[y])
 }
