@@ -6,7 +6,6 @@ import ./brush { Brush }
 import ./cut
 import ./grid { Grid }
 import ./hole { Hole }
-import ./moments
 import ./outline { Outline }
 import ./sketch { Marking, Sketch }
 
@@ -75,7 +74,7 @@ fn from_sketch(name: Str, fitted: Sketch, edit easel: Easel) -> Creature? {
   easel.pixels.clear()
   easel.brush.draw(fitted, edit easel.pixels)
   path = try cut.around(edit easel.pixels)
-  found = try hole.find(easel.pixels, moments.measure(easel.pixels))
+  found = try hole.find(easel.pixels)
   outline = Outline.of(path, easel.pixels)
   bounds = outline.bounds
   reach = try Reach.of(ceil_mm(max(found.center.x - bounds.left, bounds.right - found.center.x)))

@@ -1,6 +1,9 @@
 // Finds where to punch a silhouette so that it hangs upright. All distances are in pixels.
+part proofs/hole
+
 import ./grid { Coordinate, Grid, Pixel, band_rows, side }
-import ./moments { Moments }
+import ./moments { Moments, Sum, term, total }
+import ./runs { Run }
 
 pub const radius = 23  // 1 mm
 
@@ -17,17 +20,41 @@ const hole_area = 1653
 // `punched` has the sums for the cardboard that's left once the hole is made.
 pub data Hole { center: Pixel, punched: Moments }
 
-// Returns the highest good spot, which is the steadiest, or none if there isn't one.
-pub fn find(silhouette: Grid, sums: Moments) -> Hole? {
-  // There's a full rim of cardboard around the hole.
-  claim if result is some(hole) { has_rim(silhouette, hole.center.x, hole.center.y) }
+// A thread through this hole holds the silhouette, and it hangs upright.
+pub spec fn Hole.suits(self, silhouette: Grid) -> Bool {
+  Hole { center, punched } = self
 
-  // What's left balances within a pixel of the hole's column, and well below the hole.
-  claim if result is some(Hole { center, punched }) {
-    punched.area > 0
-      and -punched.area <= punched.x - center.x * punched.area <= punched.area
-      and punched.y >= (center.y + min_rise) * punched.area
-  }
+  // The hole has a full rim, its sums are those of the cardboard that's left, and that balances
+  // within a pixel of the hole's column, and well below the hole.
+  has_rim(silhouette, center.x, center.y)
+    and punched.area == total_left(silhouette, center, :area)
+    and punched.x == total_left(silhouette, center, :x)
+    and punched.y == total_left(silhouette, center, :y)
+    and punched.area > 0
+    and -punched.area <= punched.x - center.x * punched.area <= punched.area
+    and punched.y >= (center.y + min_rise) * punched.area
+}
+
+spec fn is_in_hole(dx: Int, dy: Int) -> Bool { dx * dx + dy * dy <= radius * radius }
+
+// A sum over the pixels that are left once a hole is punched at `center`.
+spec fn total_left(silhouette: Grid, center: Pixel, sum: Sum) -> Int {
+  range_list(0, side).sum(y => row_total_left(silhouette, center, sum, y))
+}
+
+spec fn row_total_left(silhouette: Grid, center: Pixel, sum: Sum, y: Int) -> Int {
+  range_list(0, side).sum(x => {
+    is_left = silhouette.is_cardboard(x, y) and not is_in_hole(x - center.x, y - center.y)
+    if is_left { term(sum, x, y) } else { 0 }
+  })
+}
+
+// Returns the highest good spot, which is the steadiest, or none if there isn't one.
+pub fn find(silhouette: Grid) -> Hole? {
+  claim if result is some(hole) { hole.suits(silhouette) }
+  claim if result is some(hole) { hole.punched.area == total(silhouette, :area) - hole_area }
+
+  sums = moments.measure(silhouette)
 
   // Rounding to a column is off by half a pixel at most. Punching moves the balance point straight
   // away from the hole, but it can't double that error while half of the cardboard is left.
@@ -41,7 +68,14 @@ pub fn find(silhouette: Grid, sums: Moments) -> Hole? {
     y: sums.y - y * hole_area,
   }
 
-  Hole { center: Pixel { x, y }, punched }
+  center = Pixel { x, y }
+  proof {
+    punching_takes_hole(silhouette, center, :area)
+    punching_takes_hole(silhouette, center, :x)
+    punching_takes_hole(silhouette, center, :y)
+  }
+
+  Hole { center, punched }
 }
 
 spec fn is_in_rim(dx: Int, dy: Int) -> Bool { dx * dx + dy * dy <= rim_radius * rim_radius }
@@ -49,9 +83,7 @@ spec fn is_in_rim(dx: Int, dy: Int) -> Bool { dx * dx + dy * dy <= rim_radius * 
 spec fn has_rim(silhouette: Grid, x: Int, y: Int) -> Bool {
   every row in y - rim_radius..=y + rim_radius {
     every column in x - rim_radius..=x + rim_radius {
-      if is_in_rim(column - x, row - y) {
-        0 <= column < side and 0 <= row < side and silhouette.has(column, row)
-      }
+      if is_in_rim(column - x, row - y) { silhouette.is_cardboard(column, row) }
     }
   }
 }
@@ -107,7 +139,7 @@ simd fn highest_rim(silhouette: Grid, x: Coordinate, lowest: Int) -> Coordinate?
 
 // There's cardboard along the row wherever it's less than `gap` from column `x`.
 spec fn is_solid(silhouette: Grid, x: Int, row: Int, gap: Int) -> Bool {
-  every column in x - gap + 1..x + gap { silhouette.has(column, row) }
+  every column in x - gap + 1..x + gap { silhouette.is_cardboard(column, row) }
 }
 
 inline fn is_beyond_rim(across: Gap, down: i16) -> Bool {

@@ -9,7 +9,7 @@ fn boxes(parts: [(Int, Int, Int, Int)]) -> Grid {
 }
 
 fn center_in(silhouette: Grid) -> Pixel? {
-  hole = try find(silhouette, moments.measure(silhouette))
+  hole = try find(silhouette)
   expect_good_hole(Bitmap.of(silhouette), hole)
   hole.center
 }
