@@ -28,7 +28,8 @@
 - A creature is at most 88 by 74 mm, and is drawn with strokes at least 3 mm wide.
 - A gap that a creature's limbs enclose stays cardboard, so there's never an inside cut.
 - A creature is also regrown if it sticks out more than 60 mm to one side of its hole.
-- The hole is at the highest spot that qualifies.
+- The hole is in the column of pixels that's nearest the balance point, at the highest spot there
+  that has a full rim and is 8 mm or more above that point. No other column is tried.
 - The kinds of body take turns, so any seven creatures in a row are all different kinds.
 - Each stick carries two or three creatures and the thread to the next stick. A lone creature gets
   one short stick.

@@ -49,10 +49,31 @@ spec fn row_total_left(silhouette: Grid, center: Pixel, sum: Sum, y: Int) -> Int
   })
 }
 
+// A good spot has a full rim, is in the column that's nearest to where the unpunched silhouette
+// balances, and is at least `min_rise` above that point.
+pub spec fn is_good_spot(silhouette: Grid, x: Int, y: Int) -> Bool {
+  area = total(silhouette, :area)
+  has_rim(silhouette, x, y)
+    and -area <= 2 * (total(silhouette, :x) - x * area) < area
+    and total(silhouette, :y) >= (y + min_rise) * area
+}
+
 // Returns the highest good spot, which is the steadiest, or none if there isn't one.
 pub fn find(silhouette: Grid) -> Hole? {
   claim if result is some(hole) { hole.suits(silhouette) }
   claim if result is some(hole) { hole.punched.area == total(silhouette, :area) - hole_area }
+  claim if result is some(hole) { is_good_spot(silhouette, hole.center.x, hole.center.y) }
+
+  // No good spot is passed over.
+  claim every spot: Pixel {
+    if is_good_spot(silhouette, spot.x, spot.y) { result is some(hole) and hole.center.y <= spot.y }
+  }
+
+  prove every spot: Pixel {
+    if has_rim(silhouette, spot.x, spot.y) { total(silhouette, :area) >= 2 * hole_area }
+  } by {
+    rim_has_area(silhouette, spot)
+  }
 
   sums = moments.measure(silhouette)
 
@@ -61,6 +82,10 @@ pub fn find(silhouette: Grid) -> Hole? {
   if sums.area < 2 * hole_area { return none }
   x: Coordinate = (2 * sums.x + sums.area).floor_div(2 * sums.area)
   balance_row: Coordinate = sums.y.floor_div(sums.area)
+  prove every spot: Pixel {
+    if is_good_spot(silhouette, spot.x, spot.y) { spot.x == x and spot.y <= balance_row - min_rise }
+  }
+
   y = try highest_rim(silhouette, x, balance_row - min_rise)
   punched = Moments {
     area: sums.area - hole_area,
@@ -98,18 +123,27 @@ type Gap = i16 where 0 <= it <= rim_radius + 1
 simd fn highest_rim(silhouette: Grid, x: Coordinate, lowest: Int) -> Coordinate? {
   require lowest + rim_radius < side
   claim if result is some(y) { y <= lowest and has_rim(silhouette, x, y) }
+  claim every y in 0..lowest + 1 {
+    if has_rim(silhouette, x, y) { result is some(found) and found <= y }
+  }
+
+  prove every y in 0..rim_radius { not has_rim(silhouette, x, y) } by {
+    prove not silhouette.is_cardboard(x, y - rim_radius)
+  }
 
   if lowest < rim_radius { return none }
 
   // A row's gap spoils the rim of any hole that's within its `shadow` of rows.
   var gaps: [Gap; side + band_rows] = [0; side + band_rows]
   var shadows: [Gap; side + band_rows] = [0; side + band_rows]
-  for band in 0..=(lowest + rim_radius) / band_rows {
-    invariant every row in 0..side + band_rows { is_solid(silhouette, x, row, gaps[row]) }
+  for band in 0..(lowest + rim_radius) / band_rows + 1 {
+    invariant every row in 0..band * band_rows { is_gap(silhouette, x, row, gaps[row]) }
+    invariant every row in 0..band * band_rows { is_shadow(gaps[row], shadows[row]) }
 
     found = nearest_gaps(silhouette, x, band)
     for k in 0..band_rows {
-      invariant every row in 0..side + band_rows { is_solid(silhouette, x, row, gaps[row]) }
+      invariant every row in 0..band * band_rows + k { is_gap(silhouette, x, row, gaps[row]) }
+      invariant every row in 0..band * band_rows + k { is_shadow(gaps[row], shadows[row]) }
 
       gaps[band * band_rows + k] = found[k]
       shadows[band * band_rows + k] = shadow_of(found[k])
@@ -118,15 +152,24 @@ simd fn highest_rim(silhouette: Grid, x: Coordinate, lowest: Int) -> Coordinate?
 
   var y: Int = rim_radius
   while y <= lowest {
+    invariant every passed in 0..y { not has_rim(silhouette, x, passed) }
+
     var jump: i16 = 0
     for k in 0..window {
       invariant jump >= 0
+      invariant every passed in y..y + jump { not has_rim(silhouette, x, passed) }
       invariant if jump == 0 {
         every row in y - rim_radius..y - rim_radius + k { is_beyond_rim(gaps[row], i16(row - y)) }
       }
 
       (row, down) = (y - rim_radius + k, i16(k - rim_radius))
       clears_row = max(down + shadows[row] + 1, 1)
+      prove if not is_beyond_rim(gaps[row], down) {
+        every passed in y..y + clears_row { not has_rim(silhouette, x, passed) }
+      } by {
+        gap_spoils_rims(silhouette, x, y, row, gaps[row], shadows[row])
+      }
+
       jump = max(jump, if is_beyond_rim(gaps[row], down) { 0 } else { clears_row })
     }
 
@@ -142,8 +185,19 @@ spec fn is_solid(silhouette: Grid, x: Int, row: Int, gap: Int) -> Bool {
   every column in x - gap + 1..x + gap { silhouette.is_cardboard(column, row) }
 }
 
+// The cardboard also ends there, unless that's too far to matter.
+spec fn is_gap(silhouette: Grid, x: Int, row: Int, gap: Int) -> Bool {
+  is_solid(silhouette, x, row, gap)
+    and (gap > rim_radius
+      or not silhouette.is_cardboard(x - gap, row)
+      or not silhouette.is_cardboard(x + gap, row))
+}
+
+spec fn is_shadow(gap: Int, shadow: Int) -> Bool { gap > rim_radius or is_in_rim(gap, shadow) }
+
 inline fn is_beyond_rim(across: Gap, down: i16) -> Bool {
   require -rim_radius <= down < window - rim_radius
+  claim result == not is_in_rim(across, down)
   claim if result {
     every dx in -rim_radius..=rim_radius {
       if is_in_rim(dx, down) { -across < dx < across }
@@ -154,21 +208,31 @@ inline fn is_beyond_rim(across: Gap, down: i16) -> Bool {
 }
 
 inline fn shadow_of(gap: Gap) -> Gap {
+  claim is_shadow(gap, result)
+
   room = F32(max(i32(rim_radius * rim_radius) - i32(gap) * i32(gap), 0))
   i16(room.sqrt().to_int(0, rim_radius) else panic("a rim is no taller than its radius"))
 }
 
 inline fn nearest_gaps(silhouette: Grid, x: Coordinate, band: grid.Band) -> [Gap; band_rows] {
-  claim every k in 0..band_rows { is_solid(silhouette, x, band * band_rows + k, result[k]) }
+  claim every k in 0..band_rows { is_gap(silhouette, x, band * band_rows + k, result[k]) }
 
   top = band * band_rows
   var gaps: [Gap; band_rows] = [0; band_rows]
-  for layer in silhouette.layers_of(band) {
+  for at, layer in silhouette.layers_of(band) {
+    invariant every k in 0..band_rows {
+      gaps[k] == widest_gap(grid.row(silhouette.layers, top + k), x, at)
+    }
+
     for k in 0..band_rows {
       // This isn't above 0 unless the run has the column.
       gap = min(i16(x) + 1 - layer.lefts[top + k], layer.rights[top + k] - i16(x))
       gaps[k] = max(gaps[k], min(gap, rim_radius + 1))
     }
+  }
+
+  prove every k in 0..band_rows { is_gap(silhouette, x, top + k, gaps[k]) } by {
+    widest_is_gap(silhouette, x, top + k)
   }
 
   gaps

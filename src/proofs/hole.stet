@@ -1,4 +1,5 @@
-// Why punching takes `hole_area` pixels from the sums, which balance at the hole's center.
+// Why punching takes `hole_area` pixels from the sums, which balance at the hole's center, and why
+// the search passes over no good spot.
 part of hole
 
 // How many pixels the hole has on each side of its middle column, `dy` rows from its center.
@@ -118,4 +119,76 @@ proof fn punching_takes_hole(silhouette: Grid, center: Pixel, sum: Sum) {
 
   punching_takes_rows(silhouette, center, sum, side)
   hole_adds_up(side - center.y)
+}
+
+// A rim has a square of 60 by 60 pixels in it.
+proof fn rim_has_area(silhouette: Grid, center: Pixel) {
+  require has_rim(silhouette, center.x, center.y)
+  claim total(silhouette, :area) >= 3600
+
+  prove silhouette.is_cardboard(center.x - 30, center.y - 30),
+    silhouette.is_cardboard(center.x + 30, center.y + 30)
+
+  (across, down) = (
+    Run { left: center.x - 30, right: center.x + 30 },
+    Run { left: center.y - 30, right: center.y + 30 },
+  )
+  moments.run_adds_up(down, :area, 0, side)
+  prove every y in 0..side {
+    moments.row_total(silhouette, :area, y) >= if down.has(y) { 60 } else { 0 }
+  } by {
+    if down.has(y) {
+      prove every x in 0..side {
+        if across.has(x) {
+          is_in_rim(x - center.x, y - center.y) and silhouette.is_cardboard(x, y)
+        }
+      }
+
+      prove moments.row_total(silhouette, :area, y) >= moments.run_total(across, :area, y, side)
+      moments.run_adds_up(across, :area, y, side)
+    }
+  }
+
+  prove every end in 0..=side {
+    range_list(0, end).sum(y => moments.row_total(silhouette, :area, y))
+      >= 60 * moments.run_total(down, :area, 0, end)
+  }
+}
+
+proof fn gap_spoils_rims(silhouette: Grid, x: Int, y: Int, row: Int, gap: Int, shadow: Int) {
+  require gap >= 0, shadow >= 0, is_in_rim(gap, row - y)
+  require is_gap(silhouette, x, row, gap), is_shadow(gap, shadow)
+  claim every passed in y..max(row + shadow, y) + 1 { not has_rim(silhouette, x, passed) } by {
+    down = row - passed
+    prove down * down <= shadow * shadow or down * down <= (row - y) * (row - y)
+    prove is_in_rim(gap, down), is_in_rim(-gap, down), gap <= rim_radius, down.abs() <= rim_radius
+    prove if has_rim(silhouette, x, passed) {
+      silhouette.is_cardboard(x - gap, row) and silhouette.is_cardboard(x + gap, row)
+    }
+  }
+}
+
+spec fn gap_in(run: Run, x: Int) -> Int {
+  min(min(x + 1 - run.left, run.right - x), rim_radius + 1)
+}
+
+// The most that any of a row's first `count` runs reaches on both sides of column `x`.
+spec fn widest_gap(all: [Run], x: Int, count: Int) -> Int {
+  require count <= all.size
+  claim result >= 0, every i in 0..count { gap_in(all[i], x) <= result }
+  claim result == 0 or any i in 0..count { gap_in(all[i], x) == result }
+
+  if count <= 0 {
+    0
+  } else {
+    max(widest_gap(all, x, count - 1), gap_in(all[count - 1], x))
+  }
+}
+
+// This is where it matters that runs don't touch.
+proof fn widest_is_gap(silhouette: Grid, x: Int, y: Int) {
+  require 0 <= x < side, 0 <= y < side
+
+  spec all = grid.row(silhouette.layers, y)
+  claim is_gap(silhouette, x, y, widest_gap(all, x, silhouette.depths[y / band_rows]))
 }
