@@ -3,8 +3,10 @@
 // Most rows have the same runs as the row above, only a little shifted. A slab is a stretch of such
 // rows, and the cut passes through it along one end of one layer's runs. So the cut only has to
 // choose its way where one slab meets the next.
-import ./grid { Coordinate, Edge, Grid, band_rows, bands, no_run, row, side }
-import ./runs
+part proofs/cut
+
+import ./grid { Coordinate, Edge, Grid, Pixel, band_rows, bands, no_run, row, side }
+import ./runs { Run, empty }
 
 // The cut goes clockwise: down the right ends of runs, and up the left ends.
 pub type Way = up | down
@@ -17,31 +19,62 @@ pub data Leg { top: Coordinate, bottom: Edge, layer: Size, way: Way }
 // the drawing is empty, or if the cut would leave some of it behind. Pixels that only meet at a
 // corner don't hold together.
 pub fn around(edit drawing: Grid) -> List<Leg>? {
-  drawing.sort_runs()
-  slabs = Slabs.of(drawing)
-  var legs = follow_edge(drawing, slabs, try first_row(drawing))
-  if legs.sum(leg => leg.bottom - leg.top) == 2 * slabs.runs { return legs }
+  claim if result is not none { drawing.is_one_piece() }
+  claim has_all_of(drawing, old drawing)  // Nothing that was drawn is lost.
+
+  walk = try walk_around(edit drawing)
+  if walk.is_whole() { return take walk.legs }
 
   // Across each slab, the legs come in pairs that enclose some of its runs.
+  var legs = take walk.legs
   legs.sort_by_int(leg => (leg.top * side + leg.layer) * 2 + Int(leg.way))
   var enclosed = 0
   for at in 0..legs.size by 2 {
-    invariant is_in_order(drawing)
+    invariant is_in_order(drawing), has_all_of(drawing, old drawing)
 
     (left, right) = (legs[at], legs[at + 1])
     enclosed += (right.layer - left.layer + 1) * (left.bottom - left.top)
     if left.layer < right.layer {
       for y in left.top..left.bottom {
-        invariant is_in_order(drawing)
+        invariant is_in_order(drawing), has_all_of(drawing, old drawing)
 
         drawing.join_runs(y, left.layer, right.layer)
       }
     }
   }
 
-  if enclosed < slabs.runs { return none }
+  if enclosed < walk.runs { return none }
+  filled = try walk_around(edit drawing)
+  if not filled.is_whole() { panic("what a cut encloses is one piece, with no gaps") }
+  take filled.legs
+}
+
+spec fn has_all_of(now: Grid, before: Grid) -> Bool {
+  every y in 0..side {
+    every x in 0..side {
+      if before.is_cardboard(x, y) { now.is_cardboard(x, y) }
+    }
+  }
+}
+
+// A walk around the piece that has the highest pixel. `runs` counts the whole grid's.
+data Walk { legs: List<Leg>, runs: Int }
+
+// Returns whether the walk is long enough to pass both ends of every run.
+fn Walk.is_whole(self) -> Bool { @legs.sum(leg => leg.bottom - leg.top) == 2 * @runs }
+
+fn walk_around(edit drawing: Grid) -> Walk? {
+  claim if result is some(walk) and walk.is_whole() returns true { drawing.is_one_piece() }
+  claim is_in_order(drawing), has_all_of(drawing, old drawing)
+
   drawing.sort_runs()
-  follow_edge(drawing, Slabs.of(drawing), legs[0].top)
+  slabs = Slabs.of(drawing)
+  legs = follow_edge(drawing, slabs, try first_row(drawing))
+  proof if legs.sum(leg => leg.bottom - leg.top) == 2 * slabs.runs {
+    whole_walk_joins_all(drawing, slabs, legs)
+  }
+
+  Walk { legs, runs: slabs.runs }
 }
 
 spec fn is_in_order(drawing: Grid) -> Bool {
@@ -49,6 +82,8 @@ spec fn is_in_order(drawing: Grid) -> Bool {
 }
 
 fn first_row(drawing: Grid) -> Coordinate? {
+  claim if result is some(y) { has_run(drawing, y, 0) and not has_run(drawing, y - 1, 0) }
+
   band = try drawing.depths.find_where(depth => depth > 0)
   top = band * band_rows
   top + try drawing.layers[0].lefts[top..].find_where(left => left != no_run)
@@ -58,53 +93,101 @@ fn first_row(drawing: Grid) -> Coordinate? {
 type Slabs { last_rows: [u32; bands], runs: Int }
 
 simd fn Slabs.of(sorted: Grid) -> Slabs {
-  var last_rows = [u32(0); bands], runs = 0
+  claim result.are_of(sorted), result.runs == runs_above(sorted, side)
+
+  var last_rows = [u32(0); bands], run_count = 0
   for band in 0..bands {
+    invariant run_count == runs_above(sorted, band * band_rows)
+    invariant every y in 0..band * band_rows {
+      has_bit32(last_rows[y / band_rows], y % band_rows)
+        or carries_on(sorted, y, sorted.layers.size)
+    }
+
     top = band * band_rows
     depth = max(sorted.depths[band], sorted.depths[min(band + 1, bands - 1)])
 
     // These are the right ends of the runs in the layer before, in each row and the one below it.
     var passed = [i16(0); band_rows], passed_below = [i16(0); band_rows], changes: u32 = 0
-    for layer in sorted.layers[..depth] {
-      var has_run: u32 = 0
+    for at, layer in sorted.layers[..depth] {
+      invariant run_count == runs_above(sorted, top) + runs_in_band(sorted, top, band_rows, at)
+      invariant every k in 0..band_rows { has_bit32(changes, k) or carries_on(sorted, top + k, at) }
+
+      var with_run: u32 = 0
       for k in 0..band_rows {
+        invariant Int(with_run) < 1 << k
+        invariant with_run.count_ones()
+          == runs_in_band(sorted, top, k, at + 1) - runs_in_band(sorted, top, k, at)
+        invariant every lane in 0..band_rows {
+          has_bit32(changes, lane)
+            or carries_on(sorted, top + lane, if lane < k { at + 1 } else { at })
+        }
+
         (left, right) = (layer.lefts[top + k], layer.rights[top + k])
         (left_below, right_below) = (layer.lefts[top + k + 1], layer.rights[top + k + 1])
         are_joined = max(left, left_below) < min(right, right_below)
         are_empty = min(left, left_below) == no_run
         are_alone = (passed[k] <= left_below) & (passed_below[k] <= left)
+        prove run_at(sorted, top + k, at) == Run { left, right }
+        prove run_at(sorted, top + k + 1, at) == Run { left: left_below, right: right_below }
+        prove if (are_joined or are_empty) and carries_on(sorted, top + k, at) {
+          carries_on(sorted, top + k, at + 1)
+        }
+
+        proof set_bit_if32(changes, k, not ((are_joined & are_alone) | are_empty))
         changes |= if (are_joined & are_alone) | are_empty { 0 } else { u32(1) << k }
-        has_run |= if left != no_run { u32(1) << k } else { 0 }
+        proof next_bit_counts(with_run, k)
+        with_run |= if left != no_run { u32(1) << k } else { 0 }
         (passed[k], passed_below[k]) = (right, right_below)
       }
 
-      runs += has_run.count_ones()
+      run_count += with_run.count_ones()
     }
 
+    proof band_is_counted(sorted, band, depth, band_rows)
     last_rows[band] = changes
   }
 
-  Slabs { last_rows, runs }
+  Slabs { last_rows, runs: run_count }
 }
 
 // Returns the bottom edge of the slab that has this row, which has to have a run.
 fn Slabs.bottom_of(self, y: Coordinate) -> Edge {
+  claim result > y, @is_last(result - 1), every other in y..result - 1 { not @is_last(other) }
+
   var band = y / band_rows, later = @last_rows[band] & (u32.max_value() <<% (y % band_rows))
+  proof masks_split(@last_rows[band], y % band_rows)
   while later == 0 {
+    invariant y / band_rows <= band < bands,
+      every other in y..band * band_rows { not @is_last(other) }
+    invariant every k in 0..band_rows {
+      has_bit32(later, k) == (band * band_rows + k >= y and has_bit32(@last_rows[band], k))
+    }
+
     band += 1
     later = @last_rows[band]
   }
 
+  proof lowest_bit(later)
   band * band_rows + later.trailing_zeros() + 1
 }
 
 fn Slabs.top_of(self, y: Coordinate) -> Coordinate {
+  claim result <= y, @is_last(result - 1), every other in result..y { not @is_last(other) }
+
   var band = y / band_rows, earlier = @last_rows[band] & ((u32(1) << (y % band_rows)) - 1)
+  proof masks_split(@last_rows[band], y % band_rows)
   while earlier == 0 and band > 0 {
+    invariant 0 <= band <= y / band_rows,
+      every other in (band + 1) * band_rows..y { not @is_last(other) }
+    invariant every k in 0..band_rows {
+      has_bit32(earlier, k) == (band * band_rows + k < y and has_bit32(@last_rows[band], k))
+    }
+
     band -= 1
     earlier = @last_rows[band]
   }
 
+  proof highest_bit(earlier)
   band * band_rows + earlier.bit_width()
 }
 
@@ -117,53 +200,98 @@ inline fn Slabs.going_up(self, bottom: Edge, layer: Size) -> Leg {
 }
 
 fn follow_edge(sorted: Grid, slabs: Slabs, top: Coordinate) -> List<Leg> {
+  proved require is_sorted(sorted), slabs.are_of(sorted)
+  proved require has_run(sorted, top, 0), not has_run(sorted, top - 1, 0)
+  claim is_walk(sorted, slabs, result), has_no_repeat(result)
+
   first = slabs.going_down(top, 0)
+  proof slab_is_joined(sorted, slabs, first, top)
   var legs = List<Leg>(), leg = first
   legs.reserve(256)
   loop {
-    legs.push(leg)
-    leg = match leg.way {
-      :down => after_going_down(sorted, slabs, leg)
-      :up => after_going_up(sorted, slabs, leg)
-    }
+    spec path = legs + [leg]
 
-    if leg == first { return legs }
+    invariant path[0] == first, every at in 1..path.size { path[at] != first }
+    invariant is_walk(sorted, slabs, path)
+    invariant every at in 0..legs.size { leg_after(sorted, slabs, legs[at]) == path[at + 1] }
+
+    legs.push(leg)
+    leg = leg_after(sorted, slabs, leg)
+    if leg == first {
+      prove is_cycle(legs)
+      prove every j in 0..legs.size {
+        every i in 0..j { legs[i] != legs[j] }
+      } by {
+        cycle_has_no_repeat(legs, i, j)
+      }
+
+      return legs
+    }
+  }
+}
+
+inline fn leg_after(sorted: Grid, slabs: Slabs, leg: Leg) -> Leg {
+  claim if can_walk(sorted, slabs, leg) { leads_on(sorted, slabs, leg, result) }
+
+  match leg.way {
+    :down => after_going_down(sorted, slabs, leg)
+    :up => after_going_up(sorted, slabs, leg)
   }
 }
 
 inline fn after_going_down(sorted: Grid, slabs: Slabs, leg: Leg) -> Leg {
+  claim if can_walk(sorted, slabs, leg) { leads_on(sorted, slabs, leg, result) }
+
   (y, below) = (leg.bottom - 1, leg.bottom)
   (left, right) = (sorted.layers[leg.layer].lefts[y], sorted.layers[leg.layer].rights[y])
 
   // Only the last run below that starts before this one's end can lead on.
   starting_before = sorted.layers.count(layer => layer.lefts[below] < right)
+  proof if is_sorted(sorted) { lefts_are_sorted(sorted, below, right, sorted.layers.size) }
   if starting_before == 0 or sorted.layers[starting_before - 1].rights[below] <= left {
     return Leg { ..leg, way: :up }
   }
 
   right_below = sorted.layers[starting_before - 1].rights[below]
   if sorted.layers.get(leg.layer + 1) is some(next) and next.lefts[y] < right_below {
-    return Leg { ..leg, layer: leg.layer + 1, way: :up }
+    back = Leg { ..leg, layer: leg.layer + 1, way: :up }
+    proof if can_walk(sorted, slabs, leg) {
+      turn_is_joined(sorted, slabs, leg, y, back, below, starting_before - 1)
+    }
+
+    return back
   }
 
-  slabs.going_down(below, starting_before - 1)
+  onward = slabs.going_down(below, starting_before - 1)
+  proof if can_walk(sorted, slabs, leg) { step_is_joined(sorted, slabs, leg, y, onward, below) }
+  onward
 }
 
 inline fn after_going_up(sorted: Grid, slabs: Slabs, leg: Leg) -> Leg {
+  claim if can_walk(sorted, slabs, leg) { leads_on(sorted, slabs, leg, result) }
+
   if leg.top == 0 { return Leg { ..leg, way: :down } }
   (y, above) = (leg.top, leg.top - 1)
   (left, right) = (sorted.layers[leg.layer].lefts[y], sorted.layers[leg.layer].rights[y])
 
   // Only the first run above that ends after this one's start can lead on.
   ending_before = sorted.layers.count(layer => layer.rights[above] <= left)
+  proof if is_sorted(sorted) { rights_are_sorted(sorted, above, left, sorted.layers.size) }
   if ending_before == sorted.layers.size or sorted.layers[ending_before].lefts[above] >= right {
     return Leg { ..leg, way: :down }
   }
 
   left_above = sorted.layers[ending_before].lefts[above]
   if leg.layer > 0 and sorted.layers[leg.layer - 1].rights[y] > left_above {
-    return Leg { ..leg, layer: leg.layer - 1, way: :down }
+    back = Leg { ..leg, layer: leg.layer - 1, way: :down }
+    proof if can_walk(sorted, slabs, leg) {
+      turn_is_joined(sorted, slabs, leg, y, back, above, ending_before)
+    }
+
+    return back
   }
 
-  slabs.going_up(y, ending_before)
+  onward = slabs.going_up(y, ending_before)
+  proof if can_walk(sorted, slabs, leg) { step_is_joined(sorted, slabs, leg, y, onward, above) }
+  onward
 }

@@ -62,6 +62,36 @@ pub spec fn Grid.is_cardboard(self, x: Int, y: Int) -> Bool {
   0 <= x < side and 0 <= y < side and runs.cover(row(@layers, y), x)
 }
 
+// There's some cardboard, and none of it would come away from the rest.
+pub spec fn Grid.is_one_piece(self) -> Bool {
+  opaque
+
+  (any pixel: Pixel { @is_cardboard(pixel.x, pixel.y) }) and every area: Set<(Int, Int)> {
+    if @comes_away(area) { @is_all(area, true) or @is_all(area, false) }
+  }
+}
+
+// No cardboard in this area shares a side with any that's outside it. A corner doesn't hold.
+pub spec fn Grid.comes_away(self, area: Set<(Int, Int)>) -> Bool {
+  every y in 0..side {
+    every x in 0..side {
+      if @is_cardboard(x, y) {
+        (not @is_cardboard(x + 1, y) or area.has((x + 1, y)) == area.has((x, y)))
+          and (not @is_cardboard(x, y + 1) or area.has((x, y + 1)) == area.has((x, y)))
+      }
+    }
+  }
+}
+
+// All of the cardboard is inside this area, or all is outside it.
+pub spec fn Grid.is_all(self, area: Set<(Int, Int)>, is_inside: Bool) -> Bool {
+  every y in 0..side {
+    every x in 0..side {
+      if @is_cardboard(x, y) { area.has((x, y)) == is_inside }
+    }
+  }
+}
+
 pub fn Grid.new() -> Grid {
   var layers = List<Layer>()
   layers.reserve(10)  // Few creatures need more, so the layers are seldom moved.
