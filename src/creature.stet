@@ -23,6 +23,18 @@ pub type Creature {
   pub readonly hole: Hole,
   pub readonly reach: Reach,
   pub readonly markings: List<Marking>,
+
+  // The pixels that the outline was traced around.
+  pub readonly silhouette: ProofOnly<Grid>,
+}
+  claim @silhouette.is_one_piece()
+  claim @hole.suits(@silhouette)
+  claim is_within(@hole.center.x - @outline.bounds.left, @reach)
+  claim is_within(@outline.bounds.right - @hole.center.x, @reach)
+
+// An inch is 25.4 mm.
+pub spec fn is_within(pixels: Int, mm: Int) -> Bool {
+  pixels * 254 <= mm * grid.pixels_per_inch * 10
 }
 
 // What a mobile needs to know of a creature. `weight` is its area in pixels once it's punched, and
@@ -32,6 +44,10 @@ pub type Weight = Int where 1 <= it <= grid.side * grid.side
 pub type Extent = Int where 0 <= it <= 91  // the grid's side
 
 pub fn Creature.figure(self) -> Figure {
+  claim result.weight == hole.total_left(@silhouette, @hole.center, :area), result.reach == @reach
+  claim is_within(@hole.center.y - @outline.bounds.top, result.above)
+  claim is_within(@outline.bounds.bottom - @hole.center.y, result.below)
+
   bounds = @outline.bounds
   Figure {
     weight: @hole.punched.area,
@@ -44,6 +60,8 @@ pub fn Creature.figure(self) -> Figure {
 // The same seed always gives the same creatures. The body plans take turns, so that even a small
 // mobile has a mix.
 pub fn grow_all(seed: u64, count: Size) -> List<Creature> {
+  claim result.size == count
+
   var plans = copy Plan.all, rng = random.new(seed)
   rng.shuffle(edit plans)
 
@@ -78,7 +96,14 @@ fn from_sketch(name: Str, fitted: Sketch, edit easel: Easel) -> Creature? {
   outline = Outline.of(path, easel.pixels)
   bounds = outline.bounds
   reach = try Reach.of(ceil_mm(max(found.center.x - bounds.left, bounds.right - found.center.x)))
-  Creature { name, outline: Frozen.of(outline), hole: found, reach, markings: fitted.markings }
+  Creature {
+    name,
+    outline: Frozen.of(outline),
+    hole: found,
+    reach,
+    markings: fitted.markings,
+    silhouette: proof_only(easel.pixels),
+  }
 }
 
 fn ceil_mm(pixels: Int) -> Int { (pixels * 254).ceil_div(grid.pixels_per_inch * 10) }

@@ -1,3 +1,4 @@
+import ./grid { Pixel }
 import ./helpers { corners_of, expect_good_hole, is_connected }
 import ./plain
 import ./sketch { Disc }
@@ -13,9 +14,38 @@ test "a creature of any plan is one piece with a good hole" {
   expect bounds.right <= max_width and bounds.bottom <= max_height
 }
 
+test "a figure has room for every pixel, and less than a millimeter more" (seed: u64, plan: Plan) {
+  var easel = Easel.new()
+  creature = grow(plan, random.new(seed), edit easel)
+  Pixel { x, y } = creature.hole.center
+  var reach = 0, above = 0, below = 0
+  for layer in easel.pixels.layers {
+    for row in 0..grid.side {
+      if layer.lefts[row] == grid.no_run { continue }
+      reach = max(reach, max(x - layer.lefts[row], layer.rights[row] - x))
+      (above, below) = (max(above, y - row), max(below, row + 1 - y))
+    }
+  }
+
+  figure = creature.figure()
+  for (pixels, mm) in [
+    (reach, Int(figure.reach)),
+    (above, Int(figure.above)),
+    (below, Int(figure.below)),
+  ] {
+    expect F64(mm - 1) < F64(pixels) * 25.4 / 576.0 <= F64(mm)
+  }
+}
+
+// A Creature can't be compared whole, since only proofs can read its silhouette.
+fn are_alike(a: Creature, b: Creature) -> Bool {
+  (a.name, a.outline, a.hole, a.reach, a.markings)
+    == (b.name, b.outline, b.hole, b.reach, b.markings)
+}
+
 test "a seed repeats its creatures, and no two are alike" {
   creatures = grow_all(7, 7)
-  expect creatures == grow_all(7, 7)
+  for at, again in grow_all(7, 7) { expect are_alike(again, creatures[at]) }
   areas = (creatures + grow_all(8, 7)).map(creature => creature.hole.punched.area)
   expect Set.of(areas).size == 14
 }

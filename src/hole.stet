@@ -38,7 +38,7 @@ pub spec fn Hole.suits(self, silhouette: Grid) -> Bool {
 spec fn is_in_hole(dx: Int, dy: Int) -> Bool { dx * dx + dy * dy <= radius * radius }
 
 // A sum over the pixels that are left once a hole is punched at `center`.
-spec fn total_left(silhouette: Grid, center: Pixel, sum: Sum) -> Int {
+pub spec fn total_left(silhouette: Grid, center: Pixel, sum: Sum) -> Int {
   range_list(0, side).sum(y => row_total_left(silhouette, center, sum, y))
 }
 
