@@ -30,11 +30,64 @@ fn Stick.balanced(length: Int, take loads: List<Load>) -> Stick {
   Stick { length, tie: (2 * moment + weight).floor_div(2 * weight), loads }
 }
 
+// Each creature is on exactly one thread, and so is each stick but the first.
+pub spec fn hangs_each_once(figures: [Figure], sticks: [Stick]) -> Bool {
+  (every index in 0..figures.size { times_hung(sticks, index) == 1 })
+    and every level, stick in sticks {
+      stick.loads.count(load => load.hanging is :next_stick) == Int(level < sticks.size - 1)
+    }
+}
+
+spec fn times_hung(sticks: [Stick], index: Int) -> Int {
+  sticks.sum(stick => stick.loads.count(load => load.hanging.is_creature(index)))
+}
+
+spec fn Hanging.is_creature(self, index: Int) -> Bool { self is :creature(hung) and hung == index }
+
+// Each load weighs what hangs from it, so each stick hangs level.
+pub spec fn has_true_weights(figures: [Figure], sticks: [Stick]) -> Bool {
+  every level, stick in sticks {
+    weighs_truly(
+      figures,
+      stick,
+      if level + 1 < sticks.size { weight_of(sticks[level + 1].loads) } else { 0 },
+    )
+  }
+}
+
+spec fn weighs_truly(figures: [Figure], stick: Stick, weight_below: Int) -> Bool {
+  every load in stick.loads {
+    match load.hanging {
+      :creature(index) => index < figures.size and load.weight == figures[index].weight
+      :next_stick => load.weight == weight_below
+    }
+  }
+}
+
 // Returns the sticks, from the top down.
 pub fn arrange(figures: [Figure], seed: u64) -> List<Stick> {
+  claim hangs_each_once(figures, result), has_true_weights(figures, result)
+
   var sticks = List<Stick>(), rng = random.new(seed)
   var first = 0, weight_below = figures.sum(figure => figure.weight)
   while first < figures.size {
+    invariant 0 <= first <= figures.size,
+      weight_below == figures[first..].sum(figure => figure.weight)
+    invariant (weight_below > 0) == (first < figures.size)
+    invariant every index in 0..figures.size { times_hung(sticks, index) == Int(index < first) }
+    invariant every level, stick in sticks {
+      stick.loads.count(load => load.hanging is :next_stick)
+        == Int(level < sticks.size - 1 or first < figures.size)
+    }
+
+    invariant every level, stick in sticks {
+      weighs_truly(
+        figures,
+        stick,
+        if level + 1 < sticks.size { weight_of(sticks[level + 1].loads) } else { weight_below },
+      )
+    }
+
     tier = figures[first..first + tier_size(figures.size - first, sticks.size)]
     weight_below -= tier.sum(figure => figure.weight)
     sticks.push(space_out(pendants_of(tier, first, weight_below, edit rng), edit rng))
@@ -52,10 +105,36 @@ fn tier_size(unhung: Size, level: Size) -> Size {
 // A load that has no place on its stick yet. It sweeps a circle of radius `reach` as it turns.
 data Pendant { hanging: Hanging, weight: Size, drop: Int, reach: Int }
 
+spec fn Pendant.is_of(self, tier: [Figure], first: Int, weight_below: Int) -> Bool {
+  match @hanging {
+    :creature(index) => tier.get(index - first) is some(figure) and @weight == figure.weight
+    :next_stick => @weight == weight_below
+  }
+}
+
 // The next stick hangs below all of this one's creatures, so only its thread has to clear them.
 fn pendants_of(tier: [Figure], first: Size, weight_below: Size, edit rng: Rng) -> List<Pendant> {
+  claim result.sum(pendant => pendant.weight) == tier.sum(figure => figure.weight) + weight_below
+  claim result.count(pendant => pendant.hanging is :next_stick) == Int(weight_below > 0)
+  claim every index: Int {
+    result.count(pendant => pendant.hanging.is_creature(index))
+      == Int(first <= index < first + tier.size)
+  }
+
+  claim every pendant in result { pendant.is_of(tier, first, weight_below) }
+
   var pendants = List<Pendant>(), lowest = 0
   for at, figure in tier {
+    invariant pendants.sum(pendant => pendant.weight) == tier[..at].sum(done => done.weight)
+    invariant every index: Int {
+      pendants.count(pendant => pendant.hanging.is_creature(index))
+        == Int(first <= index < first + at)
+    }
+
+    invariant every pendant in pendants {
+      pendant.hanging is :creature(_) and pendant.is_of(tier, first, weight_below)
+    }
+
     drop = (figure.above + clearance + rng.between(5, 30)).round_up(5)
     lowest = max(lowest, drop + figure.below)
     pendants.push(Pendant {
@@ -75,9 +154,22 @@ fn pendants_of(tier: [Figure], first: Size, weight_below: Size, edit rng: Rng) -
   pendants
 }
 
+spec fn Load.is_for(self, pendant: Pendant) -> Bool {
+  @hanging == pendant.hanging and @weight == pendant.weight and @drop == pendant.drop
+}
+
 // Gives each pendant room to turn, and a random share of what's left of a skewer.
 fn space_out(pendants: [Pendant], edit rng: Rng) -> Stick {
   require 1 <= pendants.size <= 4
+  claim result.loads.size == pendants.size
+  claim every i in 0..pendants.size { result.loads[i].is_for(pendants[i]) }
+  claim weight_of(result.loads) == pendants.sum(pendant => pendant.weight)
+  claim result.loads.count(load => load.hanging is :next_stick)
+    == pendants.count(pendant => pendant.hanging is :next_stick)
+  claim every index: Int {
+    result.loads.count(load => load.hanging.is_creature(index))
+      == pendants.count(pendant => pendant.hanging.is_creature(index))
+  }
 
   gaps =
     List.filled_by(pendants.size - 1, at => pendants[at].reach + clearance + pendants[at + 1].reach)
@@ -85,6 +177,8 @@ fn space_out(pendants: [Pendant], edit rng: Rng) -> Stick {
 
   var loads = List<Load>(), at = overhang
   for index, pendant in pendants {
+    invariant loads.size == index, every i in 0..index { loads[i].is_for(pendants[i]) }
+
     if index > 0 { at += gaps[index - 1] + rng.between(0, spare / 3) }
     loads.push(Load { hanging: pendant.hanging, weight: pendant.weight, at, drop: pendant.drop })
   }
