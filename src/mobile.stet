@@ -1,5 +1,7 @@
 // Arranges creatures on a ladder of sticks. Each stick carries two or three creatures and the
 // thread to the next stick down. Lengths are in millimeters, and a weight is an area in pixels.
+part proofs/mobile
+
 import random { Rng }
 import ./creature { Figure }
 
@@ -19,11 +21,20 @@ pub type Stick { pub readonly length: Int, pub readonly tie: Int, pub readonly l
   // The tie is within half a millimeter of where the loads balance.
   claim weight_of(@loads) > 0
   claim 2 * (moment_of(@loads) - @tie * weight_of(@loads)).abs() <= weight_of(@loads)
+  // It can be cut from a 30 cm skewer, and every knot is on it.
+  claim 0 < @tie < @length <= 300
+  claim every load in @loads { 0 < load.at < @length }
 
 spec fn weight_of(loads: [Load]) -> Int { loads.sum(load => load.weight) }
 spec fn moment_of(loads: [Load]) -> Int { loads.sum(load => load.weight * load.at) }
 
 fn Stick.balanced(length: Int, take loads: List<Load>) -> Stick {
+  proved require length <= max_stick_length, every load in loads { 0 < load.at < length }
+
+  prove every end in 0..=loads.size {
+    weight_of(loads[..end]) <= moment_of(loads[..end]) <= (length - 1) * weight_of(loads[..end])
+  }
+
   weight = loads.sum(load => load.weight)
   moment = loads.sum(load => load.weight * load.at)
   if weight <= 0 { panic("every stick carries a creature") }
@@ -46,13 +57,12 @@ spec fn Hanging.is_creature(self, index: Int) -> Bool { self is :creature(hung) 
 
 // Each load weighs what hangs from it, so each stick hangs level.
 pub spec fn has_true_weights(figures: [Figure], sticks: [Stick]) -> Bool {
-  every level, stick in sticks {
-    weighs_truly(
-      figures,
-      stick,
-      if level + 1 < sticks.size { weight_of(sticks[level + 1].loads) } else { 0 },
-    )
-  }
+  every level, stick in sticks { weighs_truly(figures, stick, weight_under(sticks, level, 0)) }
+}
+
+// `unhung` is the weight that's yet to go under the last stick.
+spec fn weight_under(sticks: [Stick], level: Int, unhung: Int) -> Int {
+  if sticks.get(level + 1) is some(next) { weight_of(next.loads) } else { unhung }
 }
 
 spec fn weighs_truly(figures: [Figure], stick: Stick, weight_below: Int) -> Bool {
@@ -64,15 +74,35 @@ spec fn weighs_truly(figures: [Figure], stick: Stick, weight_below: Int) -> Bool
   }
 }
 
+// However they turn, each creature stays 10 mm from its stick, from its neighbors, and from the
+// next stick and its thread. All that's further down hangs below that stick.
+pub spec fn has_room_to_turn(figures: [Figure], stick: Stick) -> Bool {
+  every at, load in stick.loads {
+    if load.hanging is :creature(index) {
+      figures.get(index) is some(figure)
+        and load.drop - figure.above >= 10
+        and every other_at, other in stick.loads {
+          room = (other.at - load.at).abs() - figure.reach
+          other_at == at or match other.hanging {
+            :creature(next) => figures.get(next) is some(neighbor) and room - neighbor.reach >= 10
+            :next_stick => room >= 10 and other.drop - (load.drop + figure.below) >= 10
+          }
+        }
+    }
+  }
+}
+
 // Returns the sticks, from the top down.
 pub fn arrange(figures: [Figure], seed: u64) -> List<Stick> {
   claim hangs_each_once(figures, result), has_true_weights(figures, result)
+  claim every stick in result { has_room_to_turn(figures, stick) }
 
   var sticks = List<Stick>(), rng = random.new(seed)
   var first = 0, weight_below = figures.sum(figure => figure.weight)
   while first < figures.size {
     invariant 0 <= first <= figures.size,
       weight_below == figures[first..].sum(figure => figure.weight)
+    invariant every stick in sticks { has_room_to_turn(figures, stick) }
     invariant (weight_below > 0) == (first < figures.size)
     invariant every index in 0..figures.size { times_hung(sticks, index) == Int(index < first) }
     invariant every level, stick in sticks {
@@ -81,11 +111,7 @@ pub fn arrange(figures: [Figure], seed: u64) -> List<Stick> {
     }
 
     invariant every level, stick in sticks {
-      weighs_truly(
-        figures,
-        stick,
-        if level + 1 < sticks.size { weight_of(sticks[level + 1].loads) } else { weight_below },
-      )
+      weighs_truly(figures, stick, weight_under(sticks, level, weight_below))
     }
 
     tier = figures[first..first + tier_size(figures.size - first, sticks.size)]
@@ -105,13 +131,6 @@ fn tier_size(unhung: Size, level: Size) -> Size {
 // A load that has no place on its stick yet. It sweeps a circle of radius `reach` as it turns.
 data Pendant { hanging: Hanging, weight: Size, drop: Int, reach: Int }
 
-spec fn Pendant.is_of(self, tier: [Figure], first: Int, weight_below: Int) -> Bool {
-  match @hanging {
-    :creature(index) => tier.get(index - first) is some(figure) and @weight == figure.weight
-    :next_stick => @weight == weight_below
-  }
-}
-
 // The next stick hangs below all of this one's creatures, so only its thread has to clear them.
 fn pendants_of(tier: [Figure], first: Size, weight_below: Size, edit rng: Rng) -> List<Pendant> {
   claim result.sum(pendant => pendant.weight) == tier.sum(figure => figure.weight) + weight_below
@@ -122,9 +141,17 @@ fn pendants_of(tier: [Figure], first: Size, weight_below: Size, edit rng: Rng) -
   }
 
   claim every pendant in result { pendant.is_of(tier, first, weight_below) }
+  claim if tier.size <= 3 { fit_on_skewer(result) }
+  claim every pendant in result {
+    every thread in result {
+      if thread.hanging is :next_stick { pendant.ends_above(tier, first, thread.drop - clearance) }
+    }
+  }
 
   var pendants = List<Pendant>(), lowest = 0
   for at, figure in tier {
+    invariant pendants.size == at
+    invariant every pendant in pendants { pendant.ends_above(tier, first, lowest) }
     invariant pendants.sum(pendant => pendant.weight) == tier[..at].sum(done => done.weight)
     invariant every index: Int {
       pendants.count(pendant => pendant.hanging.is_creature(index))
@@ -154,14 +181,17 @@ fn pendants_of(tier: [Figure], first: Size, weight_below: Size, edit rng: Rng) -
   pendants
 }
 
-spec fn Load.is_for(self, pendant: Pendant) -> Bool {
-  @hanging == pendant.hanging and @weight == pendant.weight and @drop == pendant.drop
-}
-
 // Gives each pendant room to turn, and a random share of what's left of a skewer.
 fn space_out(pendants: [Pendant], edit rng: Rng) -> Stick {
   require 1 <= pendants.size <= 4
+  proved require fit_on_skewer(pendants)
   claim result.loads.size == pendants.size
+  claim every j in 0..pendants.size {
+    every i in 0..j {
+      result.loads[j].at - result.loads[i].at >= pendants[i].reach + clearance + pendants[j].reach
+    }
+  }
+
   claim every i in 0..pendants.size { result.loads[i].is_for(pendants[i]) }
   claim weight_of(result.loads) == pendants.sum(pendant => pendant.weight)
   claim result.loads.count(load => load.hanging is :next_stick)
@@ -174,9 +204,24 @@ fn space_out(pendants: [Pendant], edit rng: Rng) -> Stick {
   gaps =
     List.filled_by(pendants.size - 1, at => pendants[at].reach + clearance + pendants[at + 1].reach)
   spare = max_stick_length - 2 * overhang - gaps.sum()
+  prove spare >= 0 by { cases pendants.size }
 
   var loads = List<Load>(), at = overhang
   for index, pendant in pendants {
+    invariant if index == 0 {
+      at == overhang
+    } else {
+      at == loads[index - 1].at
+        and at <= overhang + gaps[..index - 1].sum() + (index - 1) * (spare / 3)
+    }
+
+    invariant every i in 0..loads.size { overhang <= loads[i].at <= at }
+    invariant every j in 0..loads.size {
+      every i in 0..j {
+        loads[j].at - loads[i].at >= pendants[i].reach + clearance + pendants[j].reach
+      }
+    }
+
     invariant loads.size == index, every i in 0..index { loads[i].is_for(pendants[i]) }
 
     if index > 0 { at += gaps[index - 1] + rng.between(0, spare / 3) }
