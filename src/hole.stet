@@ -14,6 +14,10 @@ pub const rim_radius = 115
 // scissors, so the hole is at least this far above it.
 pub const min_rise = 182  // 8 mm
 
+// Those are enough in millimeters, of which an inch has 25.4.
+claim (rim_radius - radius) * 254 >= 40 * grid.pixels_per_inch
+claim min_rise * 254 >= 80 * grid.pixels_per_inch
+
 // The number of pixels within `radius` of the hole's center.
 const hole_area = 1653
 

@@ -34,6 +34,9 @@ fn write<E>(
   sticks: [Stick],
   add: fn([u8]) fails E,
 ) {
+  // The sticks were arranged for the very creatures that are printed with them.
+  proved require mobile.is_sound(creatures.map(Creature.figure), sticks)
+
   guide_pages = guide.page_count(sticks)
   pages = guide_pages + templates.page_count(creatures)
   pdf.write(paper, pages, number => {
@@ -43,6 +46,8 @@ fn write<E>(
 }
 
 fn save(options: Options, seed: u64, creatures: [Creature], sticks: [Stick]) {
+  proved require mobile.is_sound(creatures.map(Creature.figure), sticks)
+
   // Flushing each piece saves filling the writer's own, much larger, buffer.
   file_changes.save_by_writer(options.file.path(), (edit out) => {
     write(options.paper, seed, creatures, sticks, piece => {

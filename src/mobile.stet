@@ -41,8 +41,14 @@ fn Stick.balanced(length: Int, take loads: List<Load>) -> Stick {
   Stick { length, tie: (2 * moment + weight).floor_div(2 * weight), loads }
 }
 
+pub spec fn is_sound(figures: [Figure], sticks: [Stick]) -> Bool {
+  hangs_each_once(figures, sticks)
+    and has_true_weights(figures, sticks)
+    and every stick in sticks { has_room_to_turn(figures, stick) }
+}
+
 // Each creature is on exactly one thread, and so is each stick but the first.
-pub spec fn hangs_each_once(figures: [Figure], sticks: [Stick]) -> Bool {
+spec fn hangs_each_once(figures: [Figure], sticks: [Stick]) -> Bool {
   (every index in 0..figures.size { times_hung(sticks, index) == 1 })
     and every level, stick in sticks {
       stick.loads.count(load => load.hanging is :next_stick) == Int(level < sticks.size - 1)
@@ -56,7 +62,7 @@ spec fn times_hung(sticks: [Stick], index: Int) -> Int {
 spec fn Hanging.is_creature(self, index: Int) -> Bool { self is :creature(hung) and hung == index }
 
 // Each load weighs what hangs from it, so each stick hangs level.
-pub spec fn has_true_weights(figures: [Figure], sticks: [Stick]) -> Bool {
+spec fn has_true_weights(figures: [Figure], sticks: [Stick]) -> Bool {
   every level, stick in sticks { weighs_truly(figures, stick, weight_under(sticks, level, 0)) }
 }
 
@@ -76,7 +82,7 @@ spec fn weighs_truly(figures: [Figure], stick: Stick, weight_below: Int) -> Bool
 
 // However they turn, each creature stays 10 mm from its stick, from its neighbors, and from the
 // next stick and its thread. All that's further down hangs below that stick.
-pub spec fn has_room_to_turn(figures: [Figure], stick: Stick) -> Bool {
+spec fn has_room_to_turn(figures: [Figure], stick: Stick) -> Bool {
   every at, load in stick.loads {
     if load.hanging is :creature(index) {
       figures.get(index) is some(figure)
@@ -94,8 +100,7 @@ pub spec fn has_room_to_turn(figures: [Figure], stick: Stick) -> Bool {
 
 // Returns the sticks, from the top down.
 pub fn arrange(figures: [Figure], seed: u64) -> List<Stick> {
-  claim hangs_each_once(figures, result), has_true_weights(figures, result)
-  claim every stick in result { has_room_to_turn(figures, stick) }
+  claim is_sound(figures, result)
 
   var sticks = List<Stick>(), rng = random.new(seed)
   var first = 0, weight_below = figures.sum(figure => figure.weight)
