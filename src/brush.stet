@@ -5,8 +5,12 @@
 // row in one span, so it only has to keep each row's leftmost and rightmost point. It finds those
 // in 32-bit floats, many rows at a time, and leaves a row to shapes.stet if their error could
 // matter.
+part proofs/brush
+
 import ./grid { Band, BandEdges, Edge, Grid, ShortEdge, band_rows, side }
-import ./route { DiscNumber, Line, Route, Ticks, max_links, middle, tick_bits, ticks_per_pixel }
+import ./route {
+  DiscNumber, Extent, Line, Route, Ticks, error_for, max_links, middle, tick_bits, ticks_per_pixel,
+}
 import ./shapes
 import ./sketch { Disc, Sketch }
 
@@ -92,7 +96,7 @@ inline fn Brush.trace_line(edit self, line: Line) {
   loop {
     for k in 0..line_lanes {
       row = done + F32(k)
-      (found, known) = (x + slope * row, @outermost[at + k])
+      (found, known) = (line_at(x, slope, row), @outermost[at + k])
       @outermost[at + k] = if (row < rows) & (found < known) { found } else { known }
     }
 
@@ -101,6 +105,8 @@ inline fn Brush.trace_line(edit self, line: Line) {
     at += line_lanes
   }
 }
+
+inline fn line_at(x: F32, slope: F32, row: F32) -> F32 { x + slope * row }
 
 // Traces both sides of a disc, in at least these rows. More do no harm, as a row that misses the
 // disc gets NaN, which is never the least.
@@ -116,7 +122,7 @@ inline fn Brush.trace_disc(edit self, disc: Disc, at: DiscNumber, rows: (Edge, E
   for y in top..bottom by arc_lanes {
     var halves = [F32(0); arc_lanes]
     for k in 0..arc_lanes {
-      halves[k] = ((above + F32(k) + top_fraction) * (below - F32(k) + bottom_fraction)).sqrt()
+      halves[k] = half_width(above + F32(k), top_fraction, below - F32(k), bottom_fraction)
     }
 
     for k in 0..arc_lanes { @outermost[y + k] = least(x - halves[k], @outermost[y + k]) }
@@ -126,6 +132,10 @@ inline fn Brush.trace_disc(edit self, disc: Disc, at: DiscNumber, rows: (Edge, E
 
     (above, below) = (above + F32(arc_lanes), below - F32(arc_lanes))
   }
+}
+
+inline fn half_width(above: F32, top_fraction: F32, below: F32, bottom_fraction: F32) -> F32 {
+  ((above + top_fraction) * (below + bottom_fraction)).sqrt()
 }
 
 // Unlike `min`, this passes over a NaN in `found`, and takes one instruction.
@@ -147,11 +157,11 @@ inline fn Brush.fill_band(edit self, band: Band, discs: [Disc], edit pixels: Gri
 
   var doubtful: u32 = 0
   for k in 0..band_rows {
-    doubtful |= if margins[k] <= 2 * error { u32(1) << k } else { 0 }
+    doubtful |= if is_in_doubt(margins[k], error) { u32(1) << k } else { 0 }
   }
 
   for k in 0..band_rows {
-    rights[k] = if margins[k] <= 2 * error { 0 } else { rights[k] }
+    rights[k] = if is_in_doubt(margins[k], error) { 0 } else { rights[k] }
   }
 
   for k in 0..band_rows { @outermost[top + k] = untraced }
@@ -160,6 +170,8 @@ inline fn Brush.fill_band(edit self, band: Band, discs: [Disc], edit pixels: Gri
   pixels.fill_band(band, lefts, rights)
   each_bit(doubtful, k => shapes.draw_row(edit pixels, discs, top + k))
 }
+
+inline fn is_in_doubt(margin: i16, error: Ticks) -> Bool { margin <= 2 * error }
 
 const to_middle = middle * ticks_per_pixel
 

@@ -15,6 +15,9 @@ pub const tick_bits = 18
 pub const ticks_per_pixel = 1 << tick_bits
 pub type Ticks = i16 where 0 <= it <= 1000
 
+// A length in pixels, rounded down.
+pub type Extent = Int where 0 <= it <= 4 * side
+
 // Floats are more precise near 0, so an x that's kept in one is measured from the grid's middle.
 pub const middle = side / 2
 
@@ -103,10 +106,13 @@ pub simd fn Route.survey(edit self, discs: [Disc]) {
   var largest = radius.to_int_clamped(0, side)
   if discs.size > 1 { largest = max(largest, @survey_links(lanes)) }
 
-  // Two roundings of an x are off by 8 ticks each, and turning it into ticks by one. Those of a
-  // line's run or an arc's width come to less than 2^-22 of it, which is a tick in 16 pixels.
-  @error = i16(19 + largest / 16)
+  @error = error_for(largest)
 }
+
+// An x is rounded twice, by up to 16 ticks each, and turning it into ticks is allowed 17 more. The
+// roundings of a line's run or an arc's width add a tick in 12 pixels. proofs/brush.stet shows
+// this, and takes the worst case of each step, even of one that's exact.
+pub inline fn error_for(largest: Extent) -> Ticks { i16(51 + largest / 12) }
 
 inline fn Route.survey_poles(edit self, lanes: DiscLanes) {
   var close_calls: u32 = 0
@@ -133,7 +139,7 @@ inline fn Route.survey_poles(edit self, lanes: DiscLanes) {
 }
 
 // Returns a size that no link's length, and no radius but the last, is a whole pixel above.
-inline fn Route.survey_links(edit self, lanes: DiscLanes) -> Int {
+inline fn Route.survey_links(edit self, lanes: DiscLanes) -> Extent {
   var has_link: u32 = 0, is_steady: u32 = 0, close_calls: u32 = 0, sizes = [F32(0); max_links]
   for k in 0..max_links {
     (from, to) = (lanes.at(k), lanes.at(k + 1))
