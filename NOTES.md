@@ -8,6 +8,9 @@
   is 2 mm across.
 - Do the vector sums have to read a bitmap? The spec asks for vector instructions, many pixels at a
   time. Here the grid is kept as runs of pixels, and each lane of a vector adds a whole run.
+- May the guide's notes be moved left? In a mobile of 100 or more creatures on A4, the closing "mm" of
+  a long note can enter the 10 mm margin. From 10,000 on it can be within 6 mm of the paper's edge,
+  where a printer may clip it. They stay put, since moving them would change what a number grows.
 
 ## Rules that must always hold
 1. A creature's area and balance moments are exactly those that a pixel-by-pixel loop gives.
@@ -34,4 +37,6 @@
 - Each stick carries two or three creatures and the thread to the next stick. A lone creature gets
   one short stick.
 - Neighbors stay at least 10 mm apart, however they turn.
+- No text runs into other text or a drawing. All is 10 mm or more from the paper's edges, but for the
+  notes in the last open question.
 - Marks on sticks are whole millimeters.

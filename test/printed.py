@@ -8,11 +8,28 @@ import os
 import re
 import subprocess
 from dataclasses import dataclass
+from itertools import islice
 
 MM_PER_POINT = 25.4 / 72
 PIXEL = 25.4 / 576
 PAPERS = {"a4": (210, 297), "letter": (215.9, 279.4)}
 RED = (0.85, 0.1, 0.1)
+
+# Helvetica's standard measurements, in thousandths of the font's size.
+ASCENT, DESCENT = 729, 220
+WIDTHS = {
+    "/Plain": {
+        222: "'ijl", 278: " ,.:Ift", 333: "r", 500: "Jcksvxyz", 556: "0123456789Labdeghnopqu",
+        611: "FTZ", 667: "ABEKPSVXY", 722: "CDHNRUw", 778: "GOQ", 833: "Mm", 944: "W",
+    },
+    "/Bold": {
+        278: " ,.Iijl", 333: ":ft", 389: "r", 500: "z", 556: "0123456789Jaceksvxy",
+        611: "FLTZbdghnopqu", 667: "EPSVXY", 722: "ABCDHKNRU", 778: "GOQw", 833: "M", 889: "m", 944: "W",
+    },
+}
+WIDTH_OF = {
+    (font, letter): width for font in WIDTHS for width, letters in WIDTHS[font].items() for letter in letters
+}
 
 
 @dataclass
@@ -20,6 +37,12 @@ class Path:
     color: tuple
     points: list  # in millimeters from the page's bottom left corner
     is_closed: bool
+
+
+@dataclass
+class Text:
+    words: str
+    box: tuple  # its left, bottom, right and top
 
 
 def read_page(content):
@@ -31,7 +54,17 @@ def read_page(content):
             numbers.append(float(token))
             continue
         if token[0] == "(":
-            texts.append(token[1:-1])
+            words = token[1:-1]
+            length = sum(WIDTH_OF[font, letter] for letter in words)
+            corners = (x, y + size * DESCENT / 1000), (x + size * length / 1000, y - size * ASCENT / 1000)
+            texts.append(Text(words, box([(sx * x + tx, sy * y + ty) for x, y in corners])))
+        elif token in WIDTHS:
+            font = token
+        elif token == "Tf":
+            (size,) = numbers
+        elif token == "Tm":
+            *turn, x, y = numbers
+            assert turn == [1, 0, 0, -1]
         elif token == "q":
             saved.append((sx, sy, tx, ty, color))
         elif token == "Q":
@@ -49,7 +82,7 @@ def read_page(content):
             paths.append(Path(color, points, token == "s"))
             points = []
         else:
-            assert token in ("w", "J", "j", "BT", "ET", "Tf", "Tm", "Tj", "/Plain", "/Bold"), token
+            assert token in ("w", "J", "j", "BT", "ET", "Tj"), token
         numbers = []
     assert not saved and not points
     return paths, texts
@@ -58,6 +91,33 @@ def read_page(content):
 def box(points):
     xs, ys = zip(*points)
     return min(xs), min(ys), max(xs), max(ys)
+
+
+def are_apart(a, b):
+    return a[2] < b[0] or b[2] < a[0] or a[3] < b[1] or b[3] < a[1]
+
+
+def overrun(words):
+    """Returns how far a note may enter the right margin: 1.84 mm for each digit past a creature's second.
+
+    That leaves even creature 100000 on the paper. NOTES.md says why the notes aren't moved.
+    """
+    note = re.match(r"\d+ mm: (\d+)\. ", words)
+    return 1.84 * max(len(note[1]) - 2, 0) if note else 0
+
+
+def check_layout(paths, texts, width, height):
+    """Checks that all is inside the margins, and that each line of text is clear of all else."""
+    left, bottom, right, top = box([point for path in paths for point in path.points])
+    assert min(left, bottom, width - right, height - top) >= 10, "a printer would clip this"
+
+    taken = [box(path.points) for path in paths]
+    for text in texts:
+        left, bottom, right, top = text.box
+        right -= overrun(text.words)
+        assert min(left, bottom, width - right, height - top) >= 10, f"a printer would clip {text}"
+        assert all(are_apart(text.box, other) for other in taken), f"something runs into {text}"
+        taken.append(text.box)
 
 
 def check_creature(outline, circle):
@@ -93,8 +153,7 @@ def check_templates(paths):
     assert len(outlines) == len(circles)
     boxes = [box(outline) for outline in outlines]
     for index, a in enumerate(boxes):
-        for b in boxes[:index]:
-            assert a[2] < b[0] or b[2] < a[0] or a[3] < b[1] or b[3] < a[1], "templates overlap"
+        assert all(are_apart(a, b) for b in boxes[:index]), "templates overlap"
     return [check_creature(*pair) for pair in zip(outlines, circles)]
 
 
@@ -113,7 +172,8 @@ def check_sticks(guide, areas):
     assert list(unhung) == ["stick 1"]
 
 
-def check_mobile(seed, count, paper):
+def pages_of(seed, count, paper):
+    """Runs the program, and yields the paths and the lines of text of each page, once its layout is checked."""
     command = ["out.pdf", "--seed", str(seed), "-n", str(count), "--paper", paper]
     subprocess.run([os.environ["PROGRAM"], *command], check=True)
     with open("out.pdf", encoding="ascii") as file:
@@ -123,16 +183,20 @@ def check_mobile(seed, count, paper):
     width, height = (round(float(points) * MM_PER_POINT, 1) for points in size)
     assert (width, height) == PAPERS[paper]
 
-    areas, guide = {}, []
     for length, content in re.findall(r"/Length (\d+) >>\nstream\n(.*?)\nendstream", pdf, re.S):
         assert int(length) == len(content)
         paths, texts = read_page(content)
-        left, bottom, right, top = box([point for path in paths for point in path.points])
-        assert min(left, bottom, width - right, height - top) >= 10, "a printer would clip this"
-        if texts[0] == f"Creature mobile {seed}":
-            guide += texts
+        check_layout(paths, texts, width, height)
+        yield paths, [text.words for text in texts]
+
+
+def check_mobile(seed, count, paper):
+    areas, guide = {}, []
+    for paths, lines in pages_of(seed, count, paper):
+        if lines[0] == f"Creature mobile {seed}":
+            guide += lines
         else:
-            areas.update(zip(texts[1:], check_templates(paths)))
+            areas.update(zip(lines[1:], check_templates(paths)))
     assert len(areas) == count
     check_sticks("\n".join(guide), areas)
 
@@ -142,3 +206,8 @@ for count in (1, 2, 3, 4, 7):
 for seed in (0, 2027, 2**64 - 1):
     check_mobile(seed, 12, "a4")
 check_mobile(5, 120, "letter")
+
+# A large mobile has longer numbers, and most names, of which Scrimbington is the widest. Its guide
+# takes 120 pages.
+notes = [line for _, lines in islice(pages_of(0, 1500, "a4"), 120) for line in lines]
+assert any("Scrimbington" in note for note in notes) and any(" 1500. " in note for note in notes)
