@@ -8,7 +8,7 @@ import os
 import re
 import subprocess
 from dataclasses import dataclass
-from itertools import islice
+from itertools import islice, permutations
 
 MM_PER_POINT = 25.4 / 72
 PIXEL = 25.4 / 576
@@ -43,6 +43,14 @@ class Path:
 class Text:
     words: str
     box: tuple  # its left, bottom, right and top
+
+
+@dataclass
+class Figure:
+    area: float  # what's left once it's punched, in square millimeters
+    reach: float  # how far it extends from its hole, sideways,
+    above: float  # up
+    below: float  # and down
 
 
 def read_page(content):
@@ -121,7 +129,7 @@ def check_layout(paths, texts, width, height):
 
 
 def check_creature(outline, circle):
-    """Checks the hole against the outline, and returns the area that's left, in square mm."""
+    """Checks the hole against the outline, and returns the creature's figure."""
     left, bottom, right, top = box(circle)
     hole_x, hole_y, radius = (left + right) / 2, (bottom + top) / 2, (right - left) / 2
     assert 1 <= radius <= 1.02
@@ -143,11 +151,12 @@ def check_creature(outline, circle):
     assert crossings % 2 == 1, "the hole is outside the creature"
     assert abs(moment_x / area) <= PIXEL, "the hole isn't in line with the balance point"
     assert moment_y / area <= -8, "the hole isn't well above the balance point"
-    return area
+    left, bottom, right, top = box(points)
+    return Figure(area, max(-left, right), top, -bottom)
 
 
 def check_templates(paths):
-    """Returns the areas of a page's creatures."""
+    """Returns the figures of a page's creatures."""
     outlines = [path.points for path in paths if path.is_closed]
     circles = [path.points for path in paths if path.color == RED and len(path.points) == 5]
     assert len(outlines) == len(circles)
@@ -157,12 +166,34 @@ def check_templates(paths):
     return [check_creature(*pair) for pair in zip(outlines, circles)]
 
 
-def check_sticks(guide, areas):
+def check_room_to_turn(knots, figures):
+    """Checks one stick's knots, each of which is a mark, what hangs there and its thread's length."""
+    # The program measures a reach from a corner of the hole's middle pixel, and not its center.
+    clearance = 10 - PIXEL
+    for knot, other in permutations(knots, 2):
+        (at, name, drop), (other_at, other_name, other_drop) = knot, other
+        if name not in figures:
+            continue
+        room = abs(other_at - at) - figures[name].reach
+        if other_name in figures:
+            assert room - figures[other_name].reach >= clearance, f"{name} would bump {other_name}"
+        else:
+            assert room >= clearance, f"{name} would bump the thread to {other_name}"
+            assert other_drop - drop - figures[name].below >= 10, f"{name} would bump {other_name}"
+    assert all(drop - figures[name].above >= 10 for _, name, drop in knots if name in figures)
+
+
+def check_sticks(guide, figures):
     """Follows the guide from the lowest stick up, with printed areas as weights."""
-    unhung = dict(areas)
+    unhung = {name: figure.area for name, figure in figures.items()}
     sticks = re.findall(r"Stick (\d+): (\d+) mm long\nHang it by the (\d+) mm mark((?:\n\d+ mm: .*)+)", guide)
     for number, length, tie, lines in reversed(sticks):
-        loads = [(int(at), unhung.pop(name)) for at, name in re.findall(r"(\d+) mm: (.*),", lines)]
+        notes = re.findall(r"(\d+) mm: (.*), thread (\d+) mm", lines)
+        knots = [(int(at), name, int(drop)) for at, name, drop in notes]
+        check_room_to_turn(knots, figures)
+        assert sum(name in figures for _, name, _ in knots) in ((1,) if len(figures) == 1 else (2, 3))
+
+        loads = [(at, unhung.pop(name)) for at, name, _ in knots]
         weight = sum(area for _, area in loads)
         balance_point = sum(at * area for at, area in loads) / weight
         # A true circle is 9 pixels larger than the hole that the program weighs.
@@ -191,14 +222,14 @@ def pages_of(seed, count, paper):
 
 
 def check_mobile(seed, count, paper):
-    areas, guide = {}, []
+    figures, guide = {}, []
     for paths, lines in pages_of(seed, count, paper):
         if lines[0] == f"Creature mobile {seed}":
             guide += lines
         else:
-            areas.update(zip(lines[1:], check_templates(paths)))
-    assert len(areas) == count
-    check_sticks("\n".join(guide), areas)
+            figures.update(zip(lines[1:], check_templates(paths)))
+    assert len(figures) == count
+    check_sticks("\n".join(guide), figures)
 
 
 for count in (1, 2, 3, 4, 7):
