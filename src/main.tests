@@ -1,5 +1,5 @@
 // These tests run the real main on a simulated machine.
-import server/scenarios { CommandResult, read_file, run_command }
+import server/scenarios { CommandResult, check_all_or_nothing, read_file, run_command }
 
 fn with_tool(scene: fn()) {
   scenarios.run(main, autostart: false, files: [("old.pdf", "old")], scene)
@@ -33,4 +33,9 @@ test "a file that can't be saved exits with 1" with scenarios {
       stderr: "mobile: \"nowhere/a.pdf\": no such file or folder\n",
     }
   })
+}
+
+test "a kill, a power loss or a failing disk leaves the old file or the whole new one"
+    with scenarios {
+  with_tool(() => check_all_or_nothing("old.pdf -n 1 --seed 7"))
 }
