@@ -35,11 +35,7 @@ pub fn around(edit drawing: Grid) -> List<Leg>? {
     (left, right) = (legs[at], legs[at + 1])
     enclosed += (right.layer - left.layer + 1) * (left.bottom - left.top)
     if left.layer < right.layer {
-      for y in left.top..left.bottom {
-        invariant is_in_order(drawing), has_all_of(drawing, old drawing)
-
-        drawing.join_runs(y, left.layer, right.layer)
-      }
+      for y in left.top..left.bottom { drawing.join_runs(y, left.layer, right.layer) }
     }
   }
 
@@ -97,7 +93,6 @@ simd fn Slabs.of(sorted: Grid) -> Slabs {
 
   var last_rows = [u32(0); bands], run_count = 0
   for band in 0..bands {
-    invariant run_count == runs_above(sorted, band * band_rows)
     invariant every y in 0..band * band_rows {
       has_bit32(last_rows[y / band_rows], y % band_rows)
         or carries_on(sorted, y, sorted.layers.size)
@@ -129,13 +124,8 @@ simd fn Slabs.of(sorted: Grid) -> Slabs {
         are_alone = (passed[k] <= left_below) & (passed_below[k] <= left)
         prove run_at(sorted, top + k, at) == Run { left, right }
         prove run_at(sorted, top + k + 1, at) == Run { left: left_below, right: right_below }
-        prove if (are_joined or are_empty) and carries_on(sorted, top + k, at) {
-          carries_on(sorted, top + k, at + 1)
-        }
 
-        proof set_bit_if32(changes, k, not ((are_joined & are_alone) | are_empty))
         changes |= if (are_joined & are_alone) | are_empty { 0 } else { u32(1) << k }
-        proof next_bit_counts(with_run, k)
         with_run |= if left != no_run { u32(1) << k } else { 0 }
         (passed[k], passed_below[k]) = (right, right_below)
       }
@@ -157,8 +147,6 @@ fn Slabs.bottom_of(self, y: Coordinate) -> Edge {
   var band = y / band_rows, later = @last_rows[band] & (u32.max_value() <<% (y % band_rows))
   proof masks_split(@last_rows[band], y % band_rows)
   while later == 0 {
-    invariant y / band_rows <= band < bands,
-      every other in y..band * band_rows { not @is_last(other) }
     invariant every k in 0..band_rows {
       has_bit32(later, k) == (band * band_rows + k >= y and has_bit32(@last_rows[band], k))
     }
@@ -167,7 +155,6 @@ fn Slabs.bottom_of(self, y: Coordinate) -> Edge {
     later = @last_rows[band]
   }
 
-  proof lowest_bit(later)
   band * band_rows + later.trailing_zeros() + 1
 }
 
@@ -175,7 +162,6 @@ fn Slabs.top_of(self, y: Coordinate) -> Coordinate {
   claim result <= y, @is_last(result - 1), every other in result..y { not @is_last(other) }
 
   var band = y / band_rows, earlier = @last_rows[band] & ((u32(1) << (y % band_rows)) - 1)
-  proof masks_split(@last_rows[band], y % band_rows)
   while earlier == 0 and band > 0 {
     invariant 0 <= band <= y / band_rows,
       every other in (band + 1) * band_rows..y { not @is_last(other) }
@@ -218,7 +204,6 @@ fn follow_edge(sorted: Grid, slabs: Slabs, top: Coordinate) -> List<Leg> {
     legs.push(leg)
     leg = leg_after(sorted, slabs, leg)
     if leg == first {
-      prove is_cycle(legs)
       prove every j in 0..legs.size {
         every i in 0..j { legs[i] != legs[j] }
       } by {

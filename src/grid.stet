@@ -107,7 +107,6 @@ pub simd fn Grid.clear(edit self) {
 
     spec before = @layers
     for at in 0..@depths[band] {
-      invariant only_changes(band, before, @layers)
       invariant every y in band * band_rows..(band + 1) * band_rows {
         every i in 0..@layers.size {
           row(@layers, y)[i] == if i < at { empty() } else { row(before, y)[i] }
@@ -165,11 +164,6 @@ pub inline fn Grid.fill_band(edit self, band: Band, from: BandEdges, to: BandEdg
   depth = @depths[band]
   spec top = band * band_rows
   spec fill = Fill { layers: @layers, lefts, rights, depth }
-  prove every y in top..top + band_rows {
-    fill.has_reached(0, y, row(@layers, y), lane(lefts, rights, y))
-  } by {
-    filling_starts(fill, y)
-  }
 
   if depth > 0 {
     merge_runs(edit @layers, band, depth, edit lefts, edit rights)
@@ -184,12 +178,6 @@ pub inline fn Grid.fill_band(edit self, band: Band, from: BandEdges, to: BandEdg
 
   prove every y in top..top + band_rows { fill.is_done(y, row(@layers, y), @depths[band]) } by {
     filling_ends(fill, y, row(merged, y), lane(lefts, rights, y), row(@layers, y), @depths[band])
-  }
-
-  prove every y in 0..side + band_rows {
-    if not top <= y < top + band_rows {
-      row(@layers, y) == row(old @layers, y) or row(@layers, y) == row(old @layers, y) + [empty()]
-    }
   }
 }
 
@@ -220,7 +208,6 @@ inline fn merge_runs(
   for at in 0..depth {
     spec held = Held { layers, at: at - 1, lefts: last_lefts, rights: last_rights }
 
-    invariant only_changes(band, old layers, layers)
     invariant every y in top..top + band_rows {
       fill.has_reached(at, y, held.row(y), lane(lefts, rights, y))
     }
@@ -240,7 +227,6 @@ inline fn merge_runs(
     } by {
       (now, new) = (was.row(y), lane(was_lefts, was_rights, y))
       filling_steps(fill, at, y, now, new)
-      prove lane(lefts, rights, y) == taking_in(new, now[at])
       prove next.row(y) == ordered(put_down(now, at, left_over(new, now[at])), at)
     }
   }
@@ -255,8 +241,6 @@ inline fn merge_runs(
   } by {
     (now, new) = (passed.row(y), lane(new_lefts, new_rights, y))
     filling_swaps(fill, y, now, new)
-    prove lane(lefts, rights, y) == higher(now[depth - 1], new)
-    prove row(layers, y) == put_down(now, depth - 1, lower(now[depth - 1], new))
   }
 }
 
@@ -299,13 +283,7 @@ pub simd fn Grid.sort_runs(edit self) {
   claim every y in 0..side + band_rows { runs.are_sorted_from(row(@layers, y), 0) }
   claim every y in 0..side { runs.have_same_pixels(row(@layers, y), row(old @layers, y)) }
 
-  for band in 0..bands {
-    invariant is_laid_out(@layers, @depths)
-    invariant every y in 0..band * band_rows { runs.are_sorted_from(row(@layers, y), 0) }
-    invariant every y in 0..side { runs.have_same_pixels(row(@layers, y), row(old @layers, y)) }
-
-    @depths[band] = sort_band(edit @layers, band, @depths[band])
-  }
+  for band in 0..bands { @depths[band] = sort_band(edit @layers, band, @depths[band]) }
 }
 
 // Returns how many layers the band still uses.
@@ -324,9 +302,6 @@ inline fn sort_band(edit layers: [Layer], band: Band, depth: Size) -> Size {
   var used = depth
   for last in reverse 1..depth {
     invariant used <= depth, only_changes(band, old layers, layers)
-    invariant every y in top..top + band_rows {
-      is_sorting(row(old layers, y), row(layers, y), used, last)
-    }
 
     is_used = sort_last(edit layers, band, last)
     if last + 1 == used and not is_used { used = last }
@@ -347,14 +322,10 @@ inline fn sort_last(edit layers: [Layer], band: Band, last: Size) -> Bool {
   }
 
   var lefts = band_at(layers[0].lefts, band), rights = band_at(layers[0].rights, band)
-  prove every y in top..top + band_rows {
-    Held { layers, at: 0, lefts, rights }.row(y) == row(layers, y)
-  }
 
   for at in 0..last {
     spec held = Held { layers, at, lefts, rights }
 
-    invariant only_changes(band, old layers, layers)
     invariant every y in top..top + band_rows { has_risen(row(old layers, y), held.row(y), at) }
 
     spec was = held
@@ -465,8 +436,6 @@ inline fn has_any_run(lefts: BandEdges) -> Bool {
 
   var found: u32 = 0
   for k in 0..band_rows {
-    invariant found != 0 or every done in 0..k { lefts[done] == no_run }
-
     found |= if lefts[k] != no_run { u32(1) << k } else { 0 }
   }
 

@@ -131,9 +131,7 @@ simd fn highest_rim(silhouette: Grid, x: Coordinate, lowest: Int) -> Coordinate?
     if has_rim(silhouette, x, y) { result is some(found) and found <= y }
   }
 
-  prove every y in 0..rim_radius { not has_rim(silhouette, x, y) } by {
-    prove not silhouette.is_cardboard(x, y - rim_radius)
-  }
+  prove every y in 0..rim_radius { not has_rim(silhouette, x, y) }
 
   if lowest < rim_radius { return none }
 
@@ -146,9 +144,6 @@ simd fn highest_rim(silhouette: Grid, x: Coordinate, lowest: Int) -> Coordinate?
 
     found = nearest_gaps(silhouette, x, band)
     for k in 0..band_rows {
-      invariant every row in 0..band * band_rows + k { is_gap(silhouette, x, row, gaps[row]) }
-      invariant every row in 0..band * band_rows + k { is_shadow(gaps[row], shadows[row]) }
-
       gaps[band * band_rows + k] = found[k]
       shadows[band * band_rows + k] = shadow_of(found[k])
     }
@@ -161,6 +156,8 @@ simd fn highest_rim(silhouette: Grid, x: Coordinate, lowest: Int) -> Coordinate?
     var jump: i16 = 0
     for k in 0..window {
       invariant jump >= 0
+
+      // No row that's jumped over has a full rim.
       invariant every passed in y..y + jump { not has_rim(silhouette, x, passed) }
       invariant if jump == 0 {
         every row in y - rim_radius..y - rim_radius + k { is_beyond_rim(gaps[row], i16(row - y)) }

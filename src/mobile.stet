@@ -155,13 +155,8 @@ fn pendants_of(tier: [Figure], first: Size, weight_below: Size, edit rng: Rng) -
 
   var pendants = List<Pendant>(), lowest = 0
   for at, figure in tier {
-    invariant pendants.size == at
     invariant every pendant in pendants { pendant.ends_above(tier, first, lowest) }
     invariant pendants.sum(pendant => pendant.weight) == tier[..at].sum(done => done.weight)
-    invariant every index: Int {
-      pendants.count(pendant => pendant.hanging.is_creature(index))
-        == Int(first <= index < first + at)
-    }
 
     invariant every pendant in pendants {
       pendant.hanging is :creature(_) and pendant.is_of(tier, first, weight_below)
@@ -209,7 +204,7 @@ fn space_out(pendants: [Pendant], edit rng: Rng) -> Stick {
   gaps =
     List.filled_by(pendants.size - 1, at => pendants[at].reach + clearance + pendants[at + 1].reach)
   spare = max_stick_length - 2 * overhang - gaps.sum()
-  prove spare >= 0 by { cases pendants.size }
+  prove spare >= 0
 
   var loads = List<Load>(), at = overhang
   for index, pendant in pendants {
@@ -221,13 +216,13 @@ fn space_out(pendants: [Pendant], edit rng: Rng) -> Stick {
     }
 
     invariant every i in 0..loads.size { overhang <= loads[i].at <= at }
+
+    // Any two loads have room, and not only neighbors.
     invariant every j in 0..loads.size {
       every i in 0..j {
         loads[j].at - loads[i].at >= pendants[i].reach + clearance + pendants[j].reach
       }
     }
-
-    invariant loads.size == index, every i in 0..index { loads[i].is_for(pendants[i]) }
 
     if index > 0 { at += gaps[index - 1] + rng.between(0, spare / 3) }
     loads.push(Load { hanging: pendant.hanging, weight: pendant.weight, at, drop: pendant.drop })

@@ -22,6 +22,8 @@ pub proof fn line_is_near(x: F64, slope: F64, row: F32, largest: Extent) {
   claim is_near(line_at(F32(x), F32(slope), row), x + run, error_for(largest))
 
   prove (F64(F32(slope) * row) - run).abs() <= run.abs() * 2e-7 + 1e-20 by { cases slope >= 0.0 }
+
+  // From here on, a line rounds as an arc does.
   sum_is_near(x, F32(slope) * row, run, largest)
 }
 

@@ -95,6 +95,8 @@ proof fn overlap_joins(pixels: Grid, y: Int, layer: Int, other_y: Int, other_lay
     }
   } by {
     run_holds_together(pixels, area, y, layer, max(run.left, other.left))
+
+    // The other run has that column too.
     run_holds_together(pixels, area, other_y, other_layer, max(run.left, other.left))
   }
 }
@@ -107,7 +109,6 @@ proof fn slab_carries_on(pixels: Grid, slabs: Slabs, leg: Leg, y: Int) {
 
   if y > leg.top {
     slab_carries_on(pixels, slabs, leg, y - 1)
-    prove carries_on(pixels, y - 1, pixels.layers.size)
     if has_run(pixels, y, leg.layer) { overlap_joins(pixels, y - 1, leg.layer, y, leg.layer) }
   }
 }
@@ -133,6 +134,7 @@ proof fn step_is_joined(pixels: Grid, slabs: Slabs, leg: Leg, y: Int, next: Leg,
   require overlap(run_at(pixels, y, leg.layer), run_at(pixels, next_y, next.layer))
   claim leads_on(pixels, slabs, leg, next)
 
+  // The chain goes along this leg, across the overlap, and along the next leg.
   slab_is_joined(pixels, slabs, leg, y)
   overlap_joins(pixels, y, leg.layer, next_y, next.layer)
   slab_is_joined(pixels, slabs, next, next_y)
@@ -160,8 +162,11 @@ proof fn turn_is_joined(
 
   claim leads_on(pixels, slabs, leg, next)
 
+  // The chain goes along this leg, and onto the bridge.
   slab_is_joined(pixels, slabs, leg, y)
   overlap_joins(pixels, y, leg.layer, bridge_y, bridge_layer)
+
+  // Then it leaves the bridge, and goes back along the next leg.
   overlap_joins(pixels, y, next.layer, bridge_y, bridge_layer)
   slab_is_joined(pixels, slabs, next, y)
 }
@@ -275,9 +280,6 @@ proof fn end_is_passed_once(pixels: Grid, slabs: Slabs, legs: [Leg], y: Int, lay
   if legs.last() is some(last) {
     rest = legs[..legs.size - 1]
     end_is_passed_once(pixels, slabs, rest, y, layer, way)
-    if last.passes(y, layer) and last.way == way {
-      prove every leg in rest { not (leg.passes(y, layer) and leg.way == way) }
-    }
   }
 }
 
@@ -341,8 +343,6 @@ proof fn whole_walk_joins_run(pixels: Grid, slabs: Slabs, legs: [Leg], y: Int, l
   require legs.sum(leg => leg.bottom - leg.top) == 2 * runs_above(pixels, side)
   claim are_joined(pixels, legs[0].top, legs[0].layer, y, layer)
 
-  prove length_above(legs, side) == legs.sum(leg => leg.bottom - leg.top)
-
   if not is_passed(legs, y, layer) { missed_run_shortens(pixels, slabs, legs, side, y, layer) }
   prove every at in 0..legs.size {
     if legs[at].passes(y, layer) { are_joined(pixels, legs[0].top, legs[0].layer, y, layer) }
@@ -379,12 +379,6 @@ proof fn whole_walk_joins_all(pixels: Grid, slabs: Slabs, legs: [Leg]) {
 }
 
 // The rest is about masks of rows.
-proof fn next_bit_counts(mask: u32, k: Int) {
-  require 0 <= k < 32, Int(mask) < 1 << k
-  claim (mask | (u32(1) << k)).count_ones() == mask.count_ones() + 1 by bits
-  claim Int(mask | (u32(1) << k)) < 1 << (k + 1) by bits
-}
-
 proof fn masks_split(mask: u32, at: Int) {
   require 0 <= at < 32
   claim every k in 0..32 {
@@ -394,12 +388,6 @@ proof fn masks_split(mask: u32, at: Int) {
   claim every k in 0..32 {
     has_bit32(mask & u32((1 << at) - 1), k) == (k < at and has_bit32(mask, k))
   } by bits
-}
-
-proof fn lowest_bit(mask: u32) {
-  require mask != 0
-  claim has_bit32(mask, mask.trailing_zeros()) by bits
-  claim every k in 0..32 { k >= mask.trailing_zeros() or not has_bit32(mask, k) } by bits
 }
 
 proof fn highest_bit(mask: u32) {

@@ -91,16 +91,6 @@ spec fn Fill.is_done(self, y: Int, now: [Run], used: Int) -> Bool {
     and every x in 0..side { runs.cover(now, x) == @wants(x, y) }
 }
 
-proof fn filling_starts(fill: Fill, y: Int) {
-  require 0 <= y < side
-
-  spec (now, new) = (row(fill.layers, y), lane(fill.lefts, fill.rights, y))
-
-  require runs.are_sound(now), runs.are_empty_from(now, fill.depth), new.is_valid()
-
-  claim fill.has_reached(0, y, now, new)
-}
-
 proof fn filling_steps(fill: Fill, at: Int, y: Int, now: [Run], new: Run) {
   require 0 <= at < fill.depth <= now.size, fill.has_reached(at, y, now, new)
 
@@ -131,10 +121,6 @@ proof fn filling_ends(fill: Fill, y: Int, now: [Run], new: Run, end: [Run], used
   }
 
   claim fill.is_done(y, end, used)
-
-  prove every x in 0..side {
-    if new.has(x) { end[depth].has(x) }
-  }
 }
 
 // The runs up to layer `at` have been shuffled, so that the rightmost of them is there.
@@ -151,8 +137,6 @@ spec fn has_risen(before: [Run], now: [Run], at: Int) -> Bool {
 proof fn rising_steps(before: [Run], now: [Run], at: Int) {
   require has_risen(before, now, at), at + 1 < now.size
   claim has_risen(before, ordered(now, at + 1), at + 1)
-
-  ordering_keeps_pixels(now, at + 1)
 }
 
 // The layers from `first` on are sorted.
@@ -182,7 +166,5 @@ proof fn joining_keeps_pixels(before: [Run], now: [Run], first: Int, last: Int) 
   claim runs.are_sound(now), runs.are_in_order(now)
   claim every x in 0..side {
     if runs.cover(before, x) { runs.cover(now, x) }
-  } by {
-    prove now[first].has(x) == (before[first].left <= x < before[last].right)
   }
 }

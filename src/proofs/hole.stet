@@ -32,8 +32,7 @@ proof fn half_width_fits(dx: Int, dy: Int) {
 
   if dy.abs() <= radius {
     half = half_width(dy)
-    prove is_in_hole(half, dy) and not is_in_hole(half + 1, dy) by { cases dy + radius }
-    prove if dx.abs() <= half { dx * dx <= half * half } else { dx * dx >= (half + 1) * (half + 1) }
+    prove is_in_hole(half, dy) and not is_in_hole(half + 1, dy)
   }
 }
 
@@ -59,12 +58,7 @@ proof fn hole_adds_up(end: Int) {
   decreases end
   claim area_above(end) == hole_area, moment_above(end) == 0
 
-  if end > radius + 1 {
-    hole_adds_up(end - 1)
-  } else {
-    prove area_above(radius + 1) == hole_area by { unfold area_above(radius + 1) 48 }
-    prove moment_above(radius + 1) == 0 by { unfold moment_above(radius + 1) 48 }
-  }
+  if end > radius + 1 { hole_adds_up(end - 1) }
 }
 
 proof fn punching_takes_run(silhouette: Grid, center: Pixel, sum: Sum, y: Int) {
@@ -79,12 +73,6 @@ proof fn punching_takes_run(silhouette: Grid, center: Pixel, sum: Sum, y: Int) {
     silhouette.is_cardboard(center.x + rim_radius, center.y)
   prove every x in 0..side { is_in_hole(x - center.x, dy) == run.has(x) } by {
     half_width_fits(x - center.x, dy)
-  }
-
-  prove every x in 0..side {
-    if run.has(x) {
-      is_in_rim(x - center.x, dy) and silhouette.is_cardboard(x, y)
-    }
   }
 
   prove moments.row_total(silhouette, sum, y)
@@ -161,10 +149,6 @@ proof fn gap_spoils_rims(silhouette: Grid, x: Int, y: Int, row: Int, gap: Int, s
   claim every passed in y..max(row + shadow, y) + 1 { not has_rim(silhouette, x, passed) } by {
     down = row - passed
     prove down * down <= shadow * shadow or down * down <= (row - y) * (row - y)
-    prove is_in_rim(gap, down), is_in_rim(-gap, down), gap <= rim_radius, down.abs() <= rim_radius
-    prove if has_rim(silhouette, x, passed) {
-      silhouette.is_cardboard(x - gap, row) and silhouette.is_cardboard(x + gap, row)
-    }
   }
 }
 

@@ -53,7 +53,6 @@ proof fn next_run_is_new(all: [Run], at: Int, sum: Sum, y: Int, end: Int) {
     next_run_is_new(all, at, sum, y, end - 1)
     prove is_in_first(all, at + 1, end - 1)
       == (is_in_first(all, at, end - 1) or all[at].has(end - 1))
-    prove not (is_in_first(all, at, end - 1) and all[at].has(end - 1))
   }
 }
 
@@ -161,7 +160,6 @@ proof fn lanes_add_layer(before: Lanes, lanes: Lanes, silhouette: Grid, band: In
         )
     }
   } by {
-    prove lanes.has_grown(before, silhouette.layers[at], band, k)
     row_adds_layer(silhouette, sum, band * band_rows + k, at)
   }
 }
@@ -169,10 +167,6 @@ proof fn lanes_add_layer(before: Lanes, lanes: Lanes, silhouette: Grid, band: In
 proof fn row_is_whole(silhouette: Grid, sum: Sum, y: Int, count: Int) {
   require 0 <= y < side, count >= silhouette.depths[y / band_rows]
   claim partial(silhouette, sum, y, count) == row_total(silhouette, sum, y)
-
-  prove every x in 0..side {
-    is_in_first(row(silhouette.layers, y), count, x) == silhouette.is_cardboard(x, y)
-  }
 }
 
 proof fn lanes_end_band(lanes: Lanes, silhouette: Grid, band: Int) {
@@ -185,7 +179,6 @@ proof fn lanes_end_band(lanes: Lanes, silhouette: Grid, band: Int) {
     }
   } by {
     row_is_whole(silhouette, sum, band * band_rows + k, silhouette.depths[band])
-    row_is_whole(silhouette, sum, band * band_rows + k, silhouette.layers.size)
   }
 }
 
