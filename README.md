@@ -30,23 +30,48 @@ longer than they save. The largest mobile, of 100,000 creatures, takes 16 s and 
 
 ## What's proved, and what isn't
 
-Proved:
-- Everything within 115 pixels (5 mm) of a hole's center is cardboard before it's punched.
-- Going by the sums for the punched creature, its balance point is within a pixel of the hole's
-  column, and at least 182 pixels (8 mm) below the hole. That those sums are right is only tested.
-- Each stick is tied within half a millimeter of where its loads balance. That the loads have the
-  right weights is only tested.
+The proofs are about the pixels on the grid, and the numbers that are worked out from them. Drawing
+those pixels, tracing the outline and printing the pages are only tested. The claims are in the
+modules named here, and their lemmas are in src/proofs/.
 
-Checked for every creature as it's grown: one cut encloses all that was drawn.
+Proved:
+- **The sums** (moments, grid). On every grid, the vector sums equal those of a plain pixel-by-pixel
+  loop, and no lane overflows. A row's runs never overlap or touch, so no pixel is counted twice.
+- **The hole** (hole, creature). Every creature's pixels within 115 (5 mm) of its hole's center are
+  cardboard, which leaves a rim of 4 mm. Punching takes 1,653 pixels. Those that are left balance
+  within a pixel of the hole's column, and at least 182 pixels (8 mm) below the hole.
+- **The search** (hole). It finds the highest such spot in the column nearest the balance point, and
+  only gives up if that column has none. The 8 mm is measured before punching here.
+- **The sticks** (mobile, main). Every creature is hung once, and so is every stick but the first.
+  Each load's weight is the punched area of all that hangs from it, and each stick is tied within half
+  a millimeter of where its loads balance. No stick is over 30 cm, and every knot is on its stick.
+  These are the sticks and creatures that the pages are drawn from.
+- **Room to turn** (mobile, creature). While the sticks are level, each creature stays 10 mm from its
+  stick, from the other creatures on it, and from the next stick and its thread. That goes by the box
+  around its outline, measured from the hole's middle pixel. That the box holds the creature is only
+  tested.
+- **The brush's rounding** (proofs/brush). A point on a line or an arc that's worked out in 32-bit
+  floats is within the brush's margin of the same point in 64-bit floats, and an edge that isn't in
+  doubt is the nearest one. These lemmas are about the brush's formulas, for numbers in given ranges.
+  Nothing proves that the brush passes such numbers, so tests measure its error in every row.
+
+Checked for every creature as it's grown:
+- **One piece** (cut, creature). The cut has to be long enough to pass both ends of every run of pixels.
+  It's proved that a drawing which passes this check is one piece before it's punched, where a corner
+  doesn't hold, and that nothing drawn is lost. One that's in pieces is regrown. If one still failed
+  after its gaps were filled, the program would panic.
+- **Its reach** (creature). One whose outline is over 60 mm to a side of its hole is regrown.
 
 Only tested:
-- The vector sums equal those of a plain pixel-by-pixel loop, and punching takes the right amount
-  from them.
-- What's inside the cut is one connected piece.
-- The fast drawing, cut and search for a hole give the same pixels, corners and spot as the plain
-  methods in src/plain.tests.
-- A mobile's number still grows the same PDF, byte for byte. test/same_mobiles.py tries 515 of them.
-- Regrowing soon finds a creature that can be hung.
-- Every creature is hung once, has room to turn, and needs no stick over 30 cm.
+- The fast drawing and cut give the same pixels and corners as the plain methods in src/plain.tests.
+  So the outline encloses just the pixels that were weighed, and only enclosed gaps are filled.
+- The cut accepts a drawing that's one piece, and regrowing soon finds a creature that can be hung.
 - The PDF shows what was worked out. test/printed.py measures the printed outlines on its own, and
-  checks the holes and the ties against them.
+  checks the holes, the ties and the thread lengths against them.
+- Drawings and text stay inside the margins, and no text runs into anything. Long notes in a mobile of
+  100 or more can enter the right margin, as NOTES.md says.
+- A kill, a power loss or a failing disk leaves the old file or the whole new one.
+- A mobile's number still grows the same PDF, byte for byte. test/same_mobiles.py tries 515 of them.
+
+It isn't proved that the program never panics. No test looks at whether the sums still compile to
+vector instructions, which `stet asm measure src/main.stet` shows.
