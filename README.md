@@ -37,9 +37,9 @@ modules named here, and their lemmas are in src/proofs/.
 Proved:
 - **The sums** (moments, grid). On every grid, the vector sums equal those of a plain pixel-by-pixel
   loop, and no lane overflows. A row's runs never overlap or touch, so no pixel is counted twice.
-- **The hole** (hole, creature). Every creature's pixels within 115 (5 mm) of its hole's center are
-  cardboard, which leaves a rim of 4 mm. Punching takes 1,653 pixels. Those that are left balance
-  within a pixel of the hole's column, and at least 182 pixels (8 mm) below the hole.
+- **The hole** (hole, creature). Everything within 115 pixels (5 mm) of a hole's center is cardboard
+  before it's punched, which leaves a rim of 4 mm. Punching takes 1,653 pixels. Those that are left
+  balance within a pixel of the hole's column, and at least 182 pixels (8 mm) below the hole.
 - **The search** (hole). It finds the highest such spot in the column nearest the balance point, and
   only gives up if that column has none. The 8 mm is measured before punching here.
 - **The sticks** (mobile, main). Every creature is hung once, and so is every stick but the first.
