@@ -61,6 +61,12 @@ fn save(options: Options, seed: u64, creatures: [Creature], sticks: [Stick]) {
 }
 
 fn main() -> u8 {
+  // Once the mobile is saved, the run is a success. A plain print that got lost would overrule
+  // main's exit code, so only the reading of options may make one.
+  claim if save returned _ { result == 0 }
+  claim if save failed _ { result == 1 }
+  claim never uses Stdout except [cli.read, cli.report, io.write_stdout]
+
   options = cli.read<Options>("mobile") catch e { return cli.report(e) }
   seed = options.seed else u64(Random.below(fresh_seeds))
   creatures = creature.grow_all(seed, options.creatures)
