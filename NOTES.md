@@ -27,7 +27,8 @@
 - A mobile's number always grows the same PDF, given the same count and paper.
 - A mobile has 1 to 100,000 creatures. Many more wouldn't fit in a PDF, which ends at 10 GB.
 - An existing FILE is replaced, and is left as it was if the run fails.
-- A wrong option exits with 2, and a file that can't be saved with 1.
+- A wrong option exits with 2, and a file that can't be saved with 1. A saved mobile exits with 0,
+  even if its summary can't be printed. Its number then goes to standard error.
 - A creature is at most 88 by 74 mm, and is drawn with strokes at least 3 mm wide.
 - A gap that a creature's limbs enclose stays cardboard, so there's never an inside cut.
 - A creature is also regrown if it sticks out more than 60 mm to one side of its hole.

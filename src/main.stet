@@ -63,6 +63,7 @@ fn save(options: Options, seed: u64, creatures: [Creature], sticks: [Stick]) {
 fn main() -> u8 {
   // Once the mobile is saved, the run is a success. A plain print that got lost would overrule
   // main's exit code, so only the reading of options may make one.
+  claim save called or cli.read failed _
   claim if save returned _ { result == 0 }
   claim if save failed _ { result == 1 }
   claim never uses Stdout except [cli.read, cli.report, io.write_stdout]
@@ -74,6 +75,10 @@ fn main() -> u8 {
   save(options, seed, creatures, sticks) catch e { return io.report(1, "mobile: {e}") }
 
   creature_count = creatures.size.with_noun("creature", "creatures")
-  Console.print("Mobile {seed} has {creature_count} on {sticks.size.with_noun("stick", "sticks")}.")
+  stick_count = sticks.size.with_noun("stick", "sticks")
+  io.write_stdout("Mobile {seed} has {creature_count} on {stick_count}.\n") catch e {
+    Log.line("mobile: saved mobile {seed}, but couldn't print its summary: {e}")
+  }
+
   0
 }
