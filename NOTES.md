@@ -1,9 +1,13 @@
 # Notes
 
 ## Open questions
+- Should a gap that limbs almost enclose be filled too? About one creature in 100 has a gap whose
+  mouth is narrower than the printed line, so it looks like an inside cut. Creature 11 of mobile 89
+  is one. Cut along the whole line and it hangs true, but with the gap left in it tilts, usually by
+  about a degree and at worst by 12. Filling or regrowing these would change what a number grows.
 - Should sticks and thread weigh something? The spec has area stand for weight, so here they weigh
   nothing. A real skewer weighs about as much as a creature, so the printed guide says to slide each
-  knot until its stick is level.
+  knot until its stick is level. With 1.5 g skewers and 400 g/m² cardboard, that's up to about 5 mm.
 - How much cardboard holds a thread? The spec gives no number. Here it's 4 mm all around a hole that
   is 2 mm across.
 - Do the vector sums have to read a bitmap? The spec asks for vector instructions, many pixels at a
@@ -26,18 +30,20 @@
 ## Other rules
 - A mobile's number always grows the same PDF, given the same count and paper.
 - A mobile has 1 to 100,000 creatures. Many more wouldn't fit in a PDF, which ends at 10 GB.
-- An existing FILE is replaced, and is left as it was if the run fails.
+- An existing FILE is replaced, and is left as it was if the run fails. But a kill or a disk error at
+  the very end can leave the whole new file instead.
+- A run that's killed may leave a hidden, partly written file beside FILE. The next save removes it.
 - A wrong option exits with 2, and a file that can't be saved with 1. A saved mobile exits with 0,
   even if its summary can't be printed. Its number then goes to standard error.
 - A creature is at most 88 by 74 mm, and is drawn with strokes at least 3 mm wide.
-- A gap that a creature's limbs enclose stays cardboard, so there's never an inside cut.
+- A gap that a creature's limbs enclose stays cardboard. One that's open, however narrowly, is cut away.
 - A creature is also regrown if it sticks out more than 60 mm to one side of its hole.
 - The hole is in the column of pixels that's nearest the balance point, at the highest spot there
   that has a full rim and is 8 mm or more above that point. No other column is tried.
 - The kinds of body take turns, so any seven creatures in a row are all different kinds.
 - Each stick carries two or three creatures and the thread to the next stick. A lone creature gets
   one short stick.
-- Neighbors stay at least 10 mm apart, however they turn.
+- Neighbors stay 10 mm apart, to within a pixel (0.04 mm), however they turn.
 - No text runs into other text or a drawing. All is 10 mm or more from the paper's edges, but for the
   notes in the last open question.
 - Marks on sticks are whole millimeters.

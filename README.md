@@ -45,11 +45,14 @@ Proved:
 - **The sticks** (mobile, main). Every creature is hung once, and so is every stick but the first.
   Each load's weight is the punched area of all that hangs from it, and each stick is tied within half
   a millimeter of where its loads balance. No stick is over 30 cm, and every knot is on its stick.
-  These are the sticks and creatures that the pages are drawn from.
+  These are the sticks and creatures that the pages are drawn from. Sticks and thread count as
+  weightless, so a real knot may have to slide a few millimeters.
 - **Room to turn** (mobile, creature). While the sticks are level, each creature stays 10 mm from its
   stick, from the other creatures on it, and from the next stick and its thread. That goes by the box
-  around its outline, measured from the hole's middle pixel. That the box holds the creature is only
+  around its outline, and can be short by a pixel (0.04 mm). That the box holds the creature is only
   tested.
+- **The exit code** (main). Given good options, a run tries to save the mobile, and returns 0 if that
+  worked and 1 if it didn't. That a summary which can't be printed leaves the code at 0 is tested.
 - **The brush's rounding** (proofs/brush). A point on a line or an arc that's worked out in 32-bit
   floats is within the brush's margin of the same point in 64-bit floats, and an edge that isn't in
   doubt is the nearest one. These lemmas are about the brush's formulas, for numbers in given ranges.
@@ -59,7 +62,8 @@ Checked for every creature as it's grown:
 - **One piece** (cut, creature). The cut has to be long enough to pass both ends of every run of pixels.
   It's proved that a drawing which passes this check is one piece before it's punched, where a corner
   doesn't hold, and that nothing drawn is lost. One that's in pieces is regrown. If one still failed
-  after its gaps were filled, the program would panic.
+  after its gaps were filled, the program would panic. The check doesn't ask how thick a joint is, or
+  how wide a gap is for the scissors.
 - **Its reach** (creature). One whose outline is over 60 mm to a side of its hole is regrown.
 
 Only tested:
