@@ -4,7 +4,7 @@
 - Should a gap that limbs almost enclose be filled too? About one creature in 100 has a gap whose
   mouth is narrower than the printed line, so it looks like an inside cut. Creature 11 of mobile 89
   is one. Cut along the whole line and it hangs true, but with the gap left in it tilts, usually by
-  about a degree and at worst by 12. Filling or regrowing these would change what a number grows.
+  under a degree, but by up to 12. Filling or regrowing these would change what a number grows.
 - Should sticks and thread weigh something? The spec has area stand for weight, so here they weigh
   nothing. A real skewer weighs about as much as a creature, so the printed guide says to slide each
   knot until its stick is level. With 1.5 g skewers and 400 g/m² cardboard, that's up to about 5 mm.
