@@ -7,8 +7,9 @@ import math
 import os
 import re
 import subprocess
+from collections import defaultdict
 from dataclasses import dataclass
-from itertools import islice, permutations
+from itertools import groupby, islice, permutations, product
 
 MM_PER_POINT = 25.4 / 72
 PIXEL = 25.4 / 576
@@ -128,8 +129,43 @@ def check_layout(paths, texts, width, height):
         taken.append(text.box)
 
 
+def most_shut_off(outline, mouth):
+    """Returns the most waste, in square millimeters, that a line shorter than `mouth` shuts off.
+
+    Its ends are tried a pixel apart. It may skip a loop that's under 10 mm long, which can't
+    enclose even 8 square millimeters.
+    """
+    points, swept = [outline[0]], [0]
+    for (x0, y0), (x1, y1) in zip(outline, outline[1:] + outline[:1]):
+        count = round((abs(x1 - x0) + abs(y1 - y0)) / PIXEL)
+        for done in range(1, count + 1):
+            x, y = x0 + (x1 - x0) * done / count, y0 + (y1 - y0) * done / count
+            swept.append(swept[-1] + (points[-1][0] * y - points[-1][1] * x) / 2)
+            points.append((x, y))
+
+    # The cut goes clockwise around cardboard, and so the other way around waste.
+    assert swept[-1] < 0
+    most, visits = 0, defaultdict(list)
+    for (column, row), run in groupby(range(len(points)), lambda at: tuple(n // mouth for n in points[at])):
+        run = list(run)
+        for cell in product((column - 1, column, column + 1), (row - 1, row, row + 1)):
+            for earlier in visits[cell]:
+                if (run[-1] - earlier[0]) * PIXEL < 10 - mouth:
+                    continue
+                for start, end in product(earlier, run):
+                    (x0, y0), (x1, y1) = points[start], points[end]
+                    if math.hypot(x1 - x0, y1 - y0) < mouth:
+                        most = max(most, swept[end] - swept[start] + (x1 * y0 - y1 * x0) / 2)
+        visits[column, row].append(run)
+    return most
+
+
 def check_creature(outline, circle):
-    """Checks the hole against the outline, and returns the creature's figure."""
+    """Checks the gaps and the hole, and returns the creature's figure."""
+    # Each end of a line under 1 mm long may be up to a pixel from the ends that are tried.
+    waste = most_shut_off(outline, 1 + 2 * PIXEL)
+    assert waste <= 10, f"scissors can't get at {waste:.0f} square millimeters of waste"
+
     left, bottom, right, top = box(circle)
     hole_x, hole_y, radius = (left + right) / 2, (bottom + top) / 2, (right - left) / 2
     assert 1 <= radius <= 1.02
@@ -237,6 +273,11 @@ for count in (1, 2, 3, 4, 7):
 for seed in (0, 2027, 2**64 - 1):
     check_mobile(seed, 12, "a4")
 check_mobile(5, 120, "letter")
+
+# The first sketch of a creature in each of these has a gap that's too narrow for scissors.
+check_mobile(89, 12, "a4")
+check_mobile(191, 12, "letter")
+check_mobile(135, 5, "a4")
 
 # A large mobile has longer numbers, and most names, of which Scrimbington is the widest. Its guide
 # takes 120 pages.
