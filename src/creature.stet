@@ -4,6 +4,7 @@ import vectors { vec2 }
 import ./anatomy { Plan }
 import ./brush { Brush }
 import ./cut
+import ./gaps { Trail }
 import ./grid { Grid }
 import ./hole { Hole }
 import ./outline { Outline }
@@ -29,6 +30,7 @@ pub type Creature {
 }
   claim @silhouette.is_one_piece()
   claim @hole.suits(@silhouette)
+  claim not Trail.of(@outline).has_narrow_gap()
   claim is_within(@hole.center.x - @outline.bounds.left, @reach)
   claim is_within(@outline.bounds.right - @hole.center.x, @reach)
 

@@ -1,0 +1,79 @@
+// Says whether scissors can get into every gap of an outline. All distances are in pixels.
+import ./grid { ShortEdge, pixels_per_inch }
+import ./outline { Outline, x_of, y_of }
+
+// A gap is too narrow if a line under 1 mm long, drawn across the waste between two points of the
+// cut, shuts off more than 10 mm². Only lines between pixels' corners are measured. Any other line
+// shuts off no more than one of those whose ends are within a pixel of its own, so `min_mouth` has
+// two pixels to spare.
+const min_mouth = 25
+const max_twice_waste = 10_285
+
+// Those are the rule's sizes in millimeters, of which an inch has 25.4.
+claim (min_mouth - 2) * 254 >= 10 * pixels_per_inch
+claim max_twice_waste == 2 * 10 * (10 * pixels_per_inch) * (10 * pixels_per_inch) / (254 * 254)
+
+// `swept` is the area between the cut so far and the grid's left side. It grows as the cut goes
+// down, and shrinks as it goes up.
+pub data Point { x: ShortEdge, y: ShortEdge, swept: i32 }
+
+// Every pixel's corner along a cut. It starts and ends at the top, which can't be inside a gap.
+pub type Trail { points: List<Point> }
+  claim @points.size > 0, is_unbroken(@points)
+
+spec fn is_unbroken(points: [Point]) -> Bool {
+  every at in 1..points.size { leads_to(points[at - 1], points[at]) }
+}
+
+spec fn leads_to(from: Point, to: Point) -> Bool {
+  (to.x - from.x).abs() + (to.y - from.y).abs() == 1
+    and to.swept == from.swept + from.x * (to.y - from.y)
+}
+
+pub fn Trail.of(cut: Outline) -> Trail {
+  (left, top) = cut.corner(0)
+  var points = List<Point>(), last = Point { x: i16(left), y: i16(top), swept: 0 }
+  points.reserve(32 * 1024)  // Few creatures need more, so the points are seldom moved.
+  points.push(last)
+  for at, step in cut.steps {
+    invariant points.last() == last, is_unbroken(points)
+
+    next = cut.steps.get(at + 1) else cut.steps[0]
+    (x, y) = (ShortEdge(x_of(step)), ShortEdge(y_of(next)))
+    across: i16 = if last.x < x { 1 } else { -1 }
+    while last.x != x {
+      invariant points.last() == last, is_unbroken(points)
+
+      last.x += across
+      points.push(last)
+    }
+
+    down: i16 = if last.y < y { 1 } else { -1 }
+    while last.y != y {
+      invariant points.last() == last, is_unbroken(points)
+
+      last = Point { x: last.x, y: last.y + down, swept: last.swept + i32(last.x) * down }
+      points.push(last)
+    }
+  }
+
+  Trail { points }
+}
+
+pub spec fn Trail.has_narrow_gap(self) -> Bool {
+  any to in 0..@points.size {
+    any from in 0..to { is_too_narrow(@points[from], @points[to]) }
+  }
+}
+
+fn is_too_narrow(from: Point, to: Point) -> Bool {
+  (across, down) = (Int(to.x) - from.x, Int(to.y) - from.y)
+  across * across + down * down < min_mouth * min_mouth and twice_waste(from, to) > max_twice_waste
+}
+
+// Returns twice the area that a line shuts off, from one point of a cut to a later one. The cut
+// goes around waste the other way than around cardboard, so a line across cardboard gives a
+// negative area.
+fn twice_waste(from: Point, to: Point) -> Int {
+  2 * (Int(from.swept) - to.swept) + (Int(from.x) + to.x) * (Int(to.y) - from.y)
+}
