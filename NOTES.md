@@ -1,10 +1,6 @@
 # Notes
 
 ## Open questions
-- Should a gap that limbs almost enclose be filled too? About one creature in 100 has a gap whose
-  mouth is narrower than the printed line, so it looks like an inside cut. Creature 11 of mobile 89
-  is one. Cut along the whole line and it hangs true, but with the gap left in it tilts, usually by
-  under a degree, but by up to 12. Filling or regrowing these would change what a number grows.
 - Should sticks and thread weigh something? The spec has area stand for weight, so here they weigh
   nothing. A real skewer weighs about as much as a creature, so the printed guide says to slide each
   knot until its stick is level. With 1.5 g skewers and 400 g/m² cardboard, that's up to about 5 mm.
@@ -26,9 +22,13 @@
    creatures are printed whole, at one scale.
 6. Every stick hangs level when it's tied where the guide says, and every creature is hung once.
 7. Nothing bumps into anything else as the mobile turns.
+8. Scissors can get into every gap: no creature has one that's too narrow. A gap is too narrow if a
+   straight line under 1 mm long, drawn across the waste between two points of the cut, would shut
+   off more than 10 mm² of waste.
 
 ## Other rules
-- A mobile's number always grows the same PDF, given the same count and paper.
+- Within one version, the same options give the same PDF, byte for byte. From one version to the
+  next, a number keeps its creatures, except any that break a rule above.
 - A mobile has 1 to 100,000 creatures. Many more wouldn't fit in a PDF, which ends at 10 GB.
 - An existing FILE is replaced, and is left as it was if the run fails. But a kill or a disk error at
   the very end can leave the whole new file instead.
@@ -36,7 +36,9 @@
 - A wrong option exits with 2, and a file that can't be saved with 1. A saved mobile exits with 0,
   even if its summary can't be printed. Its number then goes to standard error.
 - A creature is at most 88 by 74 mm, and is drawn with strokes at least 3 mm wide.
-- A gap that a creature's limbs enclose stays cardboard. One that's open, however narrowly, is cut away.
+- A gap that a creature's limbs enclose stays cardboard. One that's open is cut away.
+- A creature with a gap that's too narrow is regrown, and keeps its name. To be safe, that goes for a
+  mouth of up to 1.1 mm. About one creature in 27 is regrown for this.
 - A creature is also regrown if it sticks out more than 60 mm to one side of its hole.
 - The hole is in the column of pixels that's nearest the balance point, at the highest spot there
   that has a full rim and is 8 mm or more above that point. No other column is tried.

@@ -19,6 +19,7 @@ You also need thread, glue, a needle, a ruler and five 30 cm skewers.
 | route, brush | Draw those pixels quickly, by following only the lines and arcs that can show. |
 | grid | Keep the 2,048 by 2,048 pixels as runs along each row. |
 | cut, outline | Trace one cut around them. |
+| gaps | Look for a gap that's too narrow for scissors. |
 | moments | Sum the area and balance moments, with a run of pixels in each lane of a vector. |
 | hole, creature | Find a spot for the hole, or grow the creature again. |
 | mobile | Space the creatures out on sticks, and balance each stick. |
@@ -62,8 +63,12 @@ Checked for every creature as it's grown:
 - **One piece** (cut, creature). The cut has to be long enough to pass both ends of every run of pixels.
   It's proved that a drawing which passes this check is one piece before it's punched, where a corner
   doesn't hold, and that nothing drawn is lost. One that's in pieces is regrown. If one still failed
-  after its gaps were filled, the program would panic. The check doesn't ask how thick a joint is, or
-  how wide a gap is for the scissors.
+  after its gaps were filled, the program would panic. The check doesn't ask how thick a joint is.
+- **Room for scissors** (gaps, creature). One is regrown if a line under 1.1 mm, between two pixel
+  corners on its cut, shuts off over 10 mm² of waste. It's proved that the quick search finds such a
+  line just when trying every pair of corners would, and that every creature has passed it. That the
+  corners follow the outline, and that the formula gives the waste's area, are only tested. The
+  extra 0.1 mm covers lines that end between corners, by an argument that's only in a comment.
 - **Its reach** (creature). One whose outline is over 60 mm to a side of its hole is regrown.
 
 Only tested:
@@ -71,11 +76,12 @@ Only tested:
   So the outline encloses just the pixels that were weighed, and only enclosed gaps are filled.
 - The cut accepts a drawing that's one piece, and regrowing soon finds a creature that can be hung.
 - The PDF shows what was worked out. test/printed.py measures the printed outlines on its own, and
-  checks the holes, the ties and the thread lengths against them.
+  checks the gaps, the holes, the ties and the thread lengths against them.
 - Drawings and text stay inside the margins, and no text runs into anything. Long notes in a mobile of
   100 or more can enter the right margin, as NOTES.md says.
 - A kill, a power loss or a failing disk leaves the old file or the whole new one.
-- A mobile's number still grows the same PDF, byte for byte. test/same_mobiles.py tries 515 of them.
+- A mobile's number still grows the same PDF, byte for byte. test/same_mobiles.py tries 515 of them,
+  and checks that 22 with no narrow gaps have the creatures that they had in the first version.
 
 It isn't proved that the program never panics. No test looks at whether the sums still compile to
 vector instructions, which `stet asm measure src/main.stet` shows.

@@ -89,7 +89,8 @@ fn grow(plan: Plan, genes: Rng, edit easel: Easel) -> Creature {
   }
 }
 
-// Returns none if the sketch is in pieces, has no spot for a hole or is too lopsided.
+// Returns none if the sketch is in pieces, has no spot for a hole, is too lopsided or has a gap
+// that's too narrow for scissors.
 fn from_sketch(name: Str, fitted: Sketch, edit easel: Easel) -> Creature? {
   easel.pixels.clear()
   easel.brush.draw(fitted, edit easel.pixels)
@@ -98,6 +99,7 @@ fn from_sketch(name: Str, fitted: Sketch, edit easel: Easel) -> Creature? {
   outline = Outline.of(path, easel.pixels)
   bounds = outline.bounds
   reach = try Reach.of(ceil_mm(max(found.center.x - bounds.left, bounds.right - found.center.x)))
+  if not Trail.of(outline).lets_scissors_in() { return none }
   Creature {
     name,
     outline: Frozen.of(outline),

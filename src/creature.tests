@@ -67,6 +67,19 @@ test "sketches that are in pieces, too thin or too lopsided are refused" {
   expect not is_kept([[body], [disc(450.0, 450.0, 20.0), disc(1980.0, 450.0, 20.0)]])
 }
 
+test "a sketch is refused if a limb all but touches its body, whichever way it points" {
+  body = disc(900.0, 800.0, 400.0)
+  angle = F64(each(0..12)) * 0.53
+  (gap, is_wide) = each((3.0, false), (22.0, false), (27.0, true))
+
+  // The limb goes out from the body, along it, and back in, to end `gap` pixels away.
+  limb = [(0.0, 400.0), (0.0, 650.0), (0.6, 650.0), (0.6, 440.0 + gap)].map(((turn, out)) => {
+    disc(900.0 + out * (angle + turn).cos(), 800.0 + out * (angle + turn).sin(), 40.0)
+  })
+
+  expect is_kept([[body], limb]) == is_wide
+}
+
 test "a disc's figure is measured from its hole" {
   // It's two inches across, and its hole is a little over 5 mm from the top.
   blob = blob_from(Sketch { strokes: [[disc(700.5, 800.0, 576.0)]] }) else panic("a disc hangs")

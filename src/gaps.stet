@@ -1,4 +1,6 @@
 // Says whether scissors can get into every gap of an outline. All distances are in pixels.
+part proofs/gaps
+
 import ./grid { ShortEdge, pixels_per_inch }
 import ./outline { Outline, x_of, y_of }
 
@@ -77,3 +79,55 @@ fn is_too_narrow(from: Point, to: Point) -> Bool {
 fn twice_waste(from: Point, to: Point) -> Int {
   2 * (Int(from.swept) - to.swept) + (Int(from.x) + to.x) * (Int(to.y) - from.y)
 }
+
+pub fn Trail.lets_scissors_in(self) -> Bool {
+  claim result == not @has_narrow_gap()
+
+  whole = Stretch { first: 0, last: @points.size - 1 }
+  not search(@points, whole, whole)
+}
+
+// The points `first..=last` of a trail.
+data Stretch { first: Size, last: Size }
+
+// Returns whether a line from one of `starts` to a later one of `ends` is too narrow. A trail has
+// far too many lines to try them all, but the middle one usually rules out the rest.
+fn search(points: [Point], starts: Stretch, ends: Stretch) -> Bool {
+  proved require is_unbroken(points)
+  proved require starts.first <= starts.last < points.size, ends.first <= ends.last < points.size
+  claim result == any to in ends.first..=ends.last {
+    any from in starts.first..=starts.last { from < to and is_too_narrow(points[from], points[to]) }
+  }
+
+  if starts.first >= ends.last { return false }
+
+  (start, end) = ((starts.first + starts.last) / 2, (ends.first + ends.last) / 2)
+  moves = (starts.last - start) + (ends.last - end)
+  if moves == 0 { return is_too_narrow(points[start], points[end]) }
+  if not could_narrow(points[start], points[end], moves) {
+    prove every to in ends.first..=ends.last {
+      every from in starts.first..=starts.last { not is_too_narrow(points[from], points[to]) }
+    } by {
+      narrow_line_shows(points, from, to, start, end, moves)
+    }
+
+    return false
+  }
+
+  if starts.last - starts.first >= ends.last - ends.first {
+    search(points, Stretch { ..starts, last: start }, ends)
+      or search(points, Stretch { ..starts, first: start + 1 }, ends)
+  } else {
+    search(points, starts, Stretch { ..ends, last: end })
+      or search(points, starts, Stretch { ..ends, first: end + 1 })
+  }
+}
+
+// Returns false if a line can't be made too narrow by moving its ends this far along the cut, in
+// all. A move of one pixel changes its span by 1 at most, and twice its waste by its span at most.
+inline fn could_narrow(from: Point, to: Point, moves: Int) -> Bool {
+  max_span = min_mouth + moves
+  span(from, to) < max_span and twice_waste(from, to) + moves * max_span > max_twice_waste
+}
+
+fn span(from: Point, to: Point) -> Int { max((to.x - from.x).abs(), (to.y - from.y).abs()) }

@@ -2,6 +2,7 @@ import random
 import vectors { vec2 }
 import ./anatomy { Plan }
 import ./cut
+import ./grid { Grid }
 import ./helpers { corners_of }
 import ./moments
 
@@ -19,4 +20,76 @@ test "a trail follows the whole outline, and sweeps the area inside it" (seed: u
 
   expect corners == corners_of(line)
   expect points.last() == Point { ..points[0], swept: i32(moments.measure(pixels).area) }
+}
+
+// A block's left, top, right and bottom.
+type Block = (Int, Int, Int, Int)
+
+// Fills the blocks, turned to face one of four ways, and says whether scissors can cut them out.
+fn can_cut(blocks: [Block], facing: Int) -> Bool {
+  var pixels = Grid.new()
+  for (left, top, right, bottom) in blocks {
+    (near, far) = if facing % 2 == 0 { (top, bottom) } else { (1000 - bottom, 1000 - top) }
+    if facing < 2 {
+      helpers.fill_box(edit pixels, left, near, right, far)
+    } else {
+      helpers.fill_box(edit pixels, near, left, far, right)
+    }
+  }
+
+  legs = cut.around(edit pixels) else panic("the blocks are one piece")
+  Trail.of(Outline.of(legs, pixels)).lets_scissors_in()
+}
+
+// Returns the cardboard around a gap that has a straight neck, and then a chamber. Each size is a
+// width and a depth.
+fn flask(neck: (Int, Int), chamber: (Int, Int)) -> List<Block> {
+  floor = neck.1 + chamber.1
+  [
+    (0, 0, 100, floor),
+    (100 + neck.0, 0, 400, neck.1),
+    (100 + chamber.0, neck.1, 400, floor),
+    (0, floor, 400, floor + 70),
+  ]
+}
+
+// 10 mm² is 5,142.5 pixels, and 1 mm is 22.7.
+test "a slot is too narrow from the first pixel over 10 square millimeters" {
+  facing = each(0..4)
+  expect can_cut(flask((6, 57), (6, 800)), facing)
+  expect not can_cut(flask((1, 1), (6, 857)), facing)
+}
+
+test "a mouth of 1.1 mm lets scissors in, and a smaller one doesn't" {
+  facing = each(0..4)
+  expect can_cut(flask((25, 70), (200, 200)), facing)
+  expect not can_cut(flask((each(1, 22, 24), 70), (200, 200)), facing)
+}
+
+test "a flask is too narrow if its neck is, and it holds over 10 square millimeters" (seed: u64) {
+  var rng = random.new(seed)
+  neck = (rng.between(1, 46), rng.between(1, 100))
+  chamber = (rng.between(46, 90), rng.between(46, 90))
+  square_mm = F64(neck.0 * neck.1 + chamber.0 * chamber.1) / grid.pixels_per_mm.powi(2)
+  expect can_cut(flask(neck, chamber), rng.below(4)) == (neck.0 >= 25 or square_mm <= 10.0)
+}
+
+test "a line across a thin joint shuts off cardboard, and not waste" {
+  expect can_cut([(0, 0, 300, 300), (150, 300, 155, 400), (0, 400, 300, 700)], each(0..4))
+}
+
+// A pointed notch that's 1 mm wide at 20 mm from its point has 10 mm² behind that line.
+fn notch(depth_per_width: Int) -> List<Block> {
+  var blocks: List<Block> = [(0, 0, 100, 900)]
+  for y in 0..900 {
+    blocks.push((100 + max(800 - y, 0) / depth_per_width, y, 900, y + 1))
+  }
+
+  blocks
+}
+
+test "a pointed notch is only too narrow if it's a long sliver" {
+  facing = each(0..4)
+  expect can_cut(notch(each(2, 5, 15)), facing)
+  expect not can_cut(notch(24), facing)
 }
