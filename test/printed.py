@@ -106,15 +106,6 @@ def are_apart(a, b):
     return a[2] < b[0] or b[2] < a[0] or a[3] < b[1] or b[3] < a[1]
 
 
-def overrun(words):
-    """Returns how far a note may enter the right margin: 1.84 mm for each digit past a creature's second.
-
-    That leaves even creature 100000 on the paper. NOTES.md says why the notes aren't moved.
-    """
-    note = re.match(r"\d+ mm: (\d+)\. ", words)
-    return 1.84 * max(len(note[1]) - 2, 0) if note else 0
-
-
 def check_layout(paths, texts, width, height):
     """Checks that all is inside the margins, and that each line of text is clear of all else."""
     left, bottom, right, top = box([point for path in paths for point in path.points])
@@ -123,7 +114,6 @@ def check_layout(paths, texts, width, height):
     taken = [box(path.points) for path in paths]
     for text in texts:
         left, bottom, right, top = text.box
-        right -= overrun(text.words)
         assert min(left, bottom, width - right, height - top) >= 10, f"a printer would clip {text}"
         assert all(are_apart(text.box, other) for other in taken), f"something runs into {text}"
         taken.append(text.box)
