@@ -32,6 +32,14 @@ WIDTH_OF = {
     (font, letter): width for font in WIDTHS for width, letters in WIDTHS[font].items() for letter in letters
 }
 
+# The parts of a line that vary, and the widest that each can be. All digits are equally wide.
+LONGEST = {
+    r"\d+\. \w+(?=, thread|$)": "100000. Scrimbington",
+    r"(?<=[Ss]tick )\d+": "40000",
+    r"\d+(?= mm)": "300",
+    r"(?<=Creature mobile )\d+": str(2**64 - 1),
+}
+
 
 @dataclass
 class Path:
@@ -54,8 +62,18 @@ class Figure:
     below: float  # and down
 
 
+def width_of(words, font):
+    """Returns the width that a line would have with the longest name and numbers that any mobile has."""
+    widest = words
+    for pattern, longest in LONGEST.items():
+        widest = re.sub(pattern, longest, widest)
+    actual, most = (sum(WIDTH_OF[font, letter] for letter in line) for line in (words, widest))
+    assert actual <= most, f"{words} is wider than {widest}"
+    return most
+
+
 def read_page(content):
-    """Returns a page's paths and its lines of text."""
+    """Returns a page's paths and its lines of text, each with the room that it needs at its widest."""
     paths, texts, numbers, points, saved = [], [], [], [], []
     (sx, sy, tx, ty), color = (MM_PER_POINT, MM_PER_POINT, 0, 0), (0, 0, 0)
     for token in re.findall(r"\((?:\\.|[^\\)])*\)|\S+", content):
@@ -64,7 +82,7 @@ def read_page(content):
             continue
         if token[0] == "(":
             words = token[1:-1]
-            length = sum(WIDTH_OF[font, letter] for letter in words)
+            length = width_of(words, font)
             corners = (x, y + size * DESCENT / 1000), (x + size * length / 1000, y - size * ASCENT / 1000)
             texts.append(Text(words, box([(sx * x + tx, sy * y + ty) for x, y in corners])))
         elif token in WIDTHS:
