@@ -8,9 +8,6 @@
   is 2 mm across.
 - Do the vector sums have to read a bitmap? The spec asks for vector instructions, many pixels at a
   time. Here the grid is kept as runs of pixels, and each lane of a vector adds a whole run.
-- May the guide's notes be moved left? In a mobile of 100 or more creatures on A4, the closing "mm" of
-  a long note can enter the 10 mm margin. From 10,000 on it can be within 6 mm of the paper's edge,
-  where a printer may clip it. They stay put, since moving them would change what a number grows.
 
 ## Rules that must always hold
 1. A creature's area and balance moments are exactly those that a pixel-by-pixel loop gives.
@@ -25,6 +22,7 @@
 8. Scissors can get into every gap: no creature has one that's too narrow. A gap is too narrow if a
    straight line under 1 mm long, drawn across the waste between two points of the cut, would shut
    off more than 10 mm² of waste.
+9. Everything is printed at least 10 mm from the paper's edges.
 
 ## Other rules
 - Within one version, the same options give the same PDF, byte for byte. From one version to the
@@ -46,6 +44,5 @@
 - Each stick carries two or three creatures and the thread to the next stick. A lone creature gets
   one short stick.
 - Neighbors stay 10 mm apart, to within a pixel (0.04 mm), however they turn.
-- No text runs into other text or a drawing. All is 10 mm or more from the paper's edges, but for the
-  notes in the last open question.
+- No text runs into other text or a drawing, for any count on either paper.
 - Marks on sticks are whole millimeters.

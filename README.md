@@ -77,8 +77,8 @@ Only tested:
 - The cut accepts a drawing that's one piece, and regrowing soon finds a creature that can be hung.
 - The PDF shows what was worked out. test/printed.py measures the printed outlines on its own, and
   checks the gaps, the holes, the ties and the thread lengths against them.
-- Drawings and text stay inside the margins, and no text runs into anything. Long notes in a mobile of
-  100 or more can enter the right margin, as NOTES.md says.
+- Drawings and text stay 10 mm from the paper's edges, and no text runs into anything. Each line is
+  measured with the longest name and numbers that any mobile has.
 - A kill, a power loss or a failing disk leaves the old file or the whole new one.
 - A mobile's number still grows the same PDF, byte for byte. test/same_mobiles.py tries 515 of them,
   and checks that 22 with no narrow gaps have the creatures that they had in the first version.

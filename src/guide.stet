@@ -9,9 +9,13 @@ import ./templates { margin }
 const sticks_per_page = 5
 const max_scale = 0.28  // At this scale, five of the longest threads fit on Letter paper.
 const picture_top = 66.0
-const picture_width = 122.0
-const notes_left = 138.0
 const line_height = 4.4
+
+// The widest note is like "288 mm: 100000. Scrimbington, thread 135 mm", and A4 is the narrower
+// paper. The picture has the rest of the width.
+const notes_width = 70.0
+const notes_left = pdf.Paper.a4.width - margin - notes_width
+const picture_width = notes_left - margin - 4.0
 
 const instructions = """
   You need a cereal box, thread, glue, scissors, a needle, a ruler and thin sticks, such as 30 cm skewers.

@@ -35,9 +35,9 @@ assert found == "62fa6413b379c59047de96a304371702", f"creatures have changed, an
 
 # Within one version, the same options give the same bytes.
 CASES = {
-    "a whole school": ([(seed, 12, "a4") for seed in range(1, 501)], "f9a7e23004a3fa168a486bbbe3a710da"),
-    "small mobiles": ([(2**64 - count, count, "letter") for count in range(1, 15)], "58ba098a39bebc31f43925fe6e6e7935"),
-    "a large mobile": ([(0, 1500, "a4")], "e5a4ed411fa6f324df36c05c9008ff5d"),
+    "a whole school": ([(seed, 12, "a4") for seed in range(1, 501)], "b2780ef864ae13c5a2de6f5834244486"),
+    "small mobiles": ([(2**64 - count, count, "letter") for count in range(1, 15)], "46cdd5e0091a22eb35d5656d7c9e78fb"),
+    "a large mobile": ([(0, 1500, "a4")], "c607bbb6624be17cc001d3e20a3a7f63"),
 }
 
 for name, (runs, expected) in CASES.items():
