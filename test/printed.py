@@ -212,17 +212,15 @@ def check_templates(paths):
 
 def check_room_to_turn(knots, figures):
     """Checks one stick's knots, each of which is a mark, what hangs there and its thread's length."""
-    # The program measures a reach from a corner of the hole's middle pixel, and not its center.
-    clearance = 10 - PIXEL
     for knot, other in permutations(knots, 2):
         (at, name, drop), (other_at, other_name, other_drop) = knot, other
         if name not in figures:
             continue
         room = abs(other_at - at) - figures[name].reach
         if other_name in figures:
-            assert room - figures[other_name].reach >= clearance, f"{name} would bump {other_name}"
+            assert room - figures[other_name].reach >= 10, f"{name} would bump {other_name}"
         else:
-            assert room >= clearance, f"{name} would bump the thread to {other_name}"
+            assert room >= 10, f"{name} would bump the thread to {other_name}"
             assert other_drop - drop - figures[name].below >= 10, f"{name} would bump {other_name}"
     assert all(drop - figures[name].above >= 10 for _, name, drop in knots if name in figures)
 
@@ -286,6 +284,9 @@ check_mobile(5, 120, "letter")
 check_mobile(89, 12, "a4")
 check_mobile(191, 12, "letter")
 check_mobile(135, 5, "a4")
+
+# Creature 9's reach is just over a whole millimeter, and its stick gives it no room to spare.
+check_mobile(1263, 12, "a4")
 
 # A large mobile has longer numbers, and most names, of which Scrimbington is the widest. Its guide
 # takes 120 pages.
