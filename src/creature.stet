@@ -31,12 +31,14 @@ pub type Creature {
   claim @silhouette.is_one_piece()
   claim @hole.suits(@silhouette)
   claim not Trail.of(@outline).has_narrow_gap()
-  claim is_within(@hole.center.x - @outline.bounds.left, @reach)
-  claim is_within(@outline.bounds.right - @hole.center.x, @reach)
+  claim spans(@hole.center.x, @reach, @reach, @outline.bounds.left, @outline.bounds.right)
 
-// An inch is 25.4 mm.
-pub spec fn is_within(pixels: Int, mm: Int) -> Bool {
-  pixels * 254 <= mm * grid.pixels_per_inch * 10
+// The edges `low` and `high` are at most `before` and `after` millimeters beyond the center of a
+// pixel. That's halfway between edges `pixel` and `pixel + 1`, and an inch is 25.4 mm.
+spec fn spans(pixel: Int, before: Int, after: Int, low: Int, high: Int) -> Bool {
+  twice_center = 2 * pixel + 1
+  (twice_center - 2 * low) * 254 <= 2 * before * grid.pixels_per_inch * 10
+    and (2 * high - twice_center) * 254 <= 2 * after * grid.pixels_per_inch * 10
 }
 
 // What a mobile needs to know of a creature. `weight` is its area in pixels once it's punched, and
@@ -47,8 +49,9 @@ pub type Extent = Int where 0 <= it <= 91  // the grid's side
 
 pub fn Creature.figure(self) -> Figure {
   claim result.weight == hole.total_left(@silhouette, @hole.center, :area), result.reach == @reach
-  claim is_within(@hole.center.y - @outline.bounds.top, result.above)
-  claim is_within(@outline.bounds.bottom - @hole.center.y, result.below)
+  claim spans(
+    @hole.center.y, result.above, result.below, @outline.bounds.top, @outline.bounds.bottom,
+  )
 
   bounds = @outline.bounds
   Figure {
