@@ -18,7 +18,8 @@
 5. What I cut out is what was weighed: the printed outline and hole are the measured ones, and all
    creatures are printed whole, at one scale.
 6. Every stick hangs level when it's tied where the guide says, and every creature is hung once.
-7. Nothing bumps into anything else as the mobile turns.
+7. Nothing bumps into anything else as the mobile turns. Neighbors stay at least 10 mm apart, however
+   they turn, measured on the print from the center of the hole.
 8. Scissors can get into every gap: no creature has one that's too narrow. A gap is too narrow if a
    straight line under 1 mm long, drawn across the waste between two points of the cut, would shut
    off more than 10 mm² of waste.
@@ -43,6 +44,5 @@
 - The kinds of body take turns, so any seven creatures in a row are all different kinds.
 - Each stick carries two or three creatures and the thread to the next stick. A lone creature gets
   one short stick.
-- Neighbors stay 10 mm apart, to within a pixel (0.04 mm), however they turn.
 - No text runs into other text or a drawing, for any count on either paper.
 - Marks on sticks are whole millimeters.

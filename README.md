@@ -50,7 +50,7 @@ Proved:
   weightless, so a real knot may have to slide a few millimeters.
 - **Room to turn** (mobile, creature). While the sticks are level, each creature stays 10 mm from its
   stick, from the other creatures on it, and from the next stick and its thread. That goes by the box
-  around its outline, and can be short by a pixel (0.04 mm). That the box holds the creature is only
+  around its outline, measured from the center of its hole. That the box holds the creature is only
   tested.
 - **The exit code** (main). Given good options, a run tries to save the mobile, and returns 0 if that
   worked and 1 if it didn't. That a summary which can't be printed leaves the code at 0 is tested.

@@ -57,8 +57,8 @@ pub fn Creature.figure(self) -> Figure {
   Figure {
     weight: @hole.punched.area,
     reach: @reach,
-    above: ceil_mm(@hole.center.y - bounds.top),
-    below: ceil_mm(bounds.bottom - @hole.center.y),
+    above: mm_before(@hole.center.y, bounds.top),
+    below: mm_after(@hole.center.y, bounds.bottom),
   }
 }
 
@@ -100,8 +100,8 @@ fn from_sketch(name: Str, fitted: Sketch, edit easel: Easel) -> Creature? {
   path = try cut.around(edit easel.pixels)
   found = try hole.find(easel.pixels)
   outline = Outline.of(path, easel.pixels)
-  bounds = outline.bounds
-  reach = try Reach.of(ceil_mm(max(found.center.x - bounds.left, bounds.right - found.center.x)))
+  (x, bounds) = (found.center.x, outline.bounds)
+  reach = try Reach.of(max(mm_before(x, bounds.left), mm_after(x, bounds.right)))
   if not Trail.of(outline).lets_scissors_in() { return none }
   Creature {
     name,
@@ -113,7 +113,14 @@ fn from_sketch(name: Str, fitted: Sketch, edit easel: Easel) -> Creature? {
   }
 }
 
-fn ceil_mm(pixels: Int) -> Int { (pixels * 254).ceil_div(grid.pixels_per_inch * 10) }
+// Returns how far it is from a pixel's center back to an edge, rounded up.
+fn mm_before(pixel: Int, edge: Int) -> Int { ceil_mm(2 * (pixel - edge) + 1) }
+
+// The same, on to an edge, but with half a pixel to spare. An exact measure would accept a few more
+// sketches, and so change the creatures that a number grows.
+fn mm_after(pixel: Int, edge: Int) -> Int { ceil_mm(2 * (edge - pixel)) }
+
+fn ceil_mm(half_pixels: Int) -> Int { (half_pixels * 254).ceil_div(2 * grid.pixels_per_inch * 10) }
 
 // The stems are whole, since letters that were picked at random would sometimes spell a rude word.
 const name_stems = """

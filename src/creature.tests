@@ -18,22 +18,24 @@ test "a figure has room for every pixel, and less than a millimeter more" (seed:
   var easel = Easel.new()
   creature = grow(plan, random.new(seed), edit easel)
   Pixel { x, y } = creature.hole.center
+
+  // These are in half pixels, from the hole's center. The right and the bottom get one to spare.
   var reach = 0, above = 0, below = 0
   for layer in easel.pixels.layers {
     for row in 0..grid.side {
       if layer.lefts[row] == grid.no_run { continue }
-      reach = max(reach, max(x - layer.lefts[row], layer.rights[row] - x))
-      (above, below) = (max(above, y - row), max(below, row + 1 - y))
+      reach = max(reach, max(2 * (x - layer.lefts[row]) + 1, 2 * (layer.rights[row] - x)))
+      (above, below) = (max(above, 2 * (y - row) + 1), max(below, 2 * (row + 1 - y)))
     }
   }
 
   figure = creature.figure()
-  for (pixels, mm) in [
+  for (halves, mm) in [
     (reach, Int(figure.reach)),
     (above, Int(figure.above)),
     (below, Int(figure.below)),
   ] {
-    expect F64(mm - 1) < F64(pixels) * 25.4 / 576.0 <= F64(mm)
+    expect F64(mm - 1) < F64(halves) / 2.0 * 25.4 / 576.0 <= F64(mm)
   }
 }
 
@@ -65,6 +67,22 @@ test "sketches that are in pieces, too thin or too lopsided are refused" {
   expect not is_kept([[body], [disc(1000.0, 1000.0, 50.0)]])
   expect not is_kept([[disc(200.0, 200.0, 100.0), disc(200.0, 1500.0, 100.0)]])
   expect not is_kept([[body], [disc(450.0, 450.0, 20.0), disc(1980.0, 450.0, 20.0)]])
+}
+
+test "a tail may end 1,360 pixels from the hole's column, on either side, and no further" {
+  (middle, way) = each((450, 1), (1550, -1))
+  var lengths = Set<Int>()
+  for out in 1408..1422 {
+    tip = middle + way * out
+    tail = [disc(F64(middle), 450.0, 20.0), disc(F64(tip), 450.0, 20.0)]
+    strokes: List<List<Disc>> = [[disc(F64(middle), 450.0, 400.0)], tail]
+    found = hole.find(helpers.draw(Sketch { strokes })) else panic("the body has room for a hole")
+    length = (tip - found.center.x).abs() + 20
+    expect is_kept(strokes) == (length <= 1360)
+    lengths.add(length)
+  }
+
+  expect lengths.has(1360) and lengths.has(1361)
 }
 
 test "a sketch is refused if a limb all but touches its body, whichever way it points" {

@@ -35,9 +35,9 @@ assert found == "62fa6413b379c59047de96a304371702", f"creatures have changed, an
 
 # Within one version, the same options give the same bytes.
 CASES = {
-    "a whole school": ([(seed, 12, "a4") for seed in range(1, 501)], "b2780ef864ae13c5a2de6f5834244486"),
-    "small mobiles": ([(2**64 - count, count, "letter") for count in range(1, 15)], "46cdd5e0091a22eb35d5656d7c9e78fb"),
-    "a large mobile": ([(0, 1500, "a4")], "c607bbb6624be17cc001d3e20a3a7f63"),
+    "a whole school": ([(seed, 12, "a4") for seed in range(1, 501)], "a67d31ada075f8c3ac51fd407dd17b75"),
+    "small mobiles": ([(2**64 - count, count, "letter") for count in range(1, 15)], "d5637d5d24875c98ab307aaae96ee7bc"),
+    "a large mobile": ([(0, 1500, "a4")], "4438617597c3311dd98db0236d6f9fec"),
 }
 
 for name, (runs, expected) in CASES.items():
