@@ -82,6 +82,7 @@ Only tested:
 - A kill, a power loss or a failing disk leaves the old file or the whole new one.
 - A mobile's number still grows the same PDF, byte for byte. test/same_mobiles.py tries 515 of them,
   and checks that 22 with no narrow gaps have the creatures that they had in the first version.
+- The sums compile to vector instructions. test/vector_sums.py reads an optimized build's machine
+  code, in each processor's copy of `measure`.
 
-It isn't proved that the program never panics. No test looks at whether the sums still compile to
-vector instructions, which `stet asm measure src/main.stet` shows.
+It isn't proved that the program never panics.

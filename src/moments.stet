@@ -118,12 +118,14 @@ inline fn Lanes.add(edit self, layer: Layer, band: Band) {
   claim never panics
   claim every k in 0..band_rows { @has_grown(old self, layer, band, k) }
 
+  // The claim above proves that these sums never wrap. A plain `+=` would still test for overflow,
+  // which keeps the loop from being vectorized on a processor without AVX2.
   top = band * band_rows
   for k in 0..band_rows {
     (left, right) = (i32(layer.lefts[top + k]), i32(layer.rights[top + k]))
     width = right - left
-    @areas[k] += width
-    @twice_xs[k] += width * (left + right - 1)  // A run's x averages that of its end pixels.
-    @ys[k] += width * (i32(top) + i32(k))
+    @areas[k] +%= width
+    @twice_xs[k] +%= width * (left + right - 1)  // A run's x averages that of its end pixels.
+    @ys[k] +%= width * (i32(top) + i32(k))
   }
 }
