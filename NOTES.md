@@ -1,13 +1,7 @@
 # Notes
 
 ## Open questions
-- Should sticks and thread weigh something? The spec has area stand for weight, so here they weigh
-  nothing. A real skewer weighs about as much as a creature, so the printed guide says to slide each
-  knot until its stick is level. With 1.5 g skewers and 400 g/m² cardboard, that's up to about 5 mm.
-- How much cardboard holds a thread? The spec gives no number. Here it's 4 mm all around a hole that
-  is 2 mm across.
-- Do the vector sums have to read a bitmap? The spec asks for vector instructions, many pixels at a
-  time. Here the grid is kept as runs of pixels, and each lane of a vector adds a whole run.
+None.
 
 ## Rules that must always hold
 1. A creature's area and balance moments are exactly those that a pixel-by-pixel loop gives.
@@ -34,6 +28,8 @@
 - A run that's killed may leave a hidden, partly written file beside FILE. The next save removes it.
 - A wrong option exits with 2, and a file that can't be saved with 1. A saved mobile exits with 0,
   even if its summary can't be printed. Its number then goes to standard error.
+- A wrong folder is only reported after the creatures have grown.
+- A hole is 2 mm across, and has 4 mm of cardboard all around it.
 - A creature is at most 88 by 74 mm, and is drawn with strokes at least 3 mm wide.
 - A gap that a creature's limbs enclose stays cardboard. One that's open is cut away.
 - A creature with a gap that's too narrow is regrown, and keeps its name. To be safe, that goes for a
@@ -45,4 +41,5 @@
 - Each stick carries two or three creatures and the thread to the next stick. A lone creature gets
   one short stick.
 - No text runs into other text or a drawing, for any count on either paper.
+- Sticks and thread count as weightless, so the guide says to slide each knot until its stick is level.
 - Marks on sticks are whole millimeters.
