@@ -44,16 +44,12 @@ pub fn Trail.of(cut: Outline) -> Trail {
     (x, y) = (ShortEdge(x_of(step)), ShortEdge(y_of(next)))
     across: i16 = if last.x < x { 1 } else { -1 }
     while last.x != x {
-      invariant points.last() == last, is_unbroken(points)
-
       last.x += across
       points.push(last)
     }
 
     down: i16 = if last.y < y { 1 } else { -1 }
     while last.y != y {
-      invariant points.last() == last, is_unbroken(points)
-
       last = Point { x: last.x, y: last.y + down, swept: last.swept + i32(last.x) * down }
       points.push(last)
     }

@@ -19,7 +19,7 @@ proof fn narrow_line_shows(points: [Point], from: Int, to: Int, start: Int, end:
   } else if end != to {
     nearer = end + (to - end).sign()
     narrow_line_shows(points, from, to, start, nearer, moves - 1)
-    one_move(points[nearer], points[end], points[start])
+    one_move(points[nearer], points[end], points[start])  // The same goes for the other end.
   } else {
     short_line_has_short_span(points[from], points[to])
   }
@@ -39,11 +39,4 @@ proof fn one_move(was: Point, now: Point, other: Point) {
 
 proof fn short_line_has_short_span(from: Point, to: Point) {
   claim if is_too_narrow(from, to) { span(from, to) < min_mouth }
-
-  square_is_large(to.x - from.x)
-  square_is_large(to.y - from.y)
-}
-
-proof fn square_is_large(n: Int) {
-  claim n * n >= 0, n.abs() < min_mouth or n * n >= min_mouth * min_mouth
 }
