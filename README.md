@@ -25,9 +25,10 @@ You also need thread, glue, a needle, a ruler and five 30 cm skewers.
 | mobile | Space the creatures out on sticks, and balance each stick. |
 | guide, templates, pdf, numerals | Draw the pages, and stream them to the file. |
 
-On a shared Xeon, a mobile of twelve takes 3.5 to 6 ms and 1.1 MB. About 60% of that time goes to
-starting a program and to writing and syncing 850 KB. It uses one core, since starting threads takes
-longer than they save. The largest mobile, of 100,000 creatures, takes 16 s and 1.3 GB.
+On a shared Xeon, a mobile of twelve takes 4.5 to 7 ms and 1.2 MB. About half of that time goes to
+starting a program and to writing and syncing 850 KB, and a sixth to looking for narrow gaps. It uses
+one core, since starting threads takes longer than they save. The largest mobile, of 100,000
+creatures, takes 18 s and 1.4 GB.
 
 ## What's proved, and what isn't
 
