@@ -70,6 +70,7 @@ Checked for every creature as it's grown:
   line just when trying every pair of corners would, and that every creature has passed it. That the
   corners follow the outline, and that the formula gives the waste's area, are only tested. The
   extra 0.1 mm covers lines that end between corners, by an argument that's only in a comment.
+  A line that clips a corner of cardboard may count it as waste, which errs toward regrowing.
 - **Its reach** (creature). One whose outline is over 60 mm to a side of its hole is regrown.
 
 Only tested:

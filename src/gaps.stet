@@ -71,7 +71,8 @@ fn is_too_narrow(from: Point, to: Point) -> Bool {
 
 // Returns twice the area that a line shuts off, from one point of a cut to a later one. The cut
 // goes around waste the other way than around cardboard, so a line across cardboard gives a
-// negative area.
+// negative area. A line across waste may also clip a corner of cardboard, and take in up to 0.3 mm²
+// of it. That errs toward caution, and a creature's round strokes have far less to clip.
 fn twice_waste(from: Point, to: Point) -> Int {
   2 * (Int(from.swept) - to.swept) + (Int(from.x) + to.x) * (Int(to.y) - from.y)
 }

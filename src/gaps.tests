@@ -70,8 +70,20 @@ test "a flask is too narrow if its neck is, and it holds over 10 square millimet
   var rng = random.new(seed)
   neck = (rng.between(1, 46), rng.between(1, 100))
   chamber = (rng.between(46, 90), rng.between(46, 90))
-  square_mm = F64(neck.0 * neck.1 + chamber.0 * chamber.1) / grid.pixels_per_mm.powi(2)
-  expect can_cut(flask(neck, chamber), rng.below(4)) == (neck.0 >= 25 or square_mm <= 10.0)
+  waste = neck.0 * neck.1 + chamber.0 * chamber.1
+  is_kept = can_cut(flask(neck, chamber), rng.below(4))
+  if neck.0 < 25 and waste > 5142 { expect not is_kept }
+
+  // A line of 25 pixels can also clip up to 156 from the square corner where the neck ends.
+  if neck.0 >= 25 or waste + 156 <= 5142 { expect is_kept }
+}
+
+// The largest triangle that a line makes with the chamber's top is 17 by 18, or 153 pixels.
+test "a square corner that a line clips counts as waste, which errs toward caution" {
+  facing = each(0..4)
+  expect not can_cut(flask((4, 26), (77, 65)), facing)
+  expect not can_cut(flask((4, 26), (52, 96)), facing)  // 4,992 + 153 pixels
+  expect can_cut(flask((4, 26), (58, 86)), facing)      // 4,988 + 153 pixels
 }
 
 test "a line across a thin joint shuts off cardboard, and not waste" {
