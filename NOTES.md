@@ -11,23 +11,31 @@ None.
    pixel. A creature with no such spot is regrown.
 5. What I cut out is what was weighed: the printed outline and hole are the measured ones, and all
    creatures are printed whole, at one scale.
-6. Every stick hangs level when it's tied where the guide says, and every creature is hung once.
+6. Every stick hangs level where it's marked: it's tied within half a millimeter of where it
+   balances, counting itself and every stick and creature below it. Every creature is hung once.
 7. Nothing bumps into anything else as the mobile turns. Neighbors stay at least 10 mm apart, however
    they turn, measured on the print from the center of the hole.
 8. Scissors can get into every gap: no creature has one that's too narrow. A gap is too narrow if a
    straight line under 1 mm long, drawn across the waste between two points of the cut, would shut
    off more than 10 mm² of waste.
 9. Everything is printed at least 10 mm from the paper's edges.
+10. Every stick can be cut from one of mine, and has room for its knots. They're at least 10 mm from
+    both ends and 5 mm from each other. The knot that it hangs by is excused from the 5 mm in a mobile
+    of one creature, and on a stick with more than twelve creatures below it, its own included.
+11. A strip's length and ticks, measured on the print, are within 0.1 mm of the guide's numbers.
 
 ## Other rules
 - Within one version, the same options give the same PDF, byte for byte. From one version to the
   next, a number keeps its creatures, except any that break a rule above.
 - A mobile has 1 to 100,000 creatures. Many more wouldn't fit in a PDF, which ends at 10 GB.
+- The materials are whole numbers: `--stick-length` is 190 to 600 mm (300 if not given),
+  `--ten-sticks` 0 to 300 g (5 g per meter of stick), and `--card-weight` 200 to 1,500 g/m² (450).
+  They never change a creature, its name or its number.
 - An existing FILE is replaced, and is left as it was if the run fails. But a kill or a disk error at
   the very end can leave the whole new file instead.
 - A run that's killed may leave a hidden, partly written file beside FILE. The next save removes it.
-- A wrong option exits with 2, and a file that can't be saved with 1. A saved mobile exits with 0,
-  even if its summary can't be printed. Its number then goes to standard error.
+- A wrong option is named and exits with 2, and a file that can't be saved exits with 1. A saved
+  mobile exits with 0, even if its summary can't be printed. Its number then goes to standard error.
 - A wrong folder is only reported after the creatures have grown.
 - A hole is 2 mm across, and has 4 mm of cardboard all around it.
 - A creature is at most 88 by 74 mm, and is drawn with strokes at least 3 mm wide.
@@ -38,8 +46,19 @@ None.
 - The hole is in the column of pixels that's nearest the balance point, at the highest spot there
   that has a full rim and is 8 mm or more above that point. No other column is tried.
 - The kinds of body take turns, so any seven creatures in a row are all different kinds.
-- Each stick carries two or three creatures and the thread to the next stick. A lone creature gets
-  one short stick.
+- Each stick carries two or three creatures and the thread to the next stick, which may be at one
+  end. A lone creature gets one short stick.
+- With sticks of 300 mm or more, every five creatures take two sticks, and a dozen takes five. Shorter
+  ones may carry fewer, but a dozen takes seven at most. If the rules need another stick, it's added.
+  No mobile is refused.
 - No text runs into other text or a drawing, for any count on either paper.
-- Sticks and thread count as weightless, so the guide says to slide each knot until its stick is level.
+- A stick's weight is spread evenly along its cut length, and a creature weighs its punched area of
+  cardboard. Thread and glue weigh nothing.
 - Marks on sticks are whole millimeters.
+- The guide gives the materials that it assumed, and how many sticks are needed.
+- Between the guide and the templates, each stick has a full-size strip, in order. It shows the stick's
+  number, its left end, where to cut, and a tick for each knot, with what hangs there on how long a
+  thread. The tick that it hangs by is red, and says so in words.
+- A strip that's too long for the page comes in numbered pieces, all on one page, and no tick is within
+  3 mm of a join. With the default materials, a dozen's strips fit on one page.
+- Every page of strips or templates has a labeled 100 mm bar.
