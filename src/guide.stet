@@ -1,6 +1,7 @@
 // The pages that say how to put a mobile together, with a picture of each stick and its marks.
 import vectors { vec2 }
 import ./creature { Creature }
+import ./materials { Materials }
 import ./mobile { Stick }
 import ./pdf { Page }
 import ./sketch { Point }
@@ -8,7 +9,7 @@ import ./templates { margin }
 
 const sticks_per_page = 5
 const max_scale = 0.28  // At this scale, five of the longest threads fit on Letter paper.
-const picture_top = 66.0
+const picture_top = 70.0
 const line_height = 4.4
 
 // The widest note is like "288 mm: 100000. Scrimbington, thread 135 mm", and A4 is the narrower
@@ -17,23 +18,34 @@ const notes_width = 70.0
 const notes_left = pdf.Paper.a4.width - margin - notes_width
 const picture_width = notes_left - margin - 4.0
 
-const instructions = """
-  You need a cereal box, thread, glue, scissors, a needle, a ruler and thin sticks, such as 30 cm skewers.
-  1. Print the templates at actual size, glue them to flat cardboard without folds, and cut the creatures out.
-  2. Punch each red circle. Color both sides however you like.
-  3. Cut the sticks and mark them. Every mark is measured from the left end of its stick.
-  4. Tie things on, from the lowest stick up. A thread's length is from hole or stick to stick, so cut it longer.
-  5. Sticks weigh a little too, so slide each red knot until its stick is level, and then fix the knots with glue.
+fn instructions(stock: Materials, stick_count: Size) -> Text {
+  sticks = stick_count.with_noun("stick", "sticks")
+  grams = F64(stock.ten_sticks_centigrams()) / 100.0
   """
+    You need {sticks} of {stock.stick_length} mm, cardboard, thread, glue, scissors, a needle and a ruler.
+    It's planned for ten uncut sticks that weigh {grams} g, and cardboard of {stock.card_weight} g per square meter, template included.
+    1. Print the templates at actual size, glue them to flat cardboard without folds, and cut the creatures out.
+    2. Punch each red circle. Color both sides however you like.
+    3. Cut the sticks and mark them. Every mark is measured from the left end of its stick.
+    4. Tie things on, from the lowest stick up. A thread's length is from hole or stick to stick, so cut it longer.
+    5. The marks allow for the sticks' weight. If a stick still tilts, slide its red knot. Then fix the knots with glue.
+    """
+}
 
 pub fn page_count(sticks: [Stick]) -> Size { sticks.size.ceil_div(sticks_per_page) }
 
-pub fn draw_page(seed: u64, creatures: [Creature], sticks: [Stick], number: Size) -> Page {
+pub fn draw_page(
+  seed: u64,
+  stock: Materials,
+  creatures: [Creature],
+  sticks: [Stick],
+  number: Size,
+) -> Page {
   var page = Page.new()
 
   // allow(slow-guard): checking that a few short lines are ASCII costs nothing.
   page.write(vec2(margin, 20.0), :title, "Creature mobile {seed}")
-  for row, line in instructions.lines() {
+  for row, line in instructions(stock, sticks.size).lines() {
     page.write(vec2(margin, 29.0 + F64(row) * line_height), :plain, line)
   }
 

@@ -1,9 +1,11 @@
 // mobile FILE [-n COUNT] [--seed SEED] [--paper a4|letter]
+//   [--ten-sticks G] [--card-weight G]
 import cli
 import file_changes
 import io
 import ./creature { Creature }
 import ./guide
+import ./materials { Materials }
 import ./mobile { Stick }
 import ./pdf
 import ./templates
@@ -14,10 +16,20 @@ data Options {
   creatures: Count = 12,   // how many creatures to grow
   seed: u64?,              // grow the mobile that has this number again
   paper: pdf.Paper = :a4,  // the size of the pages
+
+  // grams that ten uncut sticks weigh, or else 5 g per meter of stick
+  ten_sticks: materials.TenSticks?,
+
+  // grams per square meter of cardboard, with the template glued on
+  card_weight: materials.CardWeight = materials.usual_card_weight,
 }
 
 Options is cli.Cli {
-  file as "FILE", creatures as "-n --creatures", paper as "--paper"
+  file as "FILE",
+  creatures as "-n --creatures",
+  paper as "--paper",
+  ten_sticks as "--ten-sticks G",
+  card_weight as "--card-weight G"
 }
 
 // A template takes about 70 KB, and a PDF can't be larger than 10 GB.
@@ -30,33 +42,40 @@ const fresh_seeds = 1_000_000_000_000
 fn write<E>(
   paper: pdf.Paper,
   seed: u64,
+  stock: Materials,
   creatures: [Creature],
   sticks: [Stick],
   add: fn([u8]) fails E,
 ) {
   // The sticks were arranged for the very creatures that are printed with them.
-  proved require mobile.is_sound(creatures.map(Creature.figure), sticks)
+  proved require mobile.is_sound(creatures.map(Creature.figure), stock, sticks)
 
   guide_pages = guide.page_count(sticks)
   pages = guide_pages + templates.page_count(creatures)
   pdf.write(paper, pages, number => {
-    if number < guide_pages { return guide.draw_page(seed, creatures, sticks, number) }
+    if number < guide_pages {
+      return guide.draw_page(seed, stock, creatures, sticks, number)
+    }
+
     templates.draw_page(creatures, number - guide_pages)
   }, add)
 }
 
-fn save(options: Options, seed: u64, creatures: [Creature], sticks: [Stick]) {
-  proved require mobile.is_sound(creatures.map(Creature.figure), sticks)
+fn save(options: Options, seed: u64, stock: Materials, creatures: [Creature], sticks: [Stick]) {
+  proved require mobile.is_sound(creatures.map(Creature.figure), stock, sticks)
 
   // Flushing each piece saves filling the writer's own, much larger, buffer.
   file_changes.save_by_writer(options.file.path(), (edit out) => {
-    write(options.paper, seed, creatures, sticks, piece => {
+    write(options.paper, seed, stock, creatures, sticks, piece => {
       out.add(piece)
       out.flush()
     })
   }) catch io.Error { reason: :invalid, .. } {
     // A writer refuses /dev/null, which this accepts.
-    io.save_with(options.file.path(), add => write(options.paper, seed, creatures, sticks, add))
+    io.save_with(
+      options.file.path(),
+      add => write(options.paper, seed, stock, creatures, sticks, add),
+    )
   }
 }
 
@@ -70,9 +89,10 @@ fn main() -> u8 {
 
   options = cli.read<Options>("mobile") catch e { return cli.report(e) }
   seed = options.seed else u64(Random.below(fresh_seeds))
+  stock = Materials { ten_sticks: options.ten_sticks, card_weight: options.card_weight }
   creatures = creature.grow_all(seed, options.creatures)
-  sticks = mobile.arrange(creatures.map(Creature.figure), seed)
-  save(options, seed, creatures, sticks) catch e { return io.report(1, "mobile: {e}") }
+  sticks = mobile.arrange(creatures.map(Creature.figure), stock, seed)
+  save(options, seed, stock, creatures, sticks) catch e { return io.report(1, "mobile: {e}") }
 
   creature_count = creatures.size.with_noun("creature", "creatures")
   stick_count = sticks.size.with_noun("stick", "sticks")

@@ -26,6 +26,29 @@ test "a wrong option exits with 2, and leaves the file alone" with scenarios {
   })
 }
 
+test "a material that's out of range, or isn't a whole number, is named" with scenarios {
+  (option, low, high) = each(("--ten-sticks", 0, 300), ("--card-weight", 200, 1500))
+  with_tool(() => {
+    for value in [
+      "{low - 1}",
+      "{high + 1}",
+      "12.5",
+      "250.0",
+      "2e2",
+      "0xfa",
+      "250g",
+      "9".repeat(30),
+      "",
+    ] {
+      run = run_command("old.pdf {option} {value}")
+      expect run.exit_code == 2 and run.stdout == ""
+      expect run.stderr.lines()[0].contains(option)
+    }
+
+    expect read_file("old.pdf") == "old"
+  })
+}
+
 test "a file that can't be saved exits with 1" with scenarios {
   with_tool(() => {
     expect run_command("nowhere/a.pdf -n 1") == CommandResult {

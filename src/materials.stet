@@ -4,11 +4,15 @@ pub type StickLength = Int where 190 <= it <= 600  // in millimeters, before it'
 pub type TenSticks = Int where 0 <= it <= 300      // in grams
 pub type CardWeight = Int where 200 <= it <= 1500  // in grams per square meter
 
+// A bamboo skewer and a cereal box.
+pub const usual_stick_length = 300
+pub const usual_card_weight = 450
+
 // Sticks that weren't weighed are taken to be 5 g per meter.
 pub data Materials {
-  stick_length: StickLength = 300,
+  stick_length: StickLength = usual_stick_length,
   ten_sticks: TenSticks? = none,
-  card_weight: CardWeight = 450,
+  card_weight: CardWeight = usual_card_weight,
 }
 
 // A weight's unit is so small that a pixel of cardboard and a millimeter of stick each weigh a

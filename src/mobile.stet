@@ -1,9 +1,10 @@
 // Arranges creatures on a ladder of sticks. Each stick carries two or three creatures and the
-// thread to the next stick down. Lengths are in millimeters, and a weight is an area in pixels.
+// thread to the next stick down. Lengths are in millimeters.
 part proofs/mobile
 
 import random { Rng }
 import ./creature { Figure }
+import ./materials { Materials, Weight }
 
 // Every stick can be cut from a skewer.
 pub const max_stick_length = 300
@@ -15,35 +16,39 @@ const clearance = 10  // between anything and its neighbor
 pub type Hanging = creature(Size) | next_stick
 
 // `at` is measured from the stick's left end, and `drop` is the length of the thread.
-pub data Load { hanging: Hanging, weight: Size, at: Size, drop: Int }
+pub data Load { hanging: Hanging, weight: Weight, at: Size, drop: Int }
 
-pub type Stick { pub readonly length: Int, pub readonly tie: Int, pub readonly loads: List<Load> }
-  // The tie is within half a millimeter of where the loads balance.
-  claim weight_of(@loads) > 0
-  claim 2 * (moment_of(@loads) - @tie * weight_of(@loads)).abs() <= weight_of(@loads)
+pub type Stick {
+  pub readonly length: Int,
+  pub readonly tie: Int,
+  pub readonly loads: List<Load>,
+  own_weight: Weight,
+}
+  // The tie is within half a millimeter of where the stick and its loads balance. Its own weight
+  // acts at its middle.
+  claim @total_weight() > 0
+  claim (2 * moment_of(@loads) + @own_weight * @length - 2 * @tie * @total_weight()).abs()
+    <= @total_weight()
   // It can be cut from a 30 cm skewer, and every knot is on it.
   claim 0 < @tie < @length <= 300
   claim every load in @loads { 0 < load.at < @length }
 
 spec fn weight_of(loads: [Load]) -> Int { loads.sum(load => load.weight) }
 spec fn moment_of(loads: [Load]) -> Int { loads.sum(load => load.weight * load.at) }
+spec fn Stick.total_weight(self) -> Int { @own_weight + weight_of(@loads) }
 
-fn Stick.balanced(length: Int, take loads: List<Load>) -> Stick {
+fn Stick.balanced(length: Int, own_weight: Weight, take loads: List<Load>) -> Stick {
   proved require length <= max_stick_length, every load in loads { 0 < load.at < length }
 
-  prove every end in 0..=loads.size {
-    weight_of(loads[..end]) <= moment_of(loads[..end]) <= (length - 1) * weight_of(loads[..end])
-  }
-
-  weight = loads.sum(load => load.weight)
-  moment = loads.sum(load => load.weight * load.at)
+  weight = own_weight + loads.sum(load => load.weight)
+  twice_moment = own_weight * length + 2 * loads.sum(load => load.weight * load.at)
   if weight <= 0 { panic("every stick carries a creature") }
-  Stick { length, tie: (2 * moment + weight).floor_div(2 * weight), loads }
+  Stick { length, tie: Int((twice_moment + weight).floor_div(2 * weight)), loads, own_weight }
 }
 
-pub spec fn is_sound(figures: [Figure], sticks: [Stick]) -> Bool {
+pub spec fn is_sound(figures: [Figure], stock: Materials, sticks: [Stick]) -> Bool {
   hangs_each_once(figures, sticks)
-    and has_true_weights(figures, sticks)
+    and has_true_weights(figures, stock, sticks)
     and every stick in sticks { has_room_to_turn(figures, stick) }
 }
 
@@ -61,20 +66,23 @@ spec fn times_hung(sticks: [Stick], index: Int) -> Int {
 
 spec fn Hanging.is_creature(self, index: Int) -> Bool { self is :creature(hung) and hung == index }
 
-// Each load weighs what hangs from it, so each stick hangs level.
-spec fn has_true_weights(figures: [Figure], sticks: [Stick]) -> Bool {
-  every level, stick in sticks { weighs_truly(figures, stick, weight_under(sticks, level, 0)) }
+// Each stick weighs its cut length, and each load all that hangs from it, so each stick hangs
+// level.
+spec fn has_true_weights(figures: [Figure], stock: Materials, sticks: [Stick]) -> Bool {
+  every level, stick in sticks {
+    weighs_truly(figures, stock, stick, weight_from(sticks, level + 1))
+  }
 }
 
-// `unhung` is the weight that's yet to go under the last stick.
-spec fn weight_under(sticks: [Stick], level: Int, unhung: Int) -> Int {
-  if sticks.get(level + 1) is some(next) { weight_of(next.loads) } else { unhung }
+spec fn weight_from(sticks: [Stick], level: Int) -> Int {
+  if sticks.get(level) is some(stick) { stick.total_weight() } else { 0 }
 }
 
-spec fn weighs_truly(figures: [Figure], stick: Stick, weight_below: Int) -> Bool {
-  every load in stick.loads {
+spec fn weighs_truly(figures: [Figure], stock: Materials, stick: Stick, weight_below: Int) -> Bool {
+  stick.own_weight == stock.weigh_stick(stick.length) and every load in stick.loads {
     match load.hanging {
-      :creature(index) => index < figures.size and load.weight == figures[index].weight
+      :creature(index) =>
+        index < figures.size and load.weight == stock.weigh_card(figures[index].weight)
       :next_stick => load.weight == weight_below
     }
   }
@@ -99,53 +107,49 @@ spec fn has_room_to_turn(figures: [Figure], stick: Stick) -> Bool {
 }
 
 // Returns the sticks, from the top down.
-pub fn arrange(figures: [Figure], seed: u64) -> List<Stick> {
-  claim is_sound(figures, result)
+pub fn arrange(figures: [Figure], stock: Materials, seed: u64) -> List<Stick> {
+  claim is_sound(figures, stock, result)
 
+  // A stick can only be balanced once those below it have been cut.
   var sticks = List<Stick>(), rng = random.new(seed)
-  var first = 0, weight_below = figures.sum(figure => figure.weight)
-  while first < figures.size {
-    invariant 0 <= first <= figures.size,
-      weight_below == figures[first..].sum(figure => figure.weight)
-    invariant every stick in sticks { has_room_to_turn(figures, stick) }
-    invariant (weight_below > 0) == (first < figures.size)
-    invariant every index in 0..figures.size { times_hung(sticks, index) == Int(index < first) }
-    invariant every level, stick in sticks {
-      stick.loads.count(load => load.hanging is :next_stick)
-        == Int(level < sticks.size - 1 or first < figures.size)
-    }
-
-    invariant every level, stick in sticks {
-      weighs_truly(figures, stick, weight_under(sticks, level, weight_below))
-    }
-
-    tier = figures[first..first + tier_size(figures.size - first, sticks.size)]
-    weight_below -= tier.sum(figure => figure.weight)
-    sticks.push(space_out(pendants_of(tier, first, weight_below, edit rng), edit rng))
-    first += tier.size
+  var unhung = figures.size, weight_below: Weight = 0
+  while unhung > 0 {
+    first = unhung - tier_size(unhung)
+    pendants = pendants_of(figures[first..unhung], first, stock, weight_below, edit rng)
+    stick = space_out(pendants, stock, edit rng)
+    weight_below = stick.own_weight + stick.loads.sum(load => load.weight)
+    sticks.push(stick)
+    unhung = first
   }
 
+  sticks.reverse()
   sticks
 }
 
-// Twos and threes alternate, but no creature is left to hang by itself.
-fn tier_size(unhung: Size, level: Size) -> Size {
-  if unhung <= 3 { unhung } else if unhung == 4 { 2 } else { 2 + level % 2 }
+// Returns how many of the creatures that are left go on the lowest of their sticks. From the top,
+// twos and threes alternate, but no creature is left to hang by itself.
+fn tier_size(unhung: Size) -> Size {
+  min(unhung, if unhung % 5 is 0 | 3 { 3 } else { 2 })
 }
 
 // A load that has no place on its stick yet. It sweeps a circle of radius `reach` as it turns.
-data Pendant { hanging: Hanging, weight: Size, drop: Int, reach: Int }
+data Pendant { hanging: Hanging, weight: Weight, drop: Int, reach: Int }
 
 // The next stick hangs below all of this one's creatures, so only its thread has to clear them.
-fn pendants_of(tier: [Figure], first: Size, weight_below: Size, edit rng: Rng) -> List<Pendant> {
-  claim result.sum(pendant => pendant.weight) == tier.sum(figure => figure.weight) + weight_below
+fn pendants_of(
+  tier: [Figure],
+  first: Size,
+  stock: Materials,
+  weight_below: Weight,
+  edit rng: Rng,
+) -> List<Pendant> {
   claim result.count(pendant => pendant.hanging is :next_stick) == Int(weight_below > 0)
   claim every index: Int {
     result.count(pendant => pendant.hanging.is_creature(index))
       == Int(first <= index < first + tier.size)
   }
 
-  claim every pendant in result { pendant.is_of(tier, first, weight_below) }
+  claim every pendant in result { pendant.is_of(tier, first, stock, weight_below) }
   claim if tier.size <= 3 { fit_on_skewer(result) }
   claim every pendant in result {
     every thread in result {
@@ -156,17 +160,16 @@ fn pendants_of(tier: [Figure], first: Size, weight_below: Size, edit rng: Rng) -
   var pendants = List<Pendant>(), lowest = 0
   for at, figure in tier {
     invariant every pendant in pendants { pendant.ends_above(tier, first, lowest) }
-    invariant pendants.sum(pendant => pendant.weight) == tier[..at].sum(done => done.weight)
 
     invariant every pendant in pendants {
-      pendant.hanging is :creature(_) and pendant.is_of(tier, first, weight_below)
+      pendant.hanging is :creature(_) and pendant.is_of(tier, first, stock, weight_below)
     }
 
     drop = (figure.above + clearance + rng.between(5, 30)).round_up(5)
     lowest = max(lowest, drop + figure.below)
     pendants.push(Pendant {
       hanging: :creature(first + at),
-      weight: figure.weight,
+      weight: stock.weigh_card(figure.weight),
       drop,
       reach: figure.reach,
     })
@@ -182,7 +185,7 @@ fn pendants_of(tier: [Figure], first: Size, weight_below: Size, edit rng: Rng) -
 }
 
 // Gives each pendant room to turn, and a random share of what's left of a skewer.
-fn space_out(pendants: [Pendant], edit rng: Rng) -> Stick {
+fn space_out(pendants: [Pendant], stock: Materials, edit rng: Rng) -> Stick {
   require 1 <= pendants.size <= 4
   proved require fit_on_skewer(pendants)
   claim result.loads.size == pendants.size
@@ -193,7 +196,6 @@ fn space_out(pendants: [Pendant], edit rng: Rng) -> Stick {
   }
 
   claim every i in 0..pendants.size { result.loads[i].is_for(pendants[i]) }
-  claim weight_of(result.loads) == pendants.sum(pendant => pendant.weight)
   claim result.loads.count(load => load.hanging is :next_stick)
     == pendants.count(pendant => pendant.hanging is :next_stick)
   claim every index: Int {
@@ -228,5 +230,6 @@ fn space_out(pendants: [Pendant], edit rng: Rng) -> Stick {
     loads.push(Load { hanging: pendant.hanging, weight: pendant.weight, at, drop: pendant.drop })
   }
 
-  Stick.balanced(at + overhang, loads)
+  length = at + overhang
+  Stick.balanced(length, stock.weigh_stick(length), loads)
 }

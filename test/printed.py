@@ -37,6 +37,9 @@ LONGEST = {
     r"\d+\. \w+(?=, thread|$)": "100000. Scrimbington",
     r"(?<=[Ss]tick )\d+": "40000",
     r"\d+(?= mm)": "300",
+    r"(?<=You need )[\d,]+ sticks?": "100,000 sticks",
+    r"[\d.]+(?= g,)": "29.95",
+    r"\d+(?= g per)": "1500",
     r"(?<=Creature mobile )\d+": str(2**64 - 1),
 }
 
@@ -60,6 +63,23 @@ class Figure:
     reach: float  # how far it extends from its hole, sideways,
     above: float  # up
     below: float  # and down
+
+
+@dataclass
+class Materials:
+    """An option that's None isn't given."""
+
+    stick_length: int = None
+    ten_sticks: int = None
+    card_weight: int = None
+
+    def options(self):
+        return [f"--{name.replace('_', '-')}={value}" for name, value in vars(self).items() if value is not None]
+
+    def assumed(self):
+        length = self.stick_length or 300
+        ten_sticks = 10 * 5 * length / 1000 if self.ten_sticks is None else self.ten_sticks
+        return Materials(length, ten_sticks, self.card_weight or 450)
 
 
 def width_of(words, font):
@@ -225,10 +245,12 @@ def check_room_to_turn(knots, figures):
     assert all(drop - figures[name].above >= 10 for _, name, drop in knots if name in figures)
 
 
-def check_sticks(guide, figures):
-    """Follows the guide from the lowest stick up, with printed areas as weights."""
-    unhung = {name: figure.area for name, figure in figures.items()}
+def check_sticks(guide, figures, materials):
+    """Follows the guide from the lowest stick up, and weighs the printed areas and lengths in grams."""
+    unhung = {name: figure.area * materials.card_weight / 1e6 for name, figure in figures.items()}
     sticks = re.findall(r"Stick (\d+): (\d+) mm long\nHang it by the (\d+) mm mark((?:\n\d+ mm: .*)+)", guide)
+    assert re.search(f"You need {len(sticks):,} sticks? of {materials.stick_length} mm,", guide)
+    assert f"sticks that weigh {materials.ten_sticks:g} g, and cardboard of {materials.card_weight} g per" in guide
     for number, length, tie, lines in reversed(sticks):
         notes = re.findall(r"(\d+) mm: (.*), thread (\d+) mm", lines)
         knots = [(int(at), name, int(drop)) for at, name, drop in notes]
@@ -236,8 +258,9 @@ def check_sticks(guide, figures):
         assert sum(name in figures for _, name, _ in knots) in ((1,) if len(figures) == 1 else (2, 3))
 
         loads = [(at, unhung.pop(name)) for at, name, _ in knots]
-        weight = sum(area for _, area in loads)
-        balance_point = sum(at * area for at, area in loads) / weight
+        loads.append((int(length) / 2, int(length) / materials.stick_length * materials.ten_sticks / 10))
+        weight = sum(grams for _, grams in loads)
+        balance_point = sum(at * grams for at, grams in loads) / weight
         # A true circle is 9 pixels larger than the hole that the program weighs.
         assert abs(balance_point - int(tie)) <= 0.501, f"stick {number} would tilt"
         assert all(0 < at < int(length) <= 300 for at, _ in loads)
@@ -245,9 +268,9 @@ def check_sticks(guide, figures):
     assert list(unhung) == ["stick 1"]
 
 
-def pages_of(seed, count, paper):
+def pages_of(seed, count, paper, materials=Materials()):
     """Runs the program, and yields the paths and the lines of text of each page, once its layout is checked."""
-    command = ["out.pdf", "--seed", str(seed), "-n", str(count), "--paper", paper]
+    command = ["out.pdf", "--seed", str(seed), "-n", str(count), "--paper", paper, *materials.options()]
     subprocess.run([os.environ["PROGRAM"], *command], check=True)
     with open("out.pdf", encoding="ascii") as file:
         pdf = file.read()
@@ -263,15 +286,15 @@ def pages_of(seed, count, paper):
         yield paths, [text.words for text in texts]
 
 
-def check_mobile(seed, count, paper):
+def check_mobile(seed, count, paper, materials=Materials()):
     figures, guide = {}, []
-    for paths, lines in pages_of(seed, count, paper):
+    for paths, lines in pages_of(seed, count, paper, materials):
         if lines[0] == f"Creature mobile {seed}":
             guide += lines
         else:
             figures.update(zip(lines[1:], check_templates(paths)))
     assert len(figures) == count
-    check_sticks("\n".join(guide), figures)
+    check_sticks("\n".join(guide), figures, materials.assumed())
 
 
 for count in (1, 2, 3, 4, 7):
@@ -287,6 +310,8 @@ check_mobile(135, 5, "a4")
 
 # Creature 9's reach is just over a whole millimeter, and its stick gives it no room to spare.
 check_mobile(1263, 12, "a4")
+
+check_mobile(2027, 12, "a4", Materials(ten_sticks=11, card_weight=520))
 
 # A large mobile has longer numbers, and most names, of which Scrimbington is the widest. Its guide
 # takes 120 pages.

@@ -35,9 +35,9 @@ assert found == "62fa6413b379c59047de96a304371702", f"creatures have changed, an
 
 # Within one version, the same options give the same bytes.
 CASES = {
-    "a whole school": ([(seed, 12, "a4") for seed in range(1, 501)], "a67d31ada075f8c3ac51fd407dd17b75"),
-    "small mobiles": ([(2**64 - count, count, "letter") for count in range(1, 15)], "d5637d5d24875c98ab307aaae96ee7bc"),
-    "a large mobile": ([(0, 1500, "a4")], "4438617597c3311dd98db0236d6f9fec"),
+    "a whole school": ([(seed, 12, "a4") for seed in range(1, 501)], "139c5600bd66da543b6e6f492705f2f3"),
+    "small mobiles": ([(2**64 - count, count, "letter") for count in range(1, 15)], "d7224894ea212f8f2b5ae005e4d37a25"),
+    "a large mobile": ([(0, 1500, "a4")], "84b8c200a0800995c4a33439b93c3cd7"),
 }
 
 for name, (runs, expected) in CASES.items():

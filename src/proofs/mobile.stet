@@ -2,10 +2,16 @@
 part of mobile
 
 // It stands for one of the tier's creatures, or for all that's below them.
-spec fn Pendant.is_of(self, tier: [Figure], first: Int, weight_below: Int) -> Bool {
+spec fn Pendant.is_of(
+  self,
+  tier: [Figure],
+  first: Int,
+  stock: Materials,
+  weight_below: Int,
+) -> Bool {
   match @hanging {
     :creature(index) => tier.get(index - first) is some(figure)
-      and @weight == figure.weight
+      and @weight == stock.weigh_card(figure.weight)
       and @reach == figure.reach
       and @drop >= figure.above + clearance
     :next_stick => @weight == weight_below and @reach == 0
