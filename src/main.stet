@@ -1,5 +1,5 @@
 // mobile FILE [-n COUNT] [--seed SEED] [--paper a4|letter]
-//   [--ten-sticks G] [--card-weight G]
+//   [--stick-length MM] [--ten-sticks G] [--card-weight G]
 import cli
 import file_changes
 import io
@@ -17,6 +17,9 @@ data Options {
   seed: u64?,              // grow the mobile that has this number again
   paper: pdf.Paper = :a4,  // the size of the pages
 
+  // millimeters in an uncut stick
+  stick_length: materials.StickLength = materials.usual_stick_length,
+
   // grams that ten uncut sticks weigh, or else 5 g per meter of stick
   ten_sticks: materials.TenSticks?,
 
@@ -28,6 +31,7 @@ Options is cli.Cli {
   file as "FILE",
   creatures as "-n --creatures",
   paper as "--paper",
+  stick_length as "--stick-length MM",
   ten_sticks as "--ten-sticks G",
   card_weight as "--card-weight G"
 }
@@ -89,7 +93,12 @@ fn main() -> u8 {
 
   options = cli.read<Options>("mobile") catch e { return cli.report(e) }
   seed = options.seed else u64(Random.below(fresh_seeds))
-  stock = Materials { ten_sticks: options.ten_sticks, card_weight: options.card_weight }
+  stock = Materials {
+    stick_length: options.stick_length,
+    ten_sticks: options.ten_sticks,
+    card_weight: options.card_weight,
+  }
+
   creatures = creature.grow_all(seed, options.creatures)
   sticks = mobile.arrange(creatures.map(Creature.figure), stock, seed)
   save(options, seed, stock, creatures, sticks) catch e { return io.report(1, "mobile: {e}") }

@@ -27,7 +27,8 @@ test "a wrong option exits with 2, and leaves the file alone" with scenarios {
 }
 
 test "a material that's out of range, or isn't a whole number, is named" with scenarios {
-  (option, low, high) = each(("--ten-sticks", 0, 300), ("--card-weight", 200, 1500))
+  (option, low, high) =
+    each(("--stick-length", 190, 600), ("--ten-sticks", 0, 300), ("--card-weight", 200, 1500))
   with_tool(() => {
     for value in [
       "{low - 1}",

@@ -1,16 +1,15 @@
-// Arranges creatures on a ladder of sticks. Each stick carries two or three creatures and the
+// Arranges creatures on a ladder of sticks. Each stick carries up to three creatures and the
 // thread to the next stick down. Lengths are in millimeters.
-part proofs/mobile
-
 import random { Rng }
 import ./creature { Figure }
 import ./materials { Materials, Weight }
 
-// Every stick can be cut from a skewer.
-pub const max_stick_length = 300
-
-const overhang = 12   // bare stick beyond the outer knots
+const overhang = 10   // bare stick beyond the outer knots
 const clearance = 10  // between anything and its neighbor
+const knot_room = 5   // between the tie and any other knot
+
+// With more creatures than this below it, a stick balances too near the next one's thread.
+const max_creatures_for_knot_room = 12
 
 // A creature is named by its position in the list that was arranged.
 pub type Hanging = creature(Size) | next_stick
@@ -29,16 +28,19 @@ pub type Stick {
   claim @total_weight() > 0
   claim (2 * moment_of(@loads) + @own_weight * @length - 2 * @tie * @total_weight()).abs()
     <= @total_weight()
-  // It can be cut from a 30 cm skewer, and every knot is on it.
-  claim 0 < @tie < @length <= 300
-  claim every load in @loads { 0 < load.at < @length }
+  // Every knot is 10 mm from both ends, and the loads' knots are 5 mm apart.
+  claim 10 <= @tie <= @length - 10
+  claim every load in @loads { 10 <= load.at <= @length - 10 }
+  claim every j in 0..@loads.size {
+    every i in 0..j { @loads[j].at - @loads[i].at >= 5 }
+  }
 
 spec fn weight_of(loads: [Load]) -> Int { loads.sum(load => load.weight) }
 spec fn moment_of(loads: [Load]) -> Int { loads.sum(load => load.weight * load.at) }
 spec fn Stick.total_weight(self) -> Int { @own_weight + weight_of(@loads) }
 
 fn Stick.balanced(length: Int, own_weight: Weight, take loads: List<Load>) -> Stick {
-  proved require length <= max_stick_length, every load in loads { 0 < load.at < length }
+  proved require every load in loads { overhang <= load.at <= length - overhang }
 
   weight = own_weight + loads.sum(load => load.weight)
   twice_moment = own_weight * length + 2 * loads.sum(load => load.weight * load.at)
@@ -49,7 +51,10 @@ fn Stick.balanced(length: Int, own_weight: Weight, take loads: List<Load>) -> St
 pub spec fn is_sound(figures: [Figure], stock: Materials, sticks: [Stick]) -> Bool {
   hangs_each_once(figures, sticks)
     and has_true_weights(figures, stock, sticks)
-    and every stick in sticks { has_room_to_turn(figures, stick) }
+    and (figures.size == 1 or has_room_to_tie(sticks))
+    and every stick in sticks {
+      stick.length <= stock.stick_length and has_room_to_turn(figures, stick)
+    }
 }
 
 // Each creature is on exactly one thread, and so is each stick but the first.
@@ -88,6 +93,18 @@ spec fn weighs_truly(figures: [Figure], stock: Materials, stick: Stick, weight_b
   }
 }
 
+// A tie is 5 mm from the other knots, unless more than twelve creatures hang from it.
+spec fn has_room_to_tie(sticks: [Stick]) -> Bool {
+  every level, stick in sticks {
+    creatures_on(sticks[level..]) > 12
+      or every load in stick.loads { (load.at - stick.tie).abs() >= 5 }
+  }
+}
+
+spec fn creatures_on(sticks: [Stick]) -> Int {
+  sticks.sum(stick => stick.loads.count(load => load.hanging is :creature(_)))
+}
+
 // However they turn, each creature stays 10 mm from its stick, from its neighbors, and from the
 // next stick and its thread. All that's further down hangs below that stick.
 spec fn has_room_to_turn(figures: [Figure], stick: Stick) -> Bool {
@@ -110,24 +127,47 @@ spec fn has_room_to_turn(figures: [Figure], stick: Stick) -> Bool {
 pub fn arrange(figures: [Figure], stock: Materials, seed: u64) -> List<Stick> {
   claim is_sound(figures, stock, result)
 
+  var order = List.filled_by(figures.size, index => index), rng = random.new(seed)
+  if hang(figures, order, stock, edit rng) is some(sticks) { return sticks }
+
+  // A very light creature may not pull a short stick's tie clear of the next stick's thread. The
+  // heaviest always can: a twelfth of the weight, 170 mm from that thread, moves the tie 14 mm, and
+  // a twelfth of the sticks' weight moves it 7 mm. Nor can it pull the tie onto its own knot, which
+  // would take 36 times the weight: a creature spans 74 mm with strokes of 3 mm, or more, and is at
+  // most 88 by 74 mm.
+  order.sort_by(index => -figures[index].weight)
+  hang(figures, order, stock, edit rng) else panic("creatures can be hung with the heaviest on top")
+}
+
+// Hangs the creatures in this order from the top, or returns none if one of them has no good place
+// even on a stick of its own.
+fn hang(figures: [Figure], order: [Int], stock: Materials, edit rng: Rng) -> List<Stick>? {
+  proved require is_permutation(order, range_list(0, figures.size))
+  claim if result is some(sticks) { is_sound(figures, stock, sticks) }
+
   // A stick can only be balanced once those below it have been cut.
-  var sticks = List<Stick>(), rng = random.new(seed)
-  var unhung = figures.size, weight_below: Weight = 0
+  var sticks = List<Stick>(), weight_below: Weight = 0
+  var unhung = order.size, size = tier_size(unhung)
   while unhung > 0 {
-    first = unhung - tier_size(unhung)
-    pendants = pendants_of(figures[first..unhung], first, stock, weight_below, edit rng)
-    stick = space_out(pendants, stock, edit rng)
-    weight_below = stick.own_weight + stick.loads.sum(load => load.weight)
-    sticks.push(stick)
-    unhung = first
+    if size == 0 { return none }
+    first = unhung - size
+    pendants = pendants_of(figures, order[first..unhung], stock, weight_below, edit rng)
+    is_tie_excused = order.size == 1 or order.size - first > max_creatures_for_knot_room
+    if lay_out(pendants, stock, is_tie_excused, edit rng) is some(stick) {
+      weight_below = stick.own_weight + stick.loads.sum(load => load.weight)
+      sticks.push(stick)
+      (unhung, size) = (first, tier_size(first))
+    } else {
+      size -= 1
+    }
   }
 
   sticks.reverse()
   sticks
 }
 
-// Returns how many of the creatures that are left go on the lowest of their sticks. From the top,
-// twos and threes alternate, but no creature is left to hang by itself.
+// Returns how many of the creatures that are left go on the lowest of their sticks, if they fit.
+// From the top, twos and threes alternate, but no creature is left to hang by itself.
 fn tier_size(unhung: Size) -> Size {
   min(unhung, if unhung % 5 is 0 | 3 { 3 } else { 2 })
 }
@@ -137,38 +177,19 @@ data Pendant { hanging: Hanging, weight: Weight, drop: Int, reach: Int }
 
 // The next stick hangs below all of this one's creatures, so only its thread has to clear them.
 fn pendants_of(
-  tier: [Figure],
-  first: Size,
+  figures: [Figure],
+  tier: [Int],
   stock: Materials,
   weight_below: Weight,
   edit rng: Rng,
 ) -> List<Pendant> {
-  claim result.count(pendant => pendant.hanging is :next_stick) == Int(weight_below > 0)
-  claim every index: Int {
-    result.count(pendant => pendant.hanging.is_creature(index))
-      == Int(first <= index < first + tier.size)
-  }
-
-  claim every pendant in result { pendant.is_of(tier, first, stock, weight_below) }
-  claim if tier.size <= 3 { fit_on_skewer(result) }
-  claim every pendant in result {
-    every thread in result {
-      if thread.hanging is :next_stick { pendant.ends_above(tier, first, thread.drop - clearance) }
-    }
-  }
-
   var pendants = List<Pendant>(), lowest = 0
-  for at, figure in tier {
-    invariant every pendant in pendants { pendant.ends_above(tier, first, lowest) }
-
-    invariant every pendant in pendants {
-      pendant.hanging is :creature(_) and pendant.is_of(tier, first, stock, weight_below)
-    }
-
+  for index in tier {
+    figure = figures[index]
     drop = (figure.above + clearance + rng.between(5, 30)).round_up(5)
     lowest = max(lowest, drop + figure.below)
     pendants.push(Pendant {
-      hanging: :creature(first + at),
+      hanging: :creature(index),
       weight: stock.weigh_card(figure.weight),
       drop,
       reach: figure.reach,
@@ -178,58 +199,67 @@ fn pendants_of(
   if weight_below > 0 {
     drop = (lowest + clearance).round_up(5)
     thread = Pendant { hanging: :next_stick, weight: weight_below, drop, reach: 0 }
-    pendants.insert(rng.between(1, tier.size - 1), thread)
+    pendants.insert(rng.between(1, max(1, tier.size - 1)), thread)
   }
 
   pendants
 }
 
-// Gives each pendant room to turn, and a random share of what's left of a skewer.
-fn space_out(pendants: [Pendant], stock: Materials, edit rng: Rng) -> Stick {
+// Where a stick's spare length goes: a random share between each two pendants, or all of it in one
+// place. Place 0 is the left end, and each of the others is after a pendant.
+type Spacing = shared | all_at(Size)
+
+// Looks for a way to hang the pendants that leaves room for the tie. The order that they came in,
+// with shared spacing, looks best. Putting all that's spare in one place moves the tie furthest.
+fn lay_out(pendants: [Pendant], stock: Materials, is_tie_excused: Bool, edit rng: Rng) -> Stick? {
   require 1 <= pendants.size <= 4
-  proved require fit_on_skewer(pendants)
-  claim result.loads.size == pendants.size
-  claim every j in 0..pendants.size {
-    every i in 0..j {
-      result.loads[j].at - result.loads[i].at >= pendants[i].reach + clearance + pendants[j].reach
+
+  order_count = [1, 2, 6, 24][pendants.size - 1]
+  for round in 0..pendants.size + 2 {
+    spacing: Spacing = if round == 0 { :shared } else { :all_at(round % (pendants.size + 1)) }
+    for number in 0..order_count {
+      stick = space_out(reordered(pendants, number), stock, spacing, edit rng) else continue
+      if is_tie_excused or stick.loads.all(load => (load.at - stick.tie).abs() >= knot_room) {
+        return stick
+      }
     }
   }
 
-  claim every i in 0..pendants.size { result.loads[i].is_for(pendants[i]) }
-  claim result.loads.count(load => load.hanging is :next_stick)
-    == pendants.count(pendant => pendant.hanging is :next_stick)
-  claim every index: Int {
-    result.loads.count(load => load.hanging.is_creature(index))
-      == pendants.count(pendant => pendant.hanging.is_creature(index))
+  none
+}
+
+// Each number below the factorial of their count gives another order, and 0 leaves them as they
+// are.
+fn reordered(pendants: [Pendant], number: Size) -> List<Pendant> {
+  var row = copy pendants, choices = number
+  for at in 1..row.size {
+    row.swap(at, at - choices % (at + 1))
+    choices /= at + 1
   }
+
+  row
+}
+
+// Gives each pendant room to turn, or returns none if a stick is too short for that.
+fn space_out(pendants: [Pendant], stock: Materials, spacing: Spacing, edit rng: Rng) -> Stick? {
+  require 1 <= pendants.size <= 4
 
   gaps =
     List.filled_by(pendants.size - 1, at => pendants[at].reach + clearance + pendants[at + 1].reach)
-  spare = max_stick_length - 2 * overhang - gaps.sum()
-  prove spare >= 0
+  spare = stock.stick_length - 2 * overhang - gaps.sum()
+  if spare < 0 { return none }
 
   var loads = List<Load>(), at = overhang
   for index, pendant in pendants {
-    invariant if index == 0 {
-      at == overhang
-    } else {
-      at == loads[index - 1].at
-        and at <= overhang + gaps[..index - 1].sum() + (index - 1) * (spare / 3)
+    if index > 0 { at += gaps[index - 1] }
+    match spacing {
+      :shared => if index > 0 { at += rng.between(0, spare / 3) }
+      :all_at(place) => if index == place { at += spare }
     }
 
-    invariant every i in 0..loads.size { overhang <= loads[i].at <= at }
-
-    // Any two loads have room, and not only neighbors.
-    invariant every j in 0..loads.size {
-      every i in 0..j {
-        loads[j].at - loads[i].at >= pendants[i].reach + clearance + pendants[j].reach
-      }
-    }
-
-    if index > 0 { at += gaps[index - 1] + rng.between(0, spare / 3) }
     loads.push(Load { hanging: pendant.hanging, weight: pendant.weight, at, drop: pendant.drop })
   }
 
-  length = at + overhang
+  length = if spacing is :shared { at + overhang } else { stock.stick_length }
   Stick.balanced(length, stock.weigh_stick(length), loads)
 }

@@ -15,17 +15,25 @@ fn expect_sound(figures: [Figure], stock: Materials, sticks: [Stick]) {
       if load.hanging is :creature(index) { hung.push(index) }
       weight += load_weight
       torque += load_weight * F64(load.at - stick.tie)
-      expect 0 < load.at < stick.length
     }
 
     expect (torque / weight).abs() <= 0.5 + 1e-9  // These floats round.
-    expect 0 < stick.tie < stick.length <= 300
+    expect stick.length <= stock.stick_length
+    expect_room_for_knots(stick, is_tie_excused: figures.size == 1 or hung.size > 12)
     expect stick.loads.count(load => load.hanging is :next_stick) == Int(level < sticks.size - 1)
     expect_room_to_turn(figures, stick)
     weight_below = weight
   }
 
   expect hung.sorted() == List.filled_by(figures.size, index => index)
+}
+
+fn expect_room_for_knots(stick: Stick, is_tie_excused: Bool) {
+  var marks: List<Int> = stick.loads.map(load => Int(load.at))
+  expect (marks + [stick.tie]).all(mark => 10 <= mark <= stick.length - 10)
+  if not is_tie_excused { marks.push(stick.tie) }
+  marks.sort()
+  for at in 1..marks.size { expect marks[at] - marks[at - 1] >= 5 }
 }
 
 fn expect_room_to_turn(figures: [Figure], stick: Stick) {
@@ -45,10 +53,73 @@ fn expect_room_to_turn(figures: [Figure], stick: Stick) {
 
 test "every stick balances, every creature hangs once, and nothing collides" (
   figures: List<Figure>,
+  seed: u64,
+) {
+  expect_sound(figures, Materials {}, arrange(figures, Materials {}, seed))
+}
+
+// From a stroke of 74 by 3 mm to a whole box of 88 by 74 mm.
+type GrownWeight = Int where 110_000 <= it <= creature.max_width * creature.max_height
+
+test "any creatures that could be grown can be hung with any materials" (
+  shapes: List<(Figure, GrownWeight)>,
   stock: Materials,
   seed: u64,
 ) {
+  figures = shapes.map(((shape, weight)) => Figure { ..shape, weight })
   expect_sound(figures, stock, arrange(figures, stock, seed))
+}
+
+fn figure_of(weight: Int, reach: Int) -> Figure { Figure { weight, reach, above: 30, below: 45 } }
+
+fn creatures_by_stick(sticks: [Stick]) -> List<List<Int>> {
+  sticks.map(stick => {
+    var hung = List<Int>()
+    for load in stick.loads {
+      if load.hanging is :creature(index) { hung.push(index) }
+    }
+
+    hung.sorted()
+  })
+}
+
+test "the widest, lightest and heaviest creatures can be hung on the shortest sticks" {
+  stock = Materials { stick_length: 190, ten_sticks: each(0, 300), card_weight: 200 }
+  period = each(1, 2, 12)
+  count = each(1..15)
+  figures = List.filled_by(count, index => {
+    figure_of(if (count - 1 - index) % period == 0 { 3_360_000 } else { 110_000 }, 60)
+  })
+
+  expect_sound(figures, stock, arrange(figures, stock, 1))
+}
+
+test "on sticks of 300 mm or more, creatures hang in order, by twos and threes" {
+  stock = Materials { stick_length: each(300, 600), ten_sticks: each(0, 15, 300) }
+  sticks = arrange(List.filled(12, figure_of(1_000_000, 60)), stock, 1)
+  expect creatures_by_stick(sticks) == [[0, 1], [2, 3, 4], [5, 6], [7, 8, 9], [10, 11]]
+}
+
+test "a creature that's too light to hold a short top stick level changes places" {
+  stock = Materials { stick_length: 190, ten_sticks: 0 }
+  figures = List.filled_by(12, index => figure_of(if index < 2 { 110_000 } else { 1_000_000 }, 45))
+  sticks = arrange(figures, stock, 1)
+  expect_sound(figures, stock, sticks)
+  expect sticks.size <= 7 and not creatures_by_stick(sticks)[0].has(0)
+}
+
+test "sticks are added if that's what leaves room for the knots" {
+  stock = Materials { stick_length: 190, ten_sticks: 300, card_weight: 200 }
+  figures = List.filled(12, figure_of(1_000_000, 60))
+  sticks = arrange(figures, stock, 1)
+  expect_sound(figures, stock, sticks)
+  expect creatures_by_stick(sticks).map(hung => hung.size) == [1, 1, 1, 1, 1, 1, 2, 2, 2]
+}
+
+test "every order along a stick is tried" {
+  pendants = List.filled_by(4, drop => Pendant { hanging: :next_stick, weight: 1, drop, reach: 0 })
+  orders = List.filled_by(24, number => reordered(pendants, number).map(pendant => pendant.drop))
+  expect Set.of(orders).size == 24 and orders[0] == [0, 1, 2, 3]
 }
 
 test "the widest creatures fit on skewers, with very uneven weights" {

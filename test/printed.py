@@ -245,17 +245,31 @@ def check_room_to_turn(knots, figures):
     assert all(drop - figures[name].above >= 10 for _, name, drop in knots if name in figures)
 
 
+def check_room_for_knots(length, tie, marks, is_tie_excused):
+    assert all(10 <= mark <= length - 10 for mark in [tie, *marks]), "a knot would slip off"
+    spaced = marks if is_tie_excused else [tie, *marks]
+    assert all(abs(a - b) >= 5 for a, b in permutations(spaced, 2)), "a knot has no room to slide"
+
+
 def check_sticks(guide, figures, materials):
     """Follows the guide from the lowest stick up, and weighs the printed areas and lengths in grams."""
     unhung = {name: figure.area * materials.card_weight / 1e6 for name, figure in figures.items()}
     sticks = re.findall(r"Stick (\d+): (\d+) mm long\nHang it by the (\d+) mm mark((?:\n\d+ mm: .*)+)", guide)
     assert re.search(f"You need {len(sticks):,} sticks? of {materials.stick_length} mm,", guide)
     assert f"sticks that weigh {materials.ten_sticks:g} g, and cardboard of {materials.card_weight} g per" in guide
+    if materials.stick_length >= 300:
+        assert len(sticks) == len(figures) // 5 * 2 + (0, 1, 1, 1, 2)[len(figures) % 5]
+    assert len(figures) != 12 or len(sticks) <= 7
+
+    carried = 0
     for number, length, tie, lines in reversed(sticks):
         notes = re.findall(r"(\d+) mm: (.*), thread (\d+) mm", lines)
         knots = [(int(at), name, int(drop)) for at, name, drop in notes]
         check_room_to_turn(knots, figures)
-        assert sum(name in figures for _, name, _ in knots) in ((1,) if len(figures) == 1 else (2, 3))
+        own = sum(name in figures for _, name, _ in knots)
+        assert own in (2, 3) or own == 1 and (len(figures) == 1 or materials.stick_length < 300)
+        carried += own
+        check_room_for_knots(int(length), int(tie), [at for at, _, _ in knots], len(figures) == 1 or carried > 12)
 
         loads = [(at, unhung.pop(name)) for at, name, _ in knots]
         loads.append((int(length) / 2, int(length) / materials.stick_length * materials.ten_sticks / 10))
@@ -263,7 +277,7 @@ def check_sticks(guide, figures, materials):
         balance_point = sum(at * grams for at, grams in loads) / weight
         # A true circle is 9 pixels larger than the hole that the program weighs.
         assert abs(balance_point - int(tie)) <= 0.501, f"stick {number} would tilt"
-        assert all(0 < at < int(length) <= 300 for at, _ in loads)
+        assert int(length) <= materials.stick_length, f"stick {number} is too long"
         unhung[f"stick {number}"] = weight
     assert list(unhung) == ["stick 1"]
 
@@ -312,6 +326,15 @@ check_mobile(135, 5, "a4")
 check_mobile(1263, 12, "a4")
 
 check_mobile(2027, 12, "a4", Materials(ten_sticks=11, card_weight=520))
+check_mobile(89, 12, "letter", Materials(600, 300, 200))
+check_mobile(3, 2, "a4", Materials(190, 0, 1500))
+check_mobile(3, 1, "a4", Materials(200))
+check_mobile(7, 15, "a4", Materials(191))
+for ten_sticks in (0, 300):
+    check_mobile(4, 12, "letter", Materials(190, ten_sticks, 200))
+
+# This is one of the few dozens whose knots only have room on seven sticks.
+check_mobile(8276, 12, "a4", Materials(190, 0))
 
 # A large mobile has longer numbers, and most names, of which Scrimbington is the widest. Its guide
 # takes 120 pages.

@@ -35,9 +35,9 @@ assert found == "62fa6413b379c59047de96a304371702", f"creatures have changed, an
 
 # Within one version, the same options give the same bytes.
 CASES = {
-    "a whole school": ([(seed, 12, "a4") for seed in range(1, 501)], "139c5600bd66da543b6e6f492705f2f3"),
-    "small mobiles": ([(2**64 - count, count, "letter") for count in range(1, 15)], "d7224894ea212f8f2b5ae005e4d37a25"),
-    "a large mobile": ([(0, 1500, "a4")], "84b8c200a0800995c4a33439b93c3cd7"),
+    "a whole school": ([(seed, 12, "a4") for seed in range(1, 501)], "99aec1e9b06e3226ca0568e796b7a0b6"),
+    "small mobiles": ([(2**64 - count, count, "letter") for count in range(1, 15)], "7bfc132aee9086c4c7605581238d59ae"),
+    "a large mobile": ([(0, 1500, "a4")], "b6c91974f2d866d17a79f967ef6d5ecd"),
 }
 
 for name, (runs, expected) in CASES.items():
@@ -52,6 +52,12 @@ SUMMARIES = {
     "m.pdf --seed 0 -n 1500": "Mobile 0 has 1,500 creatures on 600 sticks.",
     "m.pdf --seed 1263": "Mobile 1263 has 12 creatures on 5 sticks.",
     "m.pdf --seed 2027": "Mobile 2027 has 12 creatures on 5 sticks.",
+    "m.pdf --seed 2027 --ten-sticks 11 --card-weight 520": "Mobile 2027 has 12 creatures on 5 sticks.",
+    "m.pdf --seed 89 --stick-length 600 --ten-sticks 300 --card-weight 200 --paper letter":
+        "Mobile 89 has 12 creatures on 5 sticks.",
+    "m.pdf --seed 3 -n 2 --stick-length 190 --ten-sticks 0 --card-weight 1500": "Mobile 3 has 2 creatures on 1 stick.",
+    "m.pdf --seed 3 -n 1 --stick-length 200": "Mobile 3 has 1 creature on 1 stick.",
+    "m.pdf --seed 0 -n 1500 --stick-length 450 --ten-sticks 60": "Mobile 0 has 1,500 creatures on 600 sticks.",
     # /dev/null is saved to in another way than a file is.
     "/dev/null --seed 1": "Mobile 1 has 12 creatures on 5 sticks.",
 }
