@@ -18,11 +18,20 @@ pub fn page_count(creatures: [Creature]) -> Size { creatures.size.ceil_div(per_p
 
 pub fn label(creatures: [Creature], index: Size) -> Text { "{index + 1}. {creatures[index].name}" }
 
+// Starts a page that has to be printed at actual size, with a bar that shows whether it was.
+pub fn draw_header(edit page: Page, advice: Str) {
+  (left, right) = (vec2(margin, 16.5), vec2(margin + 100.0, 16.5))
+  page.pen(:black, 0.2)
+  page.line(left, right)
+  for end in [left, right] { page.line(end - vec2(0.0, 1.0), end + vec2(0.0, 1.0)) }
+  page.write(right + vec2(2.0, 1.2), :plain, "This bar is 100 mm long at actual size.")
+  page.write(vec2(margin, 13.2), :plain, advice)
+}
+
 pub fn draw_page(creatures: [Creature], number: Size) -> Page {
   var page = Page.new()
-  page.write(
-    vec2(margin, 15.0),
-    :plain,
+  draw_header(
+    edit page,
     "Cut along the black lines and punch the red circles. A gray cross marks each balance point.",
   )
 

@@ -219,6 +219,14 @@ def check_creature(outline, circle):
     return Figure(area, max(-left, right), top, -bottom)
 
 
+def check_bar(paths, texts):
+    """Checks that a page has a bar of 100 mm, with its label beside it."""
+    (label,) = [text.box for text in texts if text.words == "This bar is 100 mm long at actual size."]
+    left, bottom, right, top = box(paths[0].points)
+    assert abs(right - left - 100) < 0.01 and bottom == top
+    assert 0 < label[0] - right < 3 and label[1] < top < label[3]
+
+
 def check_templates(paths):
     """Returns the figures of a page's creatures."""
     outlines = [path.points for path in paths if path.is_closed]
@@ -297,16 +305,18 @@ def pages_of(seed, count, paper, materials=Materials()):
         assert int(length) == len(content)
         paths, texts = read_page(content)
         check_layout(paths, texts, width, height)
-        yield paths, [text.words for text in texts]
+        yield paths, texts
 
 
 def check_mobile(seed, count, paper, materials=Materials()):
     figures, guide = {}, []
-    for paths, lines in pages_of(seed, count, paper, materials):
+    for paths, texts in pages_of(seed, count, paper, materials):
+        lines = [text.words for text in texts]
         if lines[0] == f"Creature mobile {seed}":
             guide += lines
         else:
-            figures.update(zip(lines[1:], check_templates(paths)))
+            check_bar(paths, texts)
+            figures.update(zip(lines[2:], check_templates(paths)))
     assert len(figures) == count
     check_sticks("\n".join(guide), figures, materials.assumed())
 
@@ -338,5 +348,5 @@ check_mobile(8276, 12, "a4", Materials(190, 0))
 
 # A large mobile has longer numbers, and most names, of which Scrimbington is the widest. Its guide
 # takes 120 pages.
-notes = [line for _, lines in islice(pages_of(0, 1500, "a4"), 120) for line in lines]
+notes = [text.words for _, texts in islice(pages_of(0, 1500, "a4"), 120) for text in texts]
 assert any("Scrimbington" in note for note in notes) and any(" 1500. " in note for note in notes)

@@ -35,9 +35,9 @@ assert found == "62fa6413b379c59047de96a304371702", f"creatures have changed, an
 
 # Within one version, the same options give the same bytes.
 CASES = {
-    "a whole school": ([(seed, 12, "a4") for seed in range(1, 501)], "99aec1e9b06e3226ca0568e796b7a0b6"),
-    "small mobiles": ([(2**64 - count, count, "letter") for count in range(1, 15)], "7bfc132aee9086c4c7605581238d59ae"),
-    "a large mobile": ([(0, 1500, "a4")], "b6c91974f2d866d17a79f967ef6d5ecd"),
+    "a whole school": ([(seed, 12, "a4") for seed in range(1, 501)], "79a6a8f527f28e5667699c3c6fd1b691"),
+    "small mobiles": ([(2**64 - count, count, "letter") for count in range(1, 15)], "e70be80c3aee62c5bf5bec5f6c9f594c"),
+    "a large mobile": ([(0, 1500, "a4")], "066f4d9d2834947fff158066480bc44b"),
 }
 
 for name, (runs, expected) in CASES.items():
