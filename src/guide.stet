@@ -22,11 +22,11 @@ fn instructions(stock: Materials, stick_count: Size) -> Text {
   sticks = stick_count.with_noun("stick", "sticks")
   grams = F64(stock.ten_sticks_centigrams()) / 100.0
   """
-    You need {sticks} of {stock.stick_length} mm, cardboard, thread, glue, scissors, a needle and a ruler.
+    You need {sticks} of {stock.stick_length} mm, cardboard, thread, glue, tape, scissors, a needle, a pen and a ruler.
     It's planned for ten uncut sticks that weigh {grams} g, and cardboard of {stock.card_weight} g per square meter, template included.
-    1. Print the templates at actual size, glue them to flat cardboard without folds, and cut the creatures out.
+    1. Print every page at actual size. Glue the templates to flat cardboard without folds, and cut the creatures out.
     2. Punch each red circle. Color both sides however you like.
-    3. Cut the sticks and mark them. Every mark is measured from the left end of its stick.
+    3. Lay each stick on its strip, copy the marks and cut it. Every mark is measured from the left end of its stick.
     4. Tie things on, from the lowest stick up. A thread's length is from hole or stick to stick, so cut it longer.
     5. The marks allow for the sticks' weight. If a stick still tilts, slide its red knot. Then fix the knots with glue.
     """
@@ -100,15 +100,18 @@ fn notes(creatures: [Creature], stick: Stick, level: Size) -> List<Text> {
     "Hang it by the {stick.tie} mm mark",
   ]
   for load in stick.loads {
-    name = match load.hanging {
-      :creature(index) => templates.label(creatures, index)
-      :next_stick => "stick {level + 2}"
-    }
-
-    lines.push("{load.at} mm: {name}, thread {load.drop} mm")
+    lines.push("{load.at} mm: {name_of(creatures, load.hanging, level)}, thread {load.drop} mm")
   }
 
   lines
+}
+
+// `level` is that of the stick that it hangs from.
+pub fn name_of(creatures: [Creature], hanging: mobile.Hanging, level: Size) -> Text {
+  match hanging {
+    :creature(index) => templates.label(creatures, index)
+    :next_stick => "stick {level + 2}"
+  }
 }
 
 // Returns where the next stick is tied, if there is one.

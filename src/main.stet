@@ -8,9 +8,11 @@ import ./guide
 import ./materials { Materials }
 import ./mobile { Stick }
 import ./pdf
+import ./strips
 import ./templates
 
-// Grows a mobile of cardboard creatures, and saves its guide and templates in FILE, as a PDF.
+// Grows a mobile of cardboard creatures, and saves its guide, strips and templates in FILE, as a
+// PDF.
 data Options {
   file: cli.File,
   creatures: Count = 12,   // how many creatures to grow
@@ -42,7 +44,7 @@ type Count = Int where 1 <= it <= 100_000
 // A fresh seed is short enough to copy from the printed page.
 const fresh_seeds = 1_000_000_000_000
 
-// The guide comes first, and then the templates.
+// The guide comes first, then the strips, and then the templates.
 fn write<E>(
   paper: pdf.Paper,
   seed: u64,
@@ -55,13 +57,19 @@ fn write<E>(
   proved require mobile.is_sound(creatures.map(Creature.figure), stock, sticks)
 
   guide_pages = guide.page_count(sticks)
-  pages = guide_pages + templates.page_count(creatures)
+  sheets = strips.sheets(sticks)
+  first_template = guide_pages + sheets.size
+  pages = first_template + templates.page_count(creatures)
   pdf.write(paper, pages, number => {
     if number < guide_pages {
       return guide.draw_page(seed, stock, creatures, sticks, number)
     }
 
-    templates.draw_page(creatures, number - guide_pages)
+    if number < first_template {
+      return strips.draw_page(creatures, sticks, sheets[number - guide_pages])
+    }
+
+    templates.draw_page(creatures, number - first_template)
   }, add)
 }
 

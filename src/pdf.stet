@@ -23,6 +23,7 @@ pub table Font | resource_and_size: Str {
   title        | "Bold 7"
   heading      | "Bold 3.8"
   plain        | "Plain 3.3"
+  small        | "Plain 2.8"
 }
 
 // Outlines are nearly all of a page, so they only become text on their way to the file.

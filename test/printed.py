@@ -9,12 +9,12 @@ import re
 import subprocess
 from collections import defaultdict
 from dataclasses import dataclass
-from itertools import groupby, islice, permutations, product
+from itertools import chain, groupby, permutations, product
 
 MM_PER_POINT = 25.4 / 72
 PIXEL = 25.4 / 576
 PAPERS = {"a4": (210, 297), "letter": (215.9, 279.4)}
-RED = (0.85, 0.1, 0.1)
+BLACK, GRAY, RED = (0, 0, 0), (0.55, 0.55, 0.55), (0.85, 0.1, 0.1)
 
 # Helvetica's standard measurements, in thousandths of the font's size.
 ASCENT, DESCENT = 729, 220
@@ -63,6 +63,13 @@ class Figure:
     reach: float  # how far it extends from its hole, sideways,
     above: float  # up
     below: float  # and down
+
+
+@dataclass
+class Stick:
+    length: float
+    tie: float
+    knots: list  # each is a mark, what hangs there and its thread's length
 
 
 @dataclass
@@ -259,10 +266,20 @@ def check_room_for_knots(length, tie, marks, is_tie_excused):
     assert all(abs(a - b) >= 5 for a, b in permutations(spaced, 2)), "a knot has no room to slide"
 
 
+def read_guide(guide):
+    sticks = []
+    pattern = r"Stick (\d+): (\d+) mm long\nHang it by the (\d+) mm mark((?:\n\d+ mm: .*)+)"
+    for number, length, tie, lines in re.findall(pattern, guide):
+        notes = re.findall(r"(\d+) mm: (.*), thread (\d+) mm", lines)
+        sticks.append(Stick(int(length), int(tie), [(int(at), name, int(drop)) for at, name, drop in notes]))
+        assert int(number) == len(sticks)
+    return sticks
+
+
 def check_sticks(guide, figures, materials):
     """Follows the guide from the lowest stick up, and weighs the printed areas and lengths in grams."""
     unhung = {name: figure.area * materials.card_weight / 1e6 for name, figure in figures.items()}
-    sticks = re.findall(r"Stick (\d+): (\d+) mm long\nHang it by the (\d+) mm mark((?:\n\d+ mm: .*)+)", guide)
+    sticks = read_guide(guide)
     assert re.search(f"You need {len(sticks):,} sticks? of {materials.stick_length} mm,", guide)
     assert f"sticks that weigh {materials.ten_sticks:g} g, and cardboard of {materials.card_weight} g per" in guide
     if materials.stick_length >= 300:
@@ -270,24 +287,83 @@ def check_sticks(guide, figures, materials):
     assert len(figures) != 12 or len(sticks) <= 7
 
     carried = 0
-    for number, length, tie, lines in reversed(sticks):
-        notes = re.findall(r"(\d+) mm: (.*), thread (\d+) mm", lines)
-        knots = [(int(at), name, int(drop)) for at, name, drop in notes]
+    for number, stick in reversed(list(enumerate(sticks, 1))):
+        length, tie, knots = stick.length, stick.tie, stick.knots
         check_room_to_turn(knots, figures)
         own = sum(name in figures for _, name, _ in knots)
         assert own in (2, 3) or own == 1 and (len(figures) == 1 or materials.stick_length < 300)
         carried += own
-        check_room_for_knots(int(length), int(tie), [at for at, _, _ in knots], len(figures) == 1 or carried > 12)
+        check_room_for_knots(length, tie, [at for at, _, _ in knots], len(figures) == 1 or carried > 12)
 
         loads = [(at, unhung.pop(name)) for at, name, _ in knots]
-        loads.append((int(length) / 2, int(length) / materials.stick_length * materials.ten_sticks / 10))
+        loads.append((length / 2, length / materials.stick_length * materials.ten_sticks / 10))
         weight = sum(grams for _, grams in loads)
         balance_point = sum(at * grams for at, grams in loads) / weight
         # A true circle is 9 pixels larger than the hole that the program weighs.
-        assert abs(balance_point - int(tie)) <= 0.501, f"stick {number} would tilt"
-        assert int(length) <= materials.stick_length, f"stick {number} is too long"
+        assert abs(balance_point - tie) <= 0.501, f"stick {number} would tilt"
+        assert length <= materials.stick_length, f"stick {number} is too long"
         unhung[f"stick {number}"] = weight
     assert list(unhung) == ["stick 1"]
+
+
+def add_piece(stick, lines, texts, is_first, is_last):
+    """Measures one piece of a strip, and adds it to the end of the stick."""
+    boxes = [(path.color, *box(path.points)) for path in lines]
+    (left, band_top, right), lower_edge = [(x0, y0, x1) for _, x0, y0, x1, y1 in boxes if y0 == y1]
+    band_bottom = lower_edge[1]
+    assert lower_edge == (left, band_bottom, right)
+
+    uprights = sorted((x0, color, y0, y1) for color, x0, y0, x1, y1 in boxes if x0 == x1)
+    assert all(low <= band_bottom and band_top <= high for _, _, low, high in uprights)
+    start, *ticks, end = uprights
+    assert start[:2] == (left, BLACK if is_first else GRAY) and end[:2] == (right, BLACK if is_last else GRAY)
+    assert all(left + 3.1 < x < right - 3.1 for x, *_ in ticks), "a tick is too near a join"
+    assert all(left < text.box[0] and (is_last or text.box[2] < right) for text in texts), "a join cuts words"
+
+    ends = {text.words: text.box for text in texts if band_bottom < text.box[1] < band_top}
+    assert list(ends) == ["LEFT"] * is_first + ["CUT"] * is_last
+    assert not is_first or ends["LEFT"][0] - left < 1
+    assert not is_last or 0 < right - ends["CUT"][2] < 1
+
+    above = [text for text in texts if text.box[1] > band_top]
+    for x, label in zip([x for x, color, *_ in ticks if color == RED], above, strict=True):
+        assert label.words == "hang the stick by this" and label.box[0] < x < label.box[2]
+        assert stick.tie is None
+        stick.tie = stick.length + x - left
+
+    below = [text for text in texts if text.box[3] < band_bottom]
+    pointers = {path.points[0]: path.points[1] for path in lines if path.points[0][1] < band_bottom}
+    feet = [(x, low) for x, color, low, _ in ticks if color != RED]
+    for foot, name, thread in zip(feet, below[::2], below[1::2], strict=True):
+        assert 0 < pointers.get(foot, foot)[0] - name.box[0] < 2, f"{name} is away from its tick"
+        assert thread.box[0] == name.box[0]
+        drop = int(re.fullmatch(r"thread (\d+) mm", thread.words)[1])
+        stick.knots.append((stick.length + foot[0] - left, name.words, drop))
+    stick.length += right - left
+
+
+def read_strips(paths, texts, sticks):
+    """Measures a page's strips, and adds them to the sticks. A piece reaches down to the next heading."""
+    headings = [text for text in texts if text.words.startswith("Stick ")]
+    tops = [heading.box[3] for heading in headings]
+    piece = count = 0
+    for heading, top, bottom in zip(headings, tops, tops[1:] + [0]):
+        if piece == count:
+            sticks.append(Stick(0, None, []))
+            piece, count = 0, int(heading.words.partition(" of ")[2] or 1)
+        piece += 1
+        assert heading.words == f"Stick {len(sticks)}" + f", piece {piece} of {count}" * (count > 1)
+        lines = [path for path in paths if bottom < box(path.points)[1] < top]
+        words = [text for text in texts if bottom < text.box[1] < top and text is not heading]
+        add_piece(sticks[-1], lines, words, piece == 1, piece == count)
+    assert piece == count > 0, "a strip goes on to another page"
+
+
+def check_strips(strips, sticks):
+    for strip, stick in zip(strips, sticks, strict=True):
+        assert abs(strip.length - stick.length) <= 0.1 and abs(strip.tie - stick.tie) <= 0.1, (strip, stick)
+        for tick, knot in zip(strip.knots, stick.knots, strict=True):
+            assert abs(tick[0] - knot[0]) <= 0.1 and tick[1:] == knot[1:], (tick, knot)
 
 
 def pages_of(seed, count, paper, materials=Materials()):
@@ -308,17 +384,33 @@ def pages_of(seed, count, paper, materials=Materials()):
         yield paths, texts
 
 
-def check_mobile(seed, count, paper, materials=Materials()):
-    figures, guide = {}, []
-    for paths, texts in pages_of(seed, count, paper, materials):
-        lines = [text.words for text in texts]
-        if lines[0] == f"Creature mobile {seed}":
-            guide += lines
-        else:
+def check_plans(pages):
+    """Checks the strips against the guide. Returns the guide, how many pages the strips take, and the pages after."""
+    guide, strips, sheets = "", [], 0
+    for paths, texts in pages:
+        if texts[0].words.startswith("Creature mobile"):
+            assert not strips
+            guide += "".join(text.words + "\n" for text in texts)
+        elif texts[1].words.startswith("Lay each stick"):
             check_bar(paths, texts)
-            figures.update(zip(lines[2:], check_templates(paths)))
+            read_strips(paths, texts, strips)
+            sheets += 1
+        else:
+            check_strips(strips, read_guide(guide))
+            return guide, sheets, chain([(paths, texts)], pages)
+
+
+def check_mobile(seed, count, paper, materials=Materials()):
+    guide, sheets, templates = check_plans(pages_of(seed, count, paper, materials))
+    assert set(re.findall("Creature mobile (.*)", guide)) == {str(seed)}
+    assert sheets == 1 or count > 12 or materials != Materials()
+
+    figures = {}
+    for paths, texts in templates:
+        check_bar(paths, texts)
+        figures.update(zip([text.words for text in texts[2:]], check_templates(paths), strict=True))
     assert len(figures) == count
-    check_sticks("\n".join(guide), figures, materials.assumed())
+    check_sticks(guide, figures, materials.assumed())
 
 
 for count in (1, 2, 3, 4, 7):
@@ -346,7 +438,9 @@ for ten_sticks in (0, 300):
 # This is one of the few dozens whose knots only have room on seven sticks.
 check_mobile(8276, 12, "a4", Materials(190, 0))
 
-# A large mobile has longer numbers, and most names, of which Scrimbington is the widest. Its guide
-# takes 120 pages.
-notes = [text.words for _, texts in islice(pages_of(0, 1500, "a4"), 120) for text in texts]
-assert any("Scrimbington" in note for note in notes) and any(" 1500. " in note for note in notes)
+# A large mobile has longer numbers, and most names, of which Scrimbington is the widest. Most of its
+# sticks are tied at the mark that the next one hangs from.
+for paper, materials in ("a4", Materials()), ("letter", Materials(450, 60)):
+    guide, _, _ = check_plans(pages_of(0, 1500, paper, materials))
+    assert "Scrimbington" in guide and " 1500. " in guide
+    assert any(at == stick.tie for stick in read_guide(guide) for at, _, _ in stick.knots)

@@ -17,11 +17,11 @@ def digest(runs):
     return total.hexdigest()[:32]
 
 
-def digest_of_templates(seeds):
+def digest_of_templates(seeds, options):
     """Returns a digest of the names, outlines, markings and holes of these mobiles' creatures."""
     total = hashlib.sha256()
     for seed in seeds:
-        subprocess.check_output([os.environ["PROGRAM"], "same.pdf", "--seed", str(seed)])
+        subprocess.check_output([os.environ["PROGRAM"], "same.pdf", "--seed", str(seed), *options.split()])
         with open("same.pdf", "rb") as file:
             total.update(b"".join(re.findall(rb"\(Cut along .*?endstream", file.read(), re.S)))
     return total.hexdigest()[:32]
@@ -30,14 +30,15 @@ def digest_of_templates(seeds):
 # A number keeps its creatures from one version to the next, so this digest is the first version's.
 # These are the mobiles up to 60 in which no line under 2 mm shuts off over 10 square millimeters.
 KEPT = [2, 6, 8, 10, 11, 12, 15, 19, 20, 22, 24, 29, 34, 35, 40, 43, 45, 52, 54, 55, 57, 58]
-found = digest_of_templates(KEPT)
-assert found == "62fa6413b379c59047de96a304371702", f"creatures have changed, and have the digest {found}"
+for materials in "", "--stick-length 190 --ten-sticks 300 --card-weight 200":
+    found = digest_of_templates(KEPT, materials)
+    assert found == "62fa6413b379c59047de96a304371702", f"creatures have changed, and have the digest {found}"
 
 # Within one version, the same options give the same bytes.
 CASES = {
-    "a whole school": ([(seed, 12, "a4") for seed in range(1, 501)], "79a6a8f527f28e5667699c3c6fd1b691"),
-    "small mobiles": ([(2**64 - count, count, "letter") for count in range(1, 15)], "e70be80c3aee62c5bf5bec5f6c9f594c"),
-    "a large mobile": ([(0, 1500, "a4")], "066f4d9d2834947fff158066480bc44b"),
+    "a whole school": ([(seed, 12, "a4") for seed in range(1, 501)], "352e2fd56b1e0e759e3ba5b42c26e961"),
+    "small mobiles": ([(2**64 - count, count, "letter") for count in range(1, 15)], "d247ad800f1ec0a927c50269bceca8e4"),
+    "a large mobile": ([(0, 1500, "a4")], "8a5fd42490c0750b9f79467da41473af"),
 }
 
 for name, (runs, expected) in CASES.items():
