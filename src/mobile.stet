@@ -1,5 +1,7 @@
 // Arranges creatures on a ladder of sticks. Each stick carries up to three creatures and the
 // thread to the next stick down. Lengths are in millimeters.
+part proofs/mobile
+
 import random { Rng }
 import ./creature { Figure }
 import ./materials { Materials, Weight }
@@ -14,8 +16,9 @@ const max_creatures_for_knot_room = 12
 // A creature is named by its position in the list that was arranged.
 pub type Hanging = creature(Size) | next_stick
 
-// `at` is measured from the stick's left end, and `drop` is the length of the thread.
-pub data Load { hanging: Hanging, weight: Weight, at: Size, drop: Int }
+// `at` is measured from the stick's left end, and `drop` is the length of the thread. It sweeps a
+// circle of radius `reach` as it turns.
+pub data Load { hanging: Hanging, weight: Weight, at: Size, drop: Int, reach: Int }
 
 pub type Stick {
   pub readonly length: Int,
@@ -41,6 +44,18 @@ spec fn Stick.total_weight(self) -> Int { @own_weight + weight_of(@loads) }
 
 fn Stick.balanced(length: Int, own_weight: Weight, take loads: List<Load>) -> Stick {
   proved require every load in loads { overhang <= load.at <= length - overhang }
+  proved require every j in 0..loads.size {
+    every i in 0..j { loads[j].at - loads[i].at >= knot_room }
+  }
+
+  proved require loads.size > 0, own_weight >= 0, every load in loads { load.weight >= 0 }
+  claim result.length == length, result.own_weight == own_weight, identical(result.loads, old loads)
+
+  prove every end in 0..=loads.size {
+    overhang * weight_of(loads[..end])
+      <= moment_of(loads[..end])
+      <= (length - overhang) * weight_of(loads[..end])
+  }
 
   weight = own_weight + loads.sum(load => load.weight)
   twice_moment = own_weight * length + 2 * loads.sum(load => load.weight * load.at)
@@ -95,10 +110,11 @@ spec fn weighs_truly(figures: [Figure], stock: Materials, stick: Stick, weight_b
 
 // A tie is 5 mm from the other knots, unless more than twelve creatures hang from it.
 spec fn has_room_to_tie(sticks: [Stick]) -> Bool {
-  every level, stick in sticks {
-    creatures_on(sticks[level..]) > 12
-      or every load in stick.loads { (load.at - stick.tie).abs() >= 5 }
-  }
+  every level, stick in sticks { creatures_on(sticks[level..]) > 12 or stick.has_clear_tie() }
+}
+
+spec fn Stick.has_clear_tie(self) -> Bool {
+  every load in @loads { (load.at - @tie).abs() >= 5 }
 }
 
 spec fn creatures_on(sticks: [Stick]) -> Int {
@@ -142,18 +158,37 @@ pub fn arrange(figures: [Figure], stock: Materials, seed: u64) -> List<Stick> {
 // Hangs the creatures in this order from the top, or returns none if one of them has no good place
 // even on a stick of its own.
 fn hang(figures: [Figure], order: [Int], stock: Materials, edit rng: Rng) -> List<Stick>? {
-  proved require is_permutation(order, range_list(0, figures.size))
+  proved require order.size == figures.size
+  proved require every index in 0..figures.size { order.count_of(index) == 1 }
   claim if result is some(sticks) { is_sound(figures, stock, sticks) }
 
   // A stick can only be balanced once those below it have been cut.
   var sticks = List<Stick>(), weight_below: Weight = 0
   var unhung = order.size, size = tier_size(unhung)
   while unhung > 0 {
+    invariant 0 <= size <= unhung <= order.size
+    invariant weight_below == weight_from(sticks.reversed(), 0)
+    invariant is_sound_so_far(figures, stock, sticks.reversed(), order[unhung..])
+
     if size == 0 { return none }
     first = unhung - size
-    pendants = pendants_of(figures, order[first..unhung], stock, weight_below, edit rng)
+    tier = order[first..unhung]
+    pendants = pendants_of(figures, tier, stock, weight_below, edit rng)
     is_tie_excused = order.size == 1 or order.size - first > max_creatures_for_knot_room
     if lay_out(pendants, stock, is_tie_excused, edit rng) is some(stick) {
+      proof any_order_stands_for(
+        stick.loads.map(Load.pendant),
+        pendants,
+        figures,
+        tier,
+        stock,
+        weight_below,
+      )
+      proof carries_its_pendants(stick, figures, tier, stock, weight_below)
+      proof stays_sound_under(stick, sticks.reversed(), figures, stock, tier, order[unhung..])
+      prove identical((sticks + [stick]).reversed(), [stick] + sticks.reversed())
+      prove identical(order[first..], tier + order[unhung..])
+
       weight_below = stick.own_weight + stick.loads.sum(load => load.weight)
       sticks.push(stick)
       (unhung, size) = (first, tier_size(first))
@@ -172,7 +207,7 @@ fn tier_size(unhung: Size) -> Size {
   min(unhung, if unhung % 5 is 0 | 3 { 3 } else { 2 })
 }
 
-// A load that has no place on its stick yet. It sweeps a circle of radius `reach` as it turns.
+// A load that has no place on its stick yet.
 data Pendant { hanging: Hanging, weight: Weight, drop: Int, reach: Int }
 
 // The next stick hangs below all of this one's creatures, so only its thread has to clear them.
@@ -183,8 +218,20 @@ fn pendants_of(
   weight_below: Weight,
   edit rng: Rng,
 ) -> List<Pendant> {
+  claim stand_for(result, figures, tier, stock, weight_below), have_no_negatives(result)
+
   var pendants = List<Pendant>(), lowest = 0
-  for index in tier {
+  for at, index in tier {
+    invariant pendants.size == at, have_no_negatives(pendants)
+    invariant every pendant in pendants { pendant.ends_above(figures, lowest) }
+    invariant every pendant in pendants {
+      pendant.hanging is :creature(_) and pendant.is_of(figures, stock, weight_below)
+    }
+
+    invariant every other in 0..figures.size {
+      pendants.count(pendant => pendant.hanging.is_creature(other)) == tier[..at].count_of(other)
+    }
+
     figure = figures[index]
     drop = (figure.above + clearance + rng.between(5, 30)).round_up(5)
     lowest = max(lowest, drop + figure.below)
@@ -213,6 +260,13 @@ type Spacing = shared | all_at(Size)
 // with shared spacing, looks best. Putting all that's spare in one place moves the tie furthest.
 fn lay_out(pendants: [Pendant], stock: Materials, is_tie_excused: Bool, edit rng: Rng) -> Stick? {
   require 1 <= pendants.size <= 4
+  proved require have_no_negatives(pendants)
+  claim if result is some(stick) {
+    is_permutation(stick.loads.map(Load.pendant), pendants)
+      and stick.is_cut_from(stock)
+      and are_spaced_out(stick.loads)
+      and (is_tie_excused or stick.has_clear_tie())
+  }
 
   order_count = [1, 2, 6, 24][pendants.size - 1]
   for round in 0..pendants.size + 2 {
@@ -231,6 +285,8 @@ fn lay_out(pendants: [Pendant], stock: Materials, is_tie_excused: Bool, edit rng
 // Each number below the factorial of their count gives another order, and 0 leaves them as they
 // are.
 fn reordered(pendants: [Pendant], number: Size) -> List<Pendant> {
+  claim is_permutation(result, pendants)
+
   var row = copy pendants, choices = number
   for at in 1..row.size {
     row.swap(at, at - choices % (at + 1))
@@ -243,6 +299,12 @@ fn reordered(pendants: [Pendant], number: Size) -> List<Pendant> {
 // Gives each pendant room to turn, or returns none if a stick is too short for that.
 fn space_out(pendants: [Pendant], stock: Materials, spacing: Spacing, edit rng: Rng) -> Stick? {
   require 1 <= pendants.size <= 4
+  proved require have_no_negatives(pendants)
+  claim if result is some(stick) {
+    identical(stick.loads.map(Load.pendant), pendants)
+      and stick.is_cut_from(stock)
+      and are_spaced_out(stick.loads)
+  }
 
   gaps =
     List.filled_by(pendants.size - 1, at => pendants[at].reach + clearance + pendants[at + 1].reach)
@@ -251,13 +313,30 @@ fn space_out(pendants: [Pendant], stock: Materials, spacing: Spacing, edit rng: 
 
   var loads = List<Load>(), at = overhang
   for index, pendant in pendants {
+    invariant loads.size == index, are_spaced_out(loads)
+    invariant every i in 0..index {
+      overhang <= loads[i].at <= at and loads[i].pendant() == pendants[i]
+    }
+
+    invariant if index == 0 {
+      at == overhang
+    } else {
+      at == loads[index - 1].at
+        and at
+          <= overhang + gaps[..index - 1].sum() + match spacing {
+            :shared => (index - 1) * (spare / 3)
+            :all_at(place) => if place < index { spare } else { 0 }
+          }
+    }
+
     if index > 0 { at += gaps[index - 1] }
     match spacing {
       :shared => if index > 0 { at += rng.between(0, spare / 3) }
       :all_at(place) => if index == place { at += spare }
     }
 
-    loads.push(Load { hanging: pendant.hanging, weight: pendant.weight, at, drop: pendant.drop })
+    Pendant { hanging, weight, drop, reach } = pendant
+    loads.push(Load { hanging, weight, at, drop, reach })
   }
 
   length = if spacing is :shared { at + overhang } else { stock.stick_length }

@@ -132,15 +132,16 @@ test "the widest creatures fit on skewers, with very uneven weights" {
 
 test "a creature that's twice as heavy hangs half as far from the tie" {
   stick = Stick.balanced(110, 0, [
-    Load { hanging: :creature(0), weight: 2000, at: 10, drop: 30 },
-    Load { hanging: :creature(1), weight: 1000, at: 100, drop: 30 },
+    Load { hanging: :creature(0), weight: 2000, at: 10, drop: 30, reach: 40 },
+    Load { hanging: :creature(1), weight: 1000, at: 100, drop: 30, reach: 40 },
   ])
   expect stick.tie == 40
 }
 
 test "a stick's own weight pulls its tie toward its middle" {
-  stick =
-    Stick.balanced(100, 3000, [Load { hanging: :creature(0), weight: 1000, at: 10, drop: 30 }])
+  stick = Stick.balanced(100, 3000, [
+    Load { hanging: :creature(0), weight: 1000, at: 10, drop: 30, reach: 40 },
+  ])
   expect stick.tie == 40
 }
 
