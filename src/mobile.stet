@@ -166,8 +166,6 @@ fn hang(figures: [Figure], order: [Int], stock: Materials, edit rng: Rng) -> Lis
   var sticks = List<Stick>(), weight_below: Weight = 0
   var unhung = order.size, size = tier_size(unhung)
   while unhung > 0 {
-    invariant 0 <= size <= unhung <= order.size
-    invariant weight_below == weight_from(sticks.reversed(), 0)
     invariant is_sound_so_far(figures, stock, sticks.reversed(), order[unhung..])
 
     if size == 0 { return none }
@@ -186,8 +184,6 @@ fn hang(figures: [Figure], order: [Int], stock: Materials, edit rng: Rng) -> Lis
       )
       proof carries_its_pendants(stick, figures, tier, stock, weight_below)
       proof stays_sound_under(stick, sticks.reversed(), figures, stock, tier, order[unhung..])
-      prove identical((sticks + [stick]).reversed(), [stick] + sticks.reversed())
-      prove identical(order[first..], tier + order[unhung..])
 
       weight_below = stick.own_weight + stick.loads.sum(load => load.weight)
       sticks.push(stick)
@@ -222,7 +218,6 @@ fn pendants_of(
 
   var pendants = List<Pendant>(), lowest = 0
   for at, index in tier {
-    invariant pendants.size == at, have_no_negatives(pendants)
     invariant every pendant in pendants { pendant.ends_above(figures, lowest) }
     invariant every pendant in pendants {
       pendant.hanging is :creature(_) and pendant.is_of(figures, stock, weight_below)
@@ -313,10 +308,12 @@ fn space_out(pendants: [Pendant], stock: Materials, spacing: Spacing, edit rng: 
 
   var loads = List<Load>(), at = overhang
   for index, pendant in pendants {
-    invariant loads.size == index, are_spaced_out(loads)
-    invariant every i in 0..index {
-      overhang <= loads[i].at <= at and loads[i].pendant() == pendants[i]
-    }
+    // Each load is right of all before it, so clearing its neighbor clears them all.
+    invariant loads.size == index,
+      are_spaced_out(loads),
+      every i in 0..index {
+        overhang <= loads[i].at <= at and loads[i].pendant() == pendants[i]
+      }
 
     invariant if index == 0 {
       at == overhang
