@@ -51,6 +51,9 @@ None.
 - With sticks of 300 mm or more, every five creatures take two sticks, and a dozen takes five. Shorter
   ones may carry fewer, but a dozen takes seven at most. If the rules need another stick, it's added.
   No mobile is refused.
+- Creatures go on the sticks in the order of their numbers, from the top, but in any order along a
+  stick. If one is too light to hang that way even on a stick of its own, they all go by weight
+  instead, with the heaviest on top.
 - No text runs into other text or a drawing, for any count on either paper.
 - A stick's weight is spread evenly along its cut length, and a creature weighs its punched area of
   cardboard. Thread and glue weigh nothing.

@@ -1,14 +1,36 @@
 # Balanced cardboard creature mobiles
 
 Grows a dozen creatures that nobody has seen before, and saves a PDF to make a hanging mobile from.
-Its first page shows how long to cut each stick and where to tie everything. The other two are
-cutting templates, one for each side of a cereal box, with a hole marked above each balance point.
-You also need thread, glue, a needle, a ruler and five 30 cm skewers.
+It starts with a guide, which shows how many sticks you need and where to tie everything. Then comes a
+full-size strip for each stick, to lay it on and copy the marks from. The last two pages are cutting
+templates, one for each side of a cereal box, with a hole marked above each balance point. You also
+need thread, glue, tape, scissors, a needle, a pen, a ruler, and sticks such as five 30 cm skewers.
+Print at actual size, and check the 100 mm bars.
 
     stet build
     tmp/main mobile.pdf                            # a new mobile each time
     tmp/main mobile.pdf --seed 2027                # the mobile with this number, again
     tmp/main mobile.pdf -n 5 --paper letter        # five creatures, on Letter paper and not A4
+    tmp/main mobile.pdf --stick-length 200 --ten-sticks 11 --card-weight 520
+
+## Your materials
+
+The marks allow for what the sticks and the cardboard weigh, so they're best if you weigh yours. These
+options take whole numbers, and never change the creatures.
+
+| Option | Meaning | Range | If not given |
+|-|-|-|-|
+| `--stick-length MM` | length of your uncut sticks | 190 to 600 | 300 |
+| `--ten-sticks G` | grams that ten uncut sticks weigh | 0 to 300 | 5 g per meter of stick |
+| `--card-weight G` | grams per square meter of cardboard, with the template glued on | 200 to 1500 | 450 |
+
+To find both weights with a kitchen scale:
+- **Sticks.** Weigh ten uncut sticks together. If you only have five, double what they weigh.
+- **Cardboard.** Glue printer paper to a large piece, let it dry, trim it to a rectangle and weigh it.
+  Multiply the grams by 10,000, and divide by the width and by the height in centimeters. A piece of
+  20 by 25 cm that weighs 26 g gives 520. Weighing several pieces together is more exact.
+
+A dozen creatures take five sticks of 300 mm or more, and up to seven shorter ones.
 
 ## How it works
 
@@ -22,13 +44,14 @@ You also need thread, glue, a needle, a ruler and five 30 cm skewers.
 | gaps | Look for a gap that's too narrow for scissors. |
 | moments | Sum the area and balance moments, with a run of pixels in each lane of a vector. |
 | hole, creature | Find a spot for the hole, or grow the creature again. |
-| mobile | Space the creatures out on sticks, and balance each stick. |
-| guide, templates, pdf, numerals | Draw the pages, and stream them to the file. |
+| materials | Weigh cardboard and sticks, with no rounding. |
+| mobile | Balance each stick, from the lowest up, trying layouts until its knots have room. |
+| guide, strips, templates, pdf, numerals | Draw the pages, and stream them to the file. |
 
 On a shared Xeon, a mobile of twelve takes 4.5 to 7 ms and 1.2 MB. About half of that time goes to
 starting a program and to writing and syncing 850 KB, and a sixth to looking for narrow gaps. It uses
 one core, since starting threads takes longer than they save. The largest mobile, of 100,000
-creatures, takes 18 s and 1.4 GB.
+creatures, takes 19 s and 1.4 GB.
 
 ## What's proved, and what isn't
 
@@ -44,11 +67,14 @@ Proved:
   balance within a pixel of the hole's column, and at least 182 pixels (8 mm) below the hole.
 - **The search** (hole). It finds the highest such spot in the column nearest the balance point, and
   only gives up if that column has none. The 8 mm is measured before punching here.
-- **The sticks** (mobile, main). Every creature is hung once, and so is every stick but the first.
-  Each load's weight is the punched area of all that hangs from it, and each stick is tied within half
-  a millimeter of where its loads balance. No stick is over 30 cm, and every knot is on its stick.
-  These are the sticks and creatures that the pages are drawn from. Sticks and thread count as
-  weightless, so a real knot may have to slide a few millimeters.
+- **The sticks** (mobile, materials, main). Every creature is hung once, and so is every stick but the first.
+  A creature weighs its punched area of cardboard, and a stick weighs its cut length. Each stick is
+  tied within half a millimeter of where it balances, counting itself and all that's below it. No
+  stick is longer than yours, every knot is 10 mm from both ends, and the knots that things hang from
+  are 5 mm apart. These are the sticks and creatures that the pages are drawn from. Thread and glue
+  count as weightless, and sticks as even, so a real knot may still have to slide a little.
+- **The joins** (strips). A strip's pieces follow each other from one end of its stick to the other,
+  none is over 186 mm, and every join is more than 3 mm from every knot.
 - **Room to turn** (mobile, creature). While the sticks are level, each creature stays 10 mm from its
   stick, from the other creatures on it, and from the next stick and its thread. That goes by the box
   around its outline, measured from the center of its hole. That the box holds the creature is only
@@ -73,12 +99,23 @@ Checked for every creature as it's grown:
   A line that clips a corner of cardboard may count it as waste, which errs toward regrowing.
 - **Its reach** (creature). One whose outline is over 60 mm to a side of its hole is regrown.
 
+Checked for every stick as it's laid out:
+- **Room for the tie** (mobile). A layout is passed over if the knot that the stick hangs by is under
+  5 mm from another. It's proved that every stick has passed this check, except in a mobile of one
+  creature, or where over twelve hang from it.
+
 Only tested:
+- A layout is always found. A comment in `arrange` argues why, and the program would panic if it
+  weren't. How many sticks it takes isn't proved either. In 20,000 dozens, each with 40 sets of
+  materials, it was always five of 300 mm or more, and never over seven of 190 mm.
+- The options become the materials that the sticks are planned for, and that the guide gives.
 - The fast drawing and cut give the same pixels and corners as the plain methods in src/plain.tests.
   So the outline encloses just the pixels that were weighed, and only enclosed gaps are filled.
 - The cut accepts a drawing that's one piece, and regrowing soon finds a creature that can be hung.
 - The PDF shows what was worked out. test/printed.py measures the printed outlines on its own, and
-  checks the gaps, the holes, the ties and the thread lengths against them.
+  checks the gaps, the holes, the ties and the thread lengths against them. It also measures the 100 mm
+  bars, and each strip's length and ticks, which have to be within 0.1 mm of the guide's numbers.
+- A strip's pieces are all on one page, and so are a dozen's strips with the default materials.
 - Drawings and text stay 10 mm from the paper's edges, and no text runs into anything. Each line is
   measured with the longest name and numbers that any mobile has.
 - A kill, a power loss or a failing disk leaves the old file or the whole new one.
