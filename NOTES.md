@@ -5,12 +5,13 @@ None.
 
 ## Rules that must always hold
 1. A creature's area and balance moments are exactly those that a pixel-by-pixel loop gives.
-2. Every creature comes out of the cardboard as one piece, with one cut around it.
-3. Every hole has enough cardboard around it to hold a thread.
-4. Every creature hangs upright: once punched, its hole is above its balance point, to within a
-   pixel. A creature with no such spot is regrown.
-5. What I cut out is what was weighed: the printed outline and hole are the measured ones, and all
-   creatures are printed whole, at one scale.
+2. Every creature comes out of the cardboard as one piece, with one cut around it, and stays one
+   piece when its eyes are punched.
+3. Every hole for a thread has enough cardboard around it to hold one. A punched eye isn't cardboard.
+4. Every creature hangs upright: once its hole and any eyes are punched, the hole is above its balance
+   point, to within a pixel. A creature with no such spot is regrown.
+5. What I cut out is what was weighed: the printed outline, hole and eyes to punch are the measured
+   ones, and all creatures are printed whole, at one scale.
 6. Every stick hangs level where it's marked: it's tied within half a millimeter of where it
    balances, counting itself and every stick and creature below it. Every creature is hung once.
 7. Nothing bumps into anything else as the mobile turns. Neighbors stay at least 10 mm apart, however
@@ -23,6 +24,9 @@ None.
     both ends and 5 mm from each other. The knot that it hangs by is excused from the 5 mm in a mobile
     of one creature, and on a stick with more than twelve creatures below it, its own included.
 11. A strip's length and ticks, measured on the print, are within 0.1 mm of the guide's numbers.
+12. With `--eye-punch MM`, each eye has one circle to punch, and its diameter on the print is within
+    0.1 mm of MM.
+13. Without `--eye-punch`, every PDF is as it was before there was such an option, byte for byte.
 
 ## Other rules
 - Within one version, the same options give the same PDF, byte for byte. From one version to the
@@ -31,6 +35,14 @@ None.
 - The materials are whole numbers: `--stick-length` is 190 to 600 mm (300 if not given),
   `--ten-sticks` 0 to 300 g (5 g per meter of stick), and `--card-weight` 200 to 1,500 g/m² (450).
   They never change a creature, its name or its number.
+- `--eye-punch` is a whole number from 3 to 6. Each eye is then a dashed black circle, centered on the
+  pixel that has the drawn eye's center. The thread's hole is a smaller, unbroken circle with a cross.
+  The guide's small pictures show the eyes as plain holes, to scale.
+- With a punch, a creature keeps its outline, name and number. Its hole, its weight and the sticks'
+  marks allow for the eyes, so they may differ from those of the same mobile without a punch.
+- A creature can't take the punch if an eye would have less than about 1 mm of cardboard around it, or
+  if, with its eyes out, it has no spot for its hole or sticks out too far from it. It's then regrown,
+  and keeps its name. No other creature changes.
 - An existing FILE is replaced, and is left as it was if the run fails. But a kill or a disk error at
   the very end can leave the whole new file instead.
 - A run that's killed may leave a hidden, partly written file beside FILE. The next save removes it.
@@ -48,6 +60,7 @@ None.
 - The kinds of body take turns, so any seven creatures in a row are all different kinds.
 - Each stick carries two or three creatures and the thread to the next stick, which may be at one
   end. A lone creature gets one short stick.
+- Any three creatures, with the thread to the next stick, fit along a stick of 300 mm or more.
 - With sticks of 300 mm or more, every five creatures take two sticks, and a dozen takes five. Shorter
   ones may carry fewer, but a dozen takes seven at most. If the rules need another stick, it's added.
   No mobile is refused.
