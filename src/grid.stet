@@ -127,6 +127,25 @@ pub fn Grid.has(self, x: Int, y: Int) -> Bool {
   0 <= y < side and @layers_of(y / band_rows).any(layer => layer.lefts[y] <= x < layer.rights[y])
 }
 
+// Returns whether the pixels `from..to` of a row are all cardboard.
+pub fn Grid.has_span(self, y: Int, from: Int, to: Int) -> Bool {
+  require from < to
+  claim result == every x in from..to { @is_cardboard(x, y) }
+
+  0 <= y < side and @layer_with(y, from, to) is not none
+}
+
+// Runs don't touch, so pixels that are side by side are in the same one.
+fn Grid.layer_with(self, y: Coordinate, from: Int, to: Int) -> Size? {
+  require from < to
+  claim (result is not none) == every x in from..to { @is_cardboard(x, y) }
+  claim if result is some(at) {
+    at < @layers.size and @layers[at].lefts[y] <= from and to <= @layers[at].rights[y]
+  }
+
+  @layers_of(y / band_rows).find_where(layer => layer.lefts[y] <= from and to <= layer.rights[y])
+}
+
 pub inline fn Grid.layers_of(self, band: Band) -> [Layer] { @layers.first_items(@depths[band]) }
 
 // Sets the pixels `from..to` of a row.
@@ -143,6 +162,34 @@ pub simd fn Grid.fill_span(edit self, y: Coordinate, from: Edge, to: Edge) {
   var lefts: BandEdges = [no_run; band_rows], rights: BandEdges = [no_run; band_rows]
   (lefts[y % band_rows], rights[y % band_rows]) = (i16(from), i16(to))
   @fill_band(y / band_rows, lefts, rights)
+}
+
+// Removes the pixels `from..to` of a row, which all have to be cardboard.
+pub fn Grid.erase_span(edit self, y: Coordinate, from: Edge, to: Edge) {
+  require from < to
+  claim every other in 0..side {
+    every x in 0..side {
+      @is_cardboard(x, other)
+        == ((old self).is_cardboard(x, other) and not (other == y and from <= x < to))
+    }
+  }
+
+  at = @layer_with(y, from, to) else panic("only cardboard is erased")
+  (left, right) = (@layers[at].lefts[y], @layers[at].rights[y])
+  empty_run(edit @layers, y, at)
+  @fill_span(y, left, from)
+  @fill_span(y, to, right)
+}
+
+inline fn empty_run(edit layers: [Layer], y: Coordinate, at: Size) {
+  require at < layers.size
+  claim every other in 0..side + band_rows {
+    other == y or row(layers, other) == row(old layers, other)
+  }
+
+  claim row(layers, y) == put_down(row(old layers, y), at, empty())
+
+  (layers[at].lefts[y], layers[at].rights[y]) = (no_run, no_run)
 }
 
 // Sets the pixels `from[k]..to[k]` in each row k of a band.

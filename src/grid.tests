@@ -38,6 +38,34 @@ test "spans join into runs that have a bitmap's pixels, and never touch" (seed: 
   expect Bitmap.of(pixels) == Bitmap.new()
 }
 
+test "spans are found and erased as in a bitmap" (seed: u64, count: u8) {
+  var rng = random.new(seed), pixels = Grid.new(), bitmap = Bitmap.new()
+  for _ in 0..Int(count) {
+    (y, from) = (rng.between(31, 32), rng.between(side - 60, side - 1))
+    to = min(from + rng.between(1, 9), side)
+    is_solid = every x in from..to { bitmap.has(x, y) }
+    expect pixels.has_span(y, from, to) == is_solid
+    if is_solid {
+      pixels.erase_span(y, from, to)
+      bitmap.flip_span(y, from, to)
+    } else {
+      pixels.fill_span(y, from, to)
+      bitmap.fill_span(y, from, to)
+    }
+  }
+
+  expect Bitmap.of(pixels) == bitmap
+}
+
+test "a span that leaves the grid isn't all cardboard" {
+  var pixels = Grid.new()
+  for y in [0, side - 1] { pixels.fill_span(y, 0, side) }
+  expect pixels.has_span(0, 0, side) and pixels.has_span(side - 1, 0, side)
+  for (y, from, to) in [(0, -1, 5), (0, 5, side + 1), (-1, 0, 5), (side, 0, 5)] {
+    expect not pixels.has_span(y, from, to)
+  }
+}
+
 test "a row can have a run at every other pixel" {
   var pixels = Grid.new()
   for x in 0..side by 2 { pixels.fill_span(0, x, x + 1) }
