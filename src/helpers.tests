@@ -1,5 +1,6 @@
 // Slow and obvious ways to make and inspect grids, for the tests of several modules.
 import ./brush { Brush }
+import ./eyes { Eye }
 import ./grid { Grid }
 import ./hole { Hole }
 import ./moments { Moments }
@@ -37,6 +38,22 @@ pub fn is_connected(take pixels: Bitmap) -> Bool {
   }
 
   pixels.first_pixel() is none
+}
+
+// Punches eyes pixel by pixel, or returns none if there's any waste within 1.05 mm of one.
+pub fn punch_plainly(punched: [Eye], take pixels: Bitmap) -> Bitmap? {
+  for Eye { center, punch } in punched {
+    for y in center.y - 100..center.y + 100 {
+      for x in center.x - 100..center.x + 100 {
+        distance = F64(x - center.x).hypot(F64(y - center.y)) / grid.pixels_per_mm
+        beyond_punch = distance - F64(punch) / 2.0
+        if beyond_punch <= 1.05 and not pixels.has(x, y) { return none }
+        if beyond_punch <= 0.0 { pixels.flip_span(y, x, x + 1) }
+      }
+    }
+  }
+
+  pixels
 }
 
 // Punches the hole pixel by pixel, and checks its rim and the balance of what's left.
