@@ -4,6 +4,7 @@ import vectors { vec2 }
 import ./anatomy { Plan }
 import ./brush { Brush }
 import ./cut
+import ./eyes { Eye, Punch }
 import ./gaps { Trail }
 import ./grid { Grid }
 import ./hole { Hole }
@@ -25,11 +26,16 @@ pub type Creature {
   pub readonly reach: Reach,
   pub readonly markings: List<Marking>,
 
-  // The pixels that the outline was traced around.
+  // An eye is either here or among the markings.
+  pub readonly punched_eyes: List<Eye>,
+
+  // The pixels that the outline was traced around, and those that are left without the eyes.
   pub readonly silhouette: ProofOnly<Grid>,
+  pub readonly pierced: ProofOnly<Grid>,
 }
   claim @silhouette.is_one_piece()
-  claim @hole.suits(@silhouette)
+  claim eyes.are_punched(@punched_eyes, @silhouette, @pierced)
+  claim @hole.suits(@pierced)
   claim not Trail.of(@outline).has_narrow_gap()
   claim spans(@hole.center.x, @reach, @reach, @outline.bounds.left, @outline.bounds.right)
 
@@ -48,7 +54,7 @@ pub type Weight = Int where 1 <= it <= grid.side * grid.side
 pub type Extent = Int where 0 <= it <= 91  // the grid's side
 
 pub fn Creature.figure(self) -> Figure {
-  claim result.weight == hole.total_left(@silhouette, @hole.center, :area), result.reach == @reach
+  claim result.weight == hole.total_left(@pierced, @hole.center, :area), result.reach == @reach
   claim spans(
     @hole.center.y, result.above, result.below, @outline.bounds.top, @outline.bounds.bottom,
   )
@@ -64,8 +70,8 @@ pub fn Creature.figure(self) -> Figure {
 
 // The same seed always gives the same creatures. The body plans take turns, so that even a small
 // mobile has a mix.
-pub fn grow_all(seed: u64, count: Size) -> List<Creature> {
-  claim result.size == count
+pub fn grow_all(seed: u64, count: Size, punch: Punch? = none) -> List<Creature> {
+  claim result.size == count, every creature in result { creature.has_eyes_for(punch) }
 
   var plans = copy Plan.all, rng = random.new(seed)
   rng.shuffle(edit plans)
@@ -73,8 +79,14 @@ pub fn grow_all(seed: u64, count: Size) -> List<Creature> {
   // A dozen creatures take less time than it would to start threads for them.
   var easel = Easel.new()
   List.filled_by(count, index => {
-    grow(plans[index % plans.size], random.stream(seed, index), edit easel)
+    grow(plans[index % plans.size], random.stream(seed, index), edit easel, punch)
   })
+}
+
+// With a punch, all of its eyes are punched, and with that one. Without, none is.
+spec fn Creature.has_eyes_for(self, punch: Punch?) -> Bool {
+  (every eye in @punched_eyes { punch is some(size) and eye.punch == size })
+    and (punch is none or every marking in @markings { marking.feature is not :eye })
 }
 
 // Where sketches are drawn, one after another.
@@ -82,26 +94,36 @@ type Easel { brush: Brush, pixels: Grid }
 
 fn Easel.new() -> Easel { Easel { brush: Brush.new(), pixels: Grid.new() } }
 
-fn grow(plan: Plan, genes: Rng, edit easel: Easel) -> Creature {
+fn grow(plan: Plan, genes: Rng, edit easel: Easel, punch: Punch? = none) -> Creature {
+  claim result.has_eyes_for(punch)
+
   var rng = copy genes
   name = invent_name(edit rng)
   size = vec2(F64(max_width), F64(max_height))
   loop {
     attempt = anatomy.sketch_of(plan, edit rng).fitted(size, is_mirrored: rng.chance(0.5))
-    if from_sketch(name, attempt, edit easel) is some(creature) { return creature }
+
+    // A sketch has to pass without the punch too. Otherwise one that only hangs with its eyes out
+    // would take the place of the creature that this number has always grown.
+    creature = from_sketch(name, attempt, edit easel) else continue
+    diameter = punch else return creature
+    if creature.with_eyes_out(diameter, edit easel.pixels) is some(punched) { return punched }
   }
 }
 
 // Returns none if the sketch is in pieces, has no spot for a hole, is too lopsided or has a gap
 // that's too narrow for scissors.
 fn from_sketch(name: Str, fitted: Sketch, edit easel: Easel) -> Creature? {
+  claim if result is some(creature) {
+    identical(creature.silhouette, easel.pixels) and creature.punched_eyes.is_empty()
+  }
+
   easel.pixels.clear()
   easel.brush.draw(fitted, edit easel.pixels)
   path = try cut.around(edit easel.pixels)
   found = try hole.find(easel.pixels)
   outline = Outline.of(path, easel.pixels)
-  (x, bounds) = (found.center.x, outline.bounds)
-  reach = try Reach.of(max(mm_before(x, bounds.left), mm_after(x, bounds.right)))
+  reach = try reach_from(found, outline)
   if not Trail.of(outline).lets_scissors_in() { return none }
   Creature {
     name,
@@ -109,8 +131,40 @@ fn from_sketch(name: Str, fitted: Sketch, edit easel: Easel) -> Creature? {
     hole: found,
     reach,
     markings: fitted.markings,
+    punched_eyes: [],
     silhouette: proof_only(easel.pixels),
+    pierced: proof_only(easel.pixels),
   }
+}
+
+// Punching the eyes moves the balance point, and may spoil the hole's rim, so the hole is found
+// afresh. Returns none if an eye is too near the edge, or if what's left can't be hung.
+fn Creature.with_eyes_out(self, punch: Punch, edit pixels: Grid) -> Creature? {
+  proved require identical(pixels, @silhouette)
+  claim if result is some(punched) {
+    punched.name == @name
+      and identical(punched.outline, @outline)
+      and punched.punched_eyes.size == @markings.count(marking => marking.feature is :eye)
+      and punched.has_eyes_for(punch)
+  }
+
+  drawn_eyes = @markings.filter(marking => marking.feature is :eye)
+  punched_eyes = drawn_eyes.map(marking => Eye.at(marking.disc.center, punch))
+  if not eyes.punch_out(punched_eyes, edit pixels) { return none }
+  found = try hole.find(pixels)
+  Creature {
+    ..self,
+    hole: found,
+    reach: try reach_from(found, @outline),
+    markings: @markings.filter(marking => marking.feature is not :eye),
+    punched_eyes,
+    pierced: proof_only(pixels),
+  }
+}
+
+fn reach_from(found: Hole, outline: Outline) -> Reach? {
+  (x, bounds) = (found.center.x, outline.bounds)
+  Reach.of(max(mm_before(x, bounds.left), mm_after(x, bounds.right)))
 }
 
 // Returns how far it is from a pixel's center back to an edge, rounded up.

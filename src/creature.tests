@@ -1,5 +1,5 @@
 import ./grid { Pixel }
-import ./helpers { corners_of, expect_good_hole, is_connected }
+import ./helpers { corners_of, expect_good_hole, is_connected, punch_plainly }
 import ./plain
 import ./sketch { Disc }
 
@@ -129,4 +129,81 @@ test "sketches on one easel are cut and hung as the plain methods would" (seed: 
       expect plain.highest_rim(piece.silhouette, center.x, center.y) == center.y
     }
   }
+}
+
+test "with its eyes punched, a creature of any plan is one piece with a good hole" {
+  var easel = Easel.new()
+  (plan, punch) = (each(Plan.all), each(3, 6))
+  creature = grow(plan, random.new(u64(punch)), edit easel, punch)
+  expect creature.punched_eyes.size == if plan is :drifter { 2 } else { 1 }
+
+  silhouette = plain.inside(corners_of(creature.outline))
+  pierced = punch_plainly(creature.punched_eyes, silhouette) else panic("every eye has a rim")
+  expect is_connected(pierced)
+  expect_good_hole(pierced, creature.hole)
+}
+
+test "a punch keeps every name, and nearly every creature with its eyes where they were" {
+  punch: Punch = each(3..=6)
+  drawn = grow_all(1, 350)
+  var regrown = 0
+  for at, punched in grow_all(1, 350, punch) {
+    expect punched.name == drawn[at].name
+    if punched.outline != drawn[at].outline {
+      regrown += 1
+      continue
+    }
+
+    markings = drawn[at].markings
+    expect punched.markings == markings.filter(marking => marking.feature != :eye)
+    expect punched.punched_eyes.size == markings.size - punched.markings.size
+    for index, eye in markings.filter(marking => marking.feature == :eye) {
+      Pixel { x, y } = punched.punched_eyes[index].center
+      expect (eye.disc.center - vec2(F64(x) + 0.5, F64(y) + 0.5)).length() < 0.71
+    }
+  }
+
+  expect regrown <= 10
+}
+
+test "a creature is only regrown if it can't take the punch" {
+  var easel = Easel.new(), regrown = 0
+  for seed in 0..700 {
+    (plan, genes) = (Plan.all[seed % Plan.all.size], random.new(u64(seed)))
+    drawn = grow(plan, genes, edit easel)
+    can_take_it = drawn.with_eyes_out(6, edit easel.pixels) is not none
+    expect (grow(plan, genes, edit easel, 6).outline == drawn.outline) == can_take_it
+    regrown += Int(not can_take_it)
+  }
+
+  expect regrown > 0
+}
+
+fn punched_blob(strokes: List<List<Disc>>, eye: Disc) -> Creature? {
+  var easel = Easel.new()
+  fitted = Sketch { strokes, markings: [Marking { feature: :eye, disc: eye }] }
+  blob = from_sketch("Blob", fitted, edit easel) else panic("it hangs without the punch")
+  blob.with_eyes_out(6, edit easel.pixels)
+}
+
+fn hole_in_disc(eye_x: F64, eye_y: F64) -> Pixel? {
+  punched_blob([[disc(700.5, 800.0, 576.0)]], disc(eye_x, eye_y, 50.0))?.hole.center
+}
+
+test "the hole moves away from an eye's side, and below an eye that's in its way" {
+  expect hole_in_disc(700.5, 1200.0) == Pixel { x: 700, y: 339 }
+  expect hole_in_disc(1100.0, 800.0) == Pixel { x: 694, y: 339 }
+  expect hole_in_disc(700.5, 400.0) == Pixel { x: 700, y: 584 }
+}
+
+test "a creature can't take the punch if an eye is at its edge, or leaves no spot for the hole" {
+  expect hole_in_disc(1190.0, 800.0) is none
+  expect hole_in_disc(700.5, 480.0) is none
+}
+
+test "a creature can't take the punch if its hole would move too far from its tail" {
+  tail = [disc(450.0, 450.0, 20.0), disc(1854.0, 450.0, 20.0)]
+  strokes: List<List<Disc>> = [[disc(450.0, 450.0, 400.0)], tail]
+  expect punched_blob(strokes, disc(250.0, 450.0, 50.0)) is not none
+  expect punched_blob(strokes, disc(750.0, 450.0, 50.0)) is none
 }
