@@ -1,6 +1,7 @@
 // The pages that say how to put a mobile together, with a picture of each stick and its marks.
 import vectors { vec2 }
 import ./creature { Creature }
+import ./eyes { Punch }
 import ./materials { Materials }
 import ./mobile { Stick }
 import ./pdf { Page }
@@ -18,14 +19,24 @@ const notes_width = 70.0
 const notes_left = pdf.Paper.a4.width - margin - notes_width
 const picture_width = notes_left - margin - 4.0
 
-fn instructions(stock: Materials, stick_count: Size) -> Text {
+fn instructions(stock: Materials, punch: Punch?, stick_count: Size) -> Text {
   sticks = stick_count.with_noun("stick", "sticks")
   grams = F64(stock.ten_sticks_centigrams()) / 100.0
+  tools = if punch is none { "a needle" } else { "a hole punch, a needle" }
+  punching = if punch is some(mm) {
+    """
+      Punch out every eye, which is a dashed circle, with a {mm} mm punch. The balance is worked out with the eyes gone.
+          Pierce each small circle that has a cross through it, for the thread.
+      """
+  } else {
+    "Punch each red circle."
+  }
+
   """
-    You need {sticks} of {stock.stick_length} mm, cardboard, thread, glue, tape, scissors, a needle, a pen and a ruler.
+    You need {sticks} of {stock.stick_length} mm, cardboard, thread, glue, tape, scissors, {tools}, a pen and a ruler.
     It's planned for ten uncut sticks that weigh {grams} g, and cardboard of {stock.card_weight} g per square meter, template included.
     1. Print every page at actual size. Glue the templates to flat cardboard without folds, and cut the creatures out.
-    2. Punch each red circle. Color both sides however you like.
+    2. {punching} Color both sides however you like.
     3. Lay each stick on its strip, copy the marks and cut it. Every mark is measured from the left end of its stick.
     4. Tie things on, from the lowest stick up. A thread's length is from hole or stick to stick, so cut it longer.
     5. The marks allow for the sticks' weight. If a stick still tilts, slide its red knot. Then fix the knots with glue.
@@ -37,6 +48,7 @@ pub fn page_count(sticks: [Stick]) -> Size { sticks.size.ceil_div(sticks_per_pag
 pub fn draw_page(
   seed: u64,
   stock: Materials,
+  punch: Punch?,
   creatures: [Creature],
   sticks: [Stick],
   number: Size,
@@ -45,7 +57,7 @@ pub fn draw_page(
 
   // allow(slow-guard): checking that a few short lines are ASCII costs nothing.
   page.write(vec2(margin, 20.0), :title, "Creature mobile {seed}")
-  for row, line in instructions(stock, sticks.size).lines() {
+  for row, line in instructions(stock, punch, sticks.size).lines() {
     page.write(vec2(margin, 29.0 + F64(row) * line_height), :plain, line)
   }
 

@@ -1,9 +1,10 @@
 // mobile FILE [-n COUNT] [--seed SEED] [--paper a4|letter]
-//   [--stick-length MM] [--ten-sticks G] [--card-weight G]
+//   [--stick-length MM] [--ten-sticks G] [--card-weight G] [--eye-punch MM]
 import cli
 import file_changes
 import io
 import ./creature { Creature }
+import ./eyes
 import ./guide
 import ./materials { Materials }
 import ./mobile { Stick }
@@ -27,6 +28,9 @@ data Options {
 
   // grams per square meter of cardboard, with the template glued on
   card_weight: materials.CardWeight = materials.usual_card_weight,
+
+  // print the eyes as circles to punch out, with a punch of this many millimeters across
+  eye_punch: eyes.Punch?,
 }
 
 Options is cli.Cli {
@@ -35,7 +39,8 @@ Options is cli.Cli {
   paper as "--paper",
   stick_length as "--stick-length MM",
   ten_sticks as "--ten-sticks G",
-  card_weight as "--card-weight G"
+  card_weight as "--card-weight G",
+  eye_punch as "--eye-punch MM"
 }
 
 // A template takes about 70 KB, and a PDF can't be larger than 10 GB.
@@ -46,7 +51,7 @@ const fresh_seeds = 1_000_000_000_000
 
 // The guide comes first, then the strips, and then the templates.
 fn write<E>(
-  paper: pdf.Paper,
+  options: Options,
   seed: u64,
   stock: Materials,
   creatures: [Creature],
@@ -60,16 +65,16 @@ fn write<E>(
   sheets = strips.sheets(sticks)
   first_template = guide_pages + sheets.size
   pages = first_template + templates.page_count(creatures)
-  pdf.write(paper, pages, number => {
+  pdf.write(options.paper, pages, number => {
     if number < guide_pages {
-      return guide.draw_page(seed, stock, creatures, sticks, number)
+      return guide.draw_page(seed, stock, options.eye_punch, creatures, sticks, number)
     }
 
     if number < first_template {
       return strips.draw_page(creatures, sticks, sheets[number - guide_pages])
     }
 
-    templates.draw_page(creatures, number - first_template)
+    templates.draw_page(creatures, options.eye_punch, number - first_template)
   }, add)
 }
 
@@ -78,16 +83,13 @@ fn save(options: Options, seed: u64, stock: Materials, creatures: [Creature], st
 
   // Flushing each piece saves filling the writer's own, much larger, buffer.
   file_changes.save_by_writer(options.file.path(), (edit out) => {
-    write(options.paper, seed, stock, creatures, sticks, piece => {
+    write(options, seed, stock, creatures, sticks, piece => {
       out.add(piece)
       out.flush()
     })
   }) catch io.Error { reason: :invalid, .. } {
     // A writer refuses /dev/null, which this accepts.
-    io.save_with(
-      options.file.path(),
-      add => write(options.paper, seed, stock, creatures, sticks, add),
-    )
+    io.save_with(options.file.path(), add => write(options, seed, stock, creatures, sticks, add))
   }
 }
 
@@ -107,7 +109,7 @@ fn main() -> u8 {
     card_weight: options.card_weight,
   }
 
-  creatures = creature.grow_all(seed, options.creatures)
+  creatures = creature.grow_all(seed, options.creatures, options.eye_punch)
   sticks = mobile.arrange(creatures.map(Creature.figure), stock, seed)
   save(options, seed, stock, creatures, sticks) catch e { return io.report(1, "mobile: {e}") }
 

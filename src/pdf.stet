@@ -1,5 +1,6 @@
 // Writes the little of PDF that templates need. It's one file, and unlike a picture, it prints at
 // an exact size. Positions are in millimeters from a page's top left corner.
+import math { tau }
 import vectors { Vec2, vec2 }
 import ./grid { Edge }
 import ./numerals { add_decimal, digit_count }
@@ -76,6 +77,15 @@ pub fn Page.arc(edit self, center: Vec2<F64>, radius: F64, quarters: Int) {
 }
 
 pub fn Page.circle(edit self, center: Vec2<F64>, radius: F64) { @arc(center, radius, 4) }
+
+// Draws a circle as eight dashes.
+pub fn Page.dashed_circle(edit self, center: Vec2<F64>, radius: F64) {
+  @content.extend("q [ ")
+  add_decimal(edit @content, tau * radius / 16.0)
+  @content.extend("] 0 d\n")
+  @circle(center, radius)
+  @content.extend("Q\n")
+}
 
 // Draws a closed line through every `stride`th corner.
 pub fn Page.polygon(edit self, outline: Frozen<Outline>, stride: Stride) {

@@ -1,7 +1,8 @@
 // The pages to cut out. Their layout fits both A4 and Letter paper.
 import vectors { vec2 }
 import ./creature { Creature }
-import ./grid { pixels_per_mm }
+import ./eyes { Eye, Punch }
+import ./grid { Pixel, pixels_per_mm }
 import ./hole
 import ./pdf { Page }
 import ./sketch { Disc, Marking, Point }
@@ -28,12 +29,18 @@ pub fn draw_header(edit page: Page, advice: Str) {
   page.write(vec2(margin, 13.2), :plain, advice)
 }
 
-pub fn draw_page(creatures: [Creature], number: Size) -> Page {
+// With a punch, there are two kinds of circle, and they're told apart without color.
+fn instructions(punch: Punch?) -> Text {
+  if punch is some(mm) {
+    "Cut along the outlines. Punch dashed eyes with a {mm} mm punch. Pierce crossed circles. A gray cross is a balance point."
+  } else {
+    "Cut along the black lines and punch the red circles. A gray cross marks each balance point."
+  }
+}
+
+pub fn draw_page(creatures: [Creature], punch: Punch?, number: Size) -> Page {
   var page = Page.new()
-  draw_header(
-    edit page,
-    "Cut along the black lines and punch the red circles. A gray cross marks each balance point.",
-  )
+  draw_header(edit page, instructions(punch))
 
   first = number * per_page
   for slot, beast in creatures[first..].first_items(per_page) {
@@ -59,18 +66,16 @@ fn with_pixels(edit page: Page, anchor: Point, place: Point, draw: fn(edit Page)
 // A pixel's coordinates name its top left corner, but its weight is at its center.
 const half_pixel = vec2(0.5, 0.5)
 
-fn hole_center(beast: Creature) -> Point {
-  vec2(F64(beast.hole.center.x), F64(beast.hole.center.y)) + half_pixel
-}
+fn center_of(pixel: Pixel) -> Point { vec2(F64(pixel.x), F64(pixel.y)) + half_pixel }
+fn hole_center(beast: Creature) -> Point { center_of(beast.hole.center) }
+fn radius_of(eye: Eye) -> F64 { F64(eye.punch) / 2.0 * pixels_per_mm }
 
 // Draws a finished creature, with its hole at the origin.
 pub fn draw_hanging(edit page: Page, beast: Creature) {
-  with_pixels(
-    edit page,
-    hole_center(beast),
-    vec2(0.0, 0.0),
-    (edit pixels) => draw_creature(edit pixels, beast, corner_step: 16),
-  )
+  with_pixels(edit page, hole_center(beast), vec2(0.0, 0.0), (edit pixels) => {
+    draw_creature(edit pixels, beast, corner_step: 16)
+    for eye in beast.punched_eyes { pixels.circle(center_of(eye.center), radius_of(eye)) }
+  })
 }
 
 // A template needs every corner of the outline, but a small picture can skip most of them.
@@ -84,6 +89,10 @@ fn draw_creature(edit page: Page, beast: Creature, corner_step: pdf.Stride) {
 
 fn draw_template(edit page: Page, beast: Creature) {
   draw_creature(edit page, beast, corner_step: 1)
+  for eye in beast.punched_eyes {
+    page.pen(:black, 0.2 * pixels_per_mm)
+    page.dashed_circle(center_of(eye.center), radius_of(eye))
+  }
 
   sums = beast.hole.punched
   balance_point = vec2(F64(sums.x), F64(sums.y)) * (1.0 / F64(sums.area)) + half_pixel

@@ -49,6 +49,7 @@ class Path:
     color: tuple
     points: list  # in millimeters from the page's bottom left corner
     is_closed: bool
+    is_dashed: bool
 
 
 @dataclass
@@ -102,7 +103,7 @@ def width_of(words, font):
 def read_page(content):
     """Returns a page's paths and its lines of text, each with the room that it needs at its widest."""
     paths, texts, numbers, points, saved = [], [], [], [], []
-    (sx, sy, tx, ty), color = (MM_PER_POINT, MM_PER_POINT, 0, 0), (0, 0, 0)
+    (sx, sy, tx, ty), color, is_dashed = (MM_PER_POINT, MM_PER_POINT, 0, 0), (0, 0, 0), False
     for token in re.findall(r"\((?:\\.|[^\\)])*\)|\S+", content):
         if token[0] in "-0123456789":
             numbers.append(float(token))
@@ -120,23 +121,25 @@ def read_page(content):
             *turn, x, y = numbers
             assert turn == [1, 0, 0, -1]
         elif token == "q":
-            saved.append((sx, sy, tx, ty, color))
+            saved.append((sx, sy, tx, ty, color, is_dashed))
         elif token == "Q":
-            sx, sy, tx, ty, color = saved.pop()
+            sx, sy, tx, ty, color, is_dashed = saved.pop()
         elif token == "cm":
             a, b, c, d, e, f = numbers
             assert b == c == 0
             sx, sy, tx, ty = sx * a, sy * d, tx + sx * e, ty + sy * f
         elif token == "RG":
             color = tuple(numbers)
+        elif token == "]":
+            is_dashed = bool(numbers)
         elif token in ("m", "l", "c"):
             assert len(numbers) == (6 if token == "c" else 2)
             points.append((sx * numbers[-2] + tx, sy * numbers[-1] + ty))
         elif token in ("S", "s"):
-            paths.append(Path(color, points, token == "s"))
+            paths.append(Path(color, points, token == "s", is_dashed))
             points = []
         else:
-            assert token in ("w", "J", "j", "BT", "ET", "Tj"), token
+            assert token in ("w", "J", "j", "BT", "ET", "Tj", "[", "d"), token
         numbers = []
     assert not saved and not points
     return paths, texts
@@ -195,8 +198,35 @@ def most_shut_off(outline, mouth):
     return most
 
 
-def check_creature(outline, circle):
-    """Checks the gaps and the hole, and returns the creature's figure."""
+def center_of(points):
+    left, bottom, right, top = box(points)
+    return (left + right) / 2, (bottom + top) / 2
+
+
+def room_around(center, outline):
+    """Returns how far a point is from the cut, which has to go around it."""
+    points = [(x - center[0], y - center[1]) for x, y in outline]
+    room, crossings = math.inf, 0
+    for (x1, y1), (x0, y0) in zip(points, points[1:] + points[:1]):
+        crossings += (y0 < 0) != (y1 < 0) and x0 > 0
+        assert x0 == x1 or y0 == y1
+        room = min(room, math.hypot(sorted((x0, 0, x1))[1], sorted((y0, 0, y1))[1]))
+    assert crossings % 2 == 1, "a circle is outside the creature"
+    return room
+
+
+def check_eyes(outline, hole, hole_radius, eyes, punch):
+    """Checks the size of each circle to punch, and the cardboard around it."""
+    for at, eye in enumerate(eyes):
+        center = center_of(eye)
+        assert len(eye) == 5 and all(abs(2 * math.dist(center, point) - punch) < 0.01 for point in eye)
+        assert room_around(center, outline) - punch / 2 >= 1, "an eye is too near the edge"
+        assert math.dist(center, hole) - punch / 2 - hole_radius >= 4, "an eye is too near the hole"
+        assert all(math.dist(center, center_of(other)) - punch >= 1 for other in eyes[:at]), "two eyes would join"
+
+
+def check_creature(outline, circle, eyes, punch):
+    """Checks the gaps, the hole and the eyes, and returns the creature's figure."""
     # Each end of a line under 1 mm long may be up to a pixel from the ends that are tried.
     waste = most_shut_off(outline, 1 + 2 * PIXEL)
     assert waste <= 10, f"scissors can't get at {waste:.0f} square millimeters of waste"
@@ -204,22 +234,22 @@ def check_creature(outline, circle):
     left, bottom, right, top = box(circle)
     hole_x, hole_y, radius = (left + right) / 2, (bottom + top) / 2, (right - left) / 2
     assert 1 <= radius <= 1.02
+    assert room_around((hole_x, hole_y), outline) - radius >= 4, "the hole is too near the edge"
+    check_eyes(outline, (hole_x, hole_y), radius, eyes, punch)
 
     # With the origin at the hole, punching it takes away area but no moment.
     points = [(x - hole_x, y - hole_y) for x, y in outline]
-    area = moment_x = moment_y = crossings = 0
+    area = moment_x = moment_y = 0
     for (x1, y1), (x0, y0) in zip(points, points[1:] + points[:1]):
         cross = x0 * y1 - x1 * y0
         area += cross / 2
         moment_x += (x0 + x1) * cross / 6
         moment_y += (y0 + y1) * cross / 6
-        crossings += (y0 < 0) != (y1 < 0) and x0 > 0
-        assert x0 == x1 or y0 == y1
-        nearest = sorted((x0, 0, x1))[1], sorted((y0, 0, y1))[1]
-        assert math.hypot(*nearest) - radius >= 4, "the hole is too near the edge"
     area -= math.pi * radius**2
+    for x, y in map(center_of, eyes):
+        gone = math.pi * punch**2 / 4
+        area, moment_x, moment_y = area - gone, moment_x - gone * (x - hole_x), moment_y - gone * (y - hole_y)
 
-    assert crossings % 2 == 1, "the hole is outside the creature"
     assert abs(moment_x / area) <= PIXEL, "the hole isn't in line with the balance point"
     assert moment_y / area <= -8, "the hole isn't well above the balance point"
     left, bottom, right, top = box(points)
@@ -234,7 +264,22 @@ def check_bar(paths, texts):
     assert 0 < label[0] - right < 3 and label[1] < top < label[3]
 
 
-def check_templates(paths):
+def circles_on(outline, paths):
+    around = box(outline)
+    return [path for path in paths if len(path.points) == 5 and not are_apart(box(path.points), around)]
+
+
+def dashed_eyes(outline, paths):
+    return [circle.points for circle in circles_on(outline, paths) if circle.is_dashed and circle.color == BLACK]
+
+
+def drawn_eyes(outline, paths):
+    """Returns the center of each eye that's drawn, as a gray circle with a pupil."""
+    centers = [center_of(circle.points) for circle in circles_on(outline, paths) if circle.color == GRAY]
+    return [center for center, after in zip(centers, centers[1:]) if math.dist(center, after) < 0.001]
+
+
+def check_templates(paths, punch):
     """Returns the figures of a page's creatures."""
     outlines = [path.points for path in paths if path.is_closed]
     circles = [path.points for path in paths if path.color == RED and len(path.points) == 5]
@@ -242,7 +287,15 @@ def check_templates(paths):
     boxes = [box(outline) for outline in outlines]
     for index, a in enumerate(boxes):
         assert all(are_apart(a, b) for b in boxes[:index]), "templates overlap"
-    return [check_creature(*pair) for pair in zip(outlines, circles)]
+
+    # Nothing else is dashed, so an eye can be told from a hole or a spot without color.
+    eyes = [dashed_eyes(outline, paths) for outline in outlines]
+    assert sum(map(len, eyes)) == sum(path.is_dashed for path in paths)
+    for outline, punched in zip(outlines, eyes):
+        drawn = drawn_eyes(outline, paths)
+        used, unused = (punched, drawn) if punch else (drawn, punched)
+        assert len(used) in (1, 2) and not unused
+    return [check_creature(*creature, punch) for creature in zip(outlines, circles, eyes)]
 
 
 def check_room_to_turn(knots, figures):
@@ -366,9 +419,10 @@ def check_strips(strips, sticks):
             assert abs(tick[0] - knot[0]) <= 0.1 and tick[1:] == knot[1:], (tick, knot)
 
 
-def pages_of(seed, count, paper, materials=Materials()):
+def pages_of(seed, count, paper, materials=Materials(), punch=None):
     """Runs the program, and yields the paths and the lines of text of each page, once its layout is checked."""
     command = ["out.pdf", "--seed", str(seed), "-n", str(count), "--paper", paper, *materials.options()]
+    command += ["--eye-punch", str(punch)] if punch else []
     subprocess.run([os.environ["PROGRAM"], *command], check=True)
     with open("out.pdf", encoding="ascii") as file:
         pdf = file.read()
@@ -389,7 +443,7 @@ def check_plans(pages):
     guide, strips, sheets = "", [], 0
     for paths, texts in pages:
         if texts[0].words.startswith("Creature mobile"):
-            assert not strips
+            assert not strips and not any(path.is_dashed for path in paths)
             guide += "".join(text.words + "\n" for text in texts)
         elif texts[1].words.startswith("Lay each stick"):
             check_bar(paths, texts)
@@ -400,17 +454,40 @@ def check_plans(pages):
             return guide, sheets, chain([(paths, texts)], pages)
 
 
-def check_mobile(seed, count, paper, materials=Materials()):
-    guide, sheets, templates = check_plans(pages_of(seed, count, paper, materials))
+def check_mobile(seed, count, paper, materials=Materials(), punch=None):
+    guide, sheets, templates = check_plans(pages_of(seed, count, paper, materials, punch))
     assert set(re.findall("Creature mobile (.*)", guide)) == {str(seed)}
     assert sheets == 1 or count > 12 or materials != Materials()
 
     figures = {}
     for paths, texts in templates:
         check_bar(paths, texts)
-        figures.update(zip([text.words for text in texts[2:]], check_templates(paths), strict=True))
+        for words in guide, texts[1].words:
+            assert re.search(f"Punch .*eye.* a {punch} mm punch", words) if punch else "eye" not in words
+        figures.update(zip([text.words for text in texts[2:]], check_templates(paths, punch), strict=True))
     assert len(figures) == count
     check_sticks(guide, figures, materials.assumed())
+
+
+def creatures_of(seed, count, punch):
+    """Yields each creature's label, its outline and the centers of its eyes."""
+    for paths, texts in check_plans(pages_of(seed, count, "a4", punch=punch))[2]:
+        for label, outline in zip(texts[2:], [path.points for path in paths if path.is_closed], strict=True):
+            eyes = map(center_of, dashed_eyes(outline, paths)) if punch else drawn_eyes(outline, paths)
+            yield label.words, outline, list(eyes)
+
+
+def regrown_for(punch, seed, count):
+    """Compares a mobile with the one without a punch, and returns the labels of the creatures that differ."""
+    regrown = []
+    for before, after in zip(creatures_of(seed, count, None), creatures_of(seed, count, punch), strict=True):
+        (label, outline, eyes), (new_label, new_outline, circles) = before, after
+        assert new_label == label and len(circles) == len(eyes)
+        if new_outline == outline:
+            assert all(math.dist(*pair) < PIXEL for pair in zip(eyes, circles)), "an eye has moved"
+        else:
+            regrown.append(label)
+    return regrown
 
 
 for count in (1, 2, 3, 4, 7):
@@ -437,6 +514,15 @@ for ten_sticks in (0, 300):
 
 # This is one of the few dozens whose knots only have room on seven sticks.
 check_mobile(8276, 12, "a4", Materials(190, 0))
+
+check_mobile(17, 12, "a4", punch=6)
+check_mobile(56, 12, "letter", punch=3)
+check_mobile(25, 1, "a4", punch=4)
+check_mobile(25, 10, "a4", Materials(450, 20, 520), punch=5)
+check_mobile(4, 12, "letter", Materials(190, 0, 1500), punch=6)
+check_mobile(5, 70, "a4", punch=6)
+for punch, seed, regrown in (6, 17, ["3. Noodet"]), (3, 56, []), (4, 25, []), (5, 25, []):
+    assert regrown_for(punch, seed, 12) == regrown
 
 # A large mobile has longer numbers, and most names, of which Scrimbington is the widest. Most of its
 # sticks are tied at the mark that the next one hangs from.
