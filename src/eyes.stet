@@ -129,6 +129,13 @@ fn Circle.erase_from(self, edit pixels: Grid) {
 
   (top, bottom) = @rows()
   for y in top..bottom {
+    invariant every row in 0..side {
+      every x in 0..side {
+        pixels.is_cardboard(x, row)
+          == ((old pixels).is_cardboard(x, row) and not (row < y and @has(x, row)))
+      }
+    }
+
     (from, to) = @span(y)
     pixels.erase_span(y, from, to)
   }

@@ -143,6 +143,7 @@ fn Grid.layer_with(self, y: Coordinate, from: Int, to: Int) -> Size? {
     at < @layers.size and @layers[at].lefts[y] <= from and to <= @layers[at].rights[y]
   }
 
+  proof one_run_has_span(self, y, from, to)
   @layers_of(y / band_rows).find_where(layer => layer.lefts[y] <= from and to <= layer.rights[y])
 }
 

@@ -168,3 +168,20 @@ proof fn joining_keeps_pixels(before: [Run], now: [Run], first: Int, last: Int) 
     if runs.cover(before, x) { runs.cover(now, x) }
   }
 }
+
+// The pixel after a run's last isn't cardboard, so the run that a span starts in has all of it.
+proof fn one_run_has_span(pixels: Grid, y: Int, from: Int, to: Int) {
+  require 0 <= y < side, from < to
+
+  spec all = row(pixels.layers, y)
+  spec is_solid = every x in from..to { pixels.is_cardboard(x, y) }
+  claim if is_solid {
+    any i in 0..all.size { all[i].left <= from and to <= all[i].right }
+  }
+
+  prove every i in 0..all.size {
+    if all[i].has(from) { not pixels.is_cardboard(all[i].right, y) }
+  }
+
+  prove if is_solid { pixels.is_cardboard(from, y) }
+}
