@@ -139,6 +139,14 @@ spec fn has_room_to_turn(figures: [Figure], stick: Stick) -> Bool {
   }
 }
 
+// In this order, each is 10 mm clear of the next, and the outer knots are 10 mm from the ends.
+spec fn fit_along(pendants: [Pendant], length: Int) -> Bool {
+  opaque
+
+  gaps = range_list(1, pendants.size).sum(at => pendants[at - 1].reach + 10 + pendants[at].reach)
+  10 + gaps + 10 <= length
+}
+
 // Returns the sticks, from the top down.
 pub fn arrange(figures: [Figure], stock: Materials, seed: u64) -> List<Stick> {
   claim is_sound(figures, stock, result)
@@ -216,6 +224,9 @@ fn pendants_of(
 ) -> List<Pendant> {
   claim stand_for(result, figures, tier, stock, weight_below), have_no_negatives(result)
 
+  // Any three creatures fit, since the thread goes between two of them.
+  claim if tier.size <= 3 { fit_along(result, 300) }
+
   var pendants = List<Pendant>(), lowest = 0
   for at, index in tier {
     invariant every pendant in pendants { pendant.ends_above(figures, lowest) }
@@ -256,6 +267,13 @@ type Spacing = shared | all_at(Size)
 fn lay_out(pendants: [Pendant], stock: Materials, is_tie_excused: Bool, edit rng: Rng) -> Stick? {
   require 1 <= pendants.size <= 4
   proved require have_no_negatives(pendants)
+
+  // On a stick of 300 mm or more, they always fit, so only the tie can make this give up.
+  spec they_fit = fit_along(pendants, stock.stick_length)
+  proved require they_fit or stock.stick_length < 300
+  claim if they_fit { space_out returned some(_) }
+  claim if they_fit and is_tie_excused { result is not none }
+
   claim if result is some(stick) {
     is_permutation(stick.loads.map(Load.pendant), pendants)
       and stick.is_cut_from(stock)
@@ -265,9 +283,18 @@ fn lay_out(pendants: [Pendant], stock: Materials, is_tie_excused: Bool, edit rng
 
   order_count = [1, 2, 6, 24][pendants.size - 1]
   for round in 0..pendants.size + 2 {
+    // The first try has them in the order that they came in.
+    invariant round == 0 or not they_fit or (space_out returned some(_) and not is_tie_excused)
+
     spacing: Spacing = if round == 0 { :shared } else { :all_at(round % (pendants.size + 1)) }
     for number in 0..order_count {
-      stick = space_out(reordered(pendants, number), stock, spacing, edit rng) else continue
+      invariant (round == 0 and number == 0)
+        or not they_fit
+        or (space_out returned some(_) and not is_tie_excused)
+
+      row = reordered(pendants, number)
+      prove number > 0 or fit_along(row, stock.stick_length) == they_fit
+      stick = space_out(row, stock, spacing, edit rng) else continue
       if is_tie_excused or stick.loads.all(load => (load.at - stick.tie).abs() >= knot_room) {
         return stick
       }
@@ -280,10 +307,13 @@ fn lay_out(pendants: [Pendant], stock: Materials, is_tie_excused: Bool, edit rng
 // Each number below the factorial of their count gives another order, and 0 leaves them as they
 // are.
 fn reordered(pendants: [Pendant], number: Size) -> List<Pendant> {
-  claim is_permutation(result, pendants)
+  claim is_permutation(result, pendants), number > 0 or identical(result, pendants)
 
   var row = copy pendants, choices = number
   for at in 1..row.size {
+    invariant is_permutation(row, pendants)
+    invariant number > 0 or (choices == 0 and identical(row, pendants))
+
     row.swap(at, at - choices % (at + 1))
     choices /= at + 1
   }
@@ -295,6 +325,7 @@ fn reordered(pendants: [Pendant], number: Size) -> List<Pendant> {
 fn space_out(pendants: [Pendant], stock: Materials, spacing: Spacing, edit rng: Rng) -> Stick? {
   require 1 <= pendants.size <= 4
   proved require have_no_negatives(pendants)
+  claim (result is not none) == fit_along(pendants, stock.stick_length)
   claim if result is some(stick) {
     identical(stick.loads.map(Load.pendant), pendants)
       and stick.is_cut_from(stock)
