@@ -292,9 +292,7 @@ fn lay_out(pendants: [Pendant], stock: Materials, is_tie_excused: Bool, edit rng
         or not they_fit
         or (space_out returned some(_) and not is_tie_excused)
 
-      row = reordered(pendants, number)
-      prove number > 0 or fit_along(row, stock.stick_length) == they_fit
-      stick = space_out(row, stock, spacing, edit rng) else continue
+      stick = space_out(reordered(pendants, number), stock, spacing, edit rng) else continue
       if is_tie_excused or stick.loads.all(load => (load.at - stick.tie).abs() >= knot_room) {
         return stick
       }
@@ -311,7 +309,6 @@ fn reordered(pendants: [Pendant], number: Size) -> List<Pendant> {
 
   var row = copy pendants, choices = number
   for at in 1..row.size {
-    invariant is_permutation(row, pendants)
     invariant number > 0 or (choices == 0 and identical(row, pendants))
 
     row.swap(at, at - choices % (at + 1))

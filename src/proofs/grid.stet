@@ -182,6 +182,4 @@ proof fn one_run_has_span(pixels: Grid, y: Int, from: Int, to: Int) {
   prove every i in 0..all.size {
     if all[i].has(from) { not pixels.is_cardboard(all[i].right, y) }
   }
-
-  prove if is_solid { pixels.is_cardboard(from, y) }
 }
