@@ -13,3 +13,7 @@ summary=$("$PROGRAM" "$folder/largest.pdf" -n 100000 --seed 4)
 # These materials give the largest weights and the most pages of strips.
 summary=$("$PROGRAM" /dev/null -n 100000 --seed 4 --stick-length 600 --ten-sticks 300 --card-weight 1500)
 [ "$summary" = "Mobile 4 has 100,000 creatures on 40,000 sticks." ]
+
+# The largest punch regrows the most creatures.
+summary=$("$PROGRAM" /dev/null -n 100000 --seed 4 --eye-punch 6)
+[ "$summary" = "Mobile 4 has 100,000 creatures on 40,000 sticks." ]
