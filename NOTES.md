@@ -1,7 +1,8 @@
 # Notes
 
 ## Open questions
-None.
+- How much cardboard does a punched eye need around it? None was given, so it's 1 mm, which keeps
+  the most creatures. With 2 mm, a 6 mm punch would regrow about one creature in five.
 
 ## Rules that must always hold
 1. A creature's area and balance moments are exactly those that a pixel-by-pixel loop gives.
@@ -40,9 +41,9 @@ None.
   The guide's small pictures show the eyes as plain holes, to scale.
 - With a punch, a creature keeps its outline, name and number. Its hole, its weight and the sticks'
   marks allow for the eyes, so they may differ from those of the same mobile without a punch.
-- A creature can't take the punch if an eye would have less than about 1 mm of cardboard around it, or
-  if, with its eyes out, it has no spot for its hole or sticks out too far from it. It's then regrown,
-  and keeps its name. No other creature changes.
+- A creature can't take the punch if an eye would have less than 1 mm of cardboard around it (1.05 mm,
+  to be safe), or if, with its eyes out, it has no spot for its hole or sticks out too far from it.
+  It's then regrown, and keeps its name. No other creature changes.
 - An existing FILE is replaced, and is left as it was if the run fails. But a kill or a disk error at
   the very end can leave the whole new file instead.
 - A run that's killed may leave a hidden, partly written file beside FILE. The next save removes it.

@@ -12,6 +12,7 @@ Print at actual size, and check the 100 mm bars.
     tmp/main mobile.pdf --seed 2027                # the mobile with this number, again
     tmp/main mobile.pdf -n 5 --paper letter        # five creatures, on Letter paper and not A4
     tmp/main mobile.pdf --stick-length 200 --ten-sticks 11 --card-weight 520
+    tmp/main mobile.pdf --eye-punch 5              # eyes to punch out, with a 5 mm hole punch
 
 ## Your materials
 
@@ -32,6 +33,26 @@ To find both weights with a kitchen scale:
 
 A dozen creatures take five sticks of 300 mm or more, and up to seven shorter ones.
 
+## Eyes that let the light through
+
+`--eye-punch MM` gives the diameter of your hole punch, as a whole number from 3 to 6. Each eye is then
+printed as a dashed circle of that size, in place of the drawn eye. The hole for the thread is the
+small circle with a cross through it, so you can tell them apart without color.
+
+Punch every eye, and use the guide and strips from the same PDF. The holes and the sticks' marks allow
+for the cardboard that the eyes take away, so they differ from those of the mobile without a punch.
+
+A mobile's number gives the same creatures, with the same outlines, names and numbers, except for any
+that can't take the punch. Those are regrown, and keep their names. Usually that's because no spot is
+left for the thread's hole, and now and then because an eye would be within 1 mm of the edge.
+
+| Punch | Regrown, of 100,000 creatures | That's about one in |
+|-|-|-|
+| 3 mm | 407 | 250 |
+| 4 mm | 833 | 120 |
+| 5 mm | 1,534 | 65 |
+| 6 mm | 2,779 | 36 |
+
 ## How it works
 
 | In src/ | Job |
@@ -43,6 +64,7 @@ A dozen creatures take five sticks of 300 mm or more, and up to seven shorter on
 | cut, outline | Trace one cut around them. |
 | gaps | Look for a gap that's too narrow for scissors. |
 | moments | Sum the area and balance moments, with a run of pixels in each lane of a vector. |
+| eyes | Take the punched eyes out of the pixels. |
 | hole, creature | Find a spot for the hole, or grow the creature again. |
 | materials | Weigh cardboard and sticks, with no rounding. |
 | mobile | Balance each stick, from the lowest up, trying layouts until its knots have room. |
@@ -51,7 +73,7 @@ A dozen creatures take five sticks of 300 mm or more, and up to seven shorter on
 On a shared Xeon, a mobile of twelve takes 4.5 to 7 ms and 1.2 MB. About half of that time goes to
 starting a program and to writing and syncing 850 KB, and a sixth to looking for narrow gaps. It uses
 one core, since starting threads takes longer than they save. The largest mobile, of 100,000
-creatures, takes 19 s and 1.4 GB.
+creatures, takes 19 s and 1.4 GB. Punching the eyes takes about 7% longer.
 
 ## What's proved, and what isn't
 
@@ -62,17 +84,27 @@ modules named here, and their lemmas are in src/proofs/.
 Proved:
 - **The sums** (moments, grid). On every grid, the vector sums equal those of a plain pixel-by-pixel
   loop, and no lane overflows. A row's runs never overlap or touch, so no pixel is counted twice.
+- **The eyes** (eyes, creature). With a punch, no eye is left as a drawing, and as many are punched as
+  were drawn, all at that size. Each takes out just the pixels whose centers are in its circle, and
+  all within 1 mm of that circle were cardboard. Without a punch, none is punched. The hole and the
+  sticks, below, go by the cardboard that's left. That the circles are where the eyes were is only
+  tested.
 - **The hole** (hole, creature). Everything within 115 pixels (5 mm) of a hole's center is cardboard
-  before it's punched, which leaves a rim of 4 mm. Punching takes 1,653 pixels. Those that are left
-  balance within a pixel of the hole's column, and at least 182 pixels (8 mm) below the hole.
+  before it's punched, and not part of a punched eye, which leaves a rim of 4 mm. Punching the hole
+  takes 1,653 pixels. Those that are left balance within a pixel of the hole's column, and at least
+  182 pixels (8 mm) below the hole.
 - **The search** (hole). It finds the highest such spot in the column nearest the balance point, and
-  only gives up if that column has none. The 8 mm is measured before punching here.
+  only gives up if that column has none. The 8 mm is measured before the hole is punched here.
 - **The sticks** (mobile, materials, main). Every creature is hung once, and so is every stick but the first.
   A creature weighs its punched area of cardboard, and a stick weighs its cut length. Each stick is
   tied within half a millimeter of where it balances, counting itself and all that's below it. No
   stick is longer than yours, every knot is 10 mm from both ends, and the knots that things hang from
   are 5 mm apart. These are the sticks and creatures that the pages are drawn from. Thread and glue
   count as weightless, and sticks as even, so a real knot may still have to slide a little.
+- **Three to a stick** (mobile). Any three creatures, with the thread to the next stick, fit along a
+  stick of 300 mm or more, with room to turn and 10 mm at each end. Such a layout is always tried, and
+  is kept if the knot that the stick hangs by is excused from its 5 mm. That this knot finds room on
+  the other sticks is only tested.
 - **The joins** (strips). A strip's pieces follow each other from one end of its stick to the other,
   none is over 186 mm, and every join is more than 3 mm from every knot.
 - **Room to turn** (mobile, creature). While the sticks are level, each creature stays 10 mm from its
@@ -105,16 +137,18 @@ Checked for every stick as it's laid out:
   creature, or where over twelve hang from it.
 
 Only tested:
-- A layout is always found. A comment in `arrange` argues why, and the program would panic if it
+- A layout with room for the tie is always found. A comment in `arrange` argues why, and the program would panic if it
   weren't. How many sticks it takes isn't proved either. In 20,000 dozens, each with 40 sets of
   materials, it was always five of 300 mm or more, and never over seven of 190 mm.
 - The options become the materials that the sticks are planned for, and that the guide gives.
 - The fast drawing and cut give the same pixels and corners as the plain methods in src/plain.tests.
   So the outline encloses just the pixels that were weighed, and only enclosed gaps are filled.
 - The cut accepts a drawing that's one piece, and regrowing soon finds a creature that can be hung.
-- The PDF shows what was worked out. test/printed.py measures the printed outlines on its own, and
-  checks the gaps, the holes, the ties and the thread lengths against them. It also measures the 100 mm
-  bars, and each strip's length and ticks, which have to be within 0.1 mm of the guide's numbers.
+- A creature stays one piece when its eyes are punched, and is only regrown if it can't take the punch.
+- The PDF shows what was worked out. test/printed.py measures the printed outlines and eyes on its own,
+  and checks the gaps, the holes, the ties and the thread lengths against them. It also measures the
+  100 mm bars, and each strip's length and ticks, which have to be within 0.1 mm of the guide's numbers.
+  Each eye has to have one dashed circle, of the punch's size, where it's drawn without a punch.
 - A strip's pieces are all on one page, and so are a dozen's strips with the default materials.
 - Drawings and text stay 10 mm from the paper's edges, and no text runs into anything. Each line is
   measured with the longest name and numbers that any mobile has.
