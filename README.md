@@ -77,70 +77,69 @@ creatures, takes 19 s and 1.4 GB. Punching the eyes takes about 7% longer.
 
 ## What's proved, and what isn't
 
-The proofs are about the pixels on the grid, and the numbers that are worked out from them. Drawing
-those pixels, tracing the outline and printing the pages are only tested. The claims are in the
-modules named here, and their lemmas are in src/proofs/.
+The proofs are about the pixels on the grid, and the numbers that are worked out from them. The steps
+before and after are only tested: passing on the materials and the punch that you gave, drawing the
+pixels, tracing the outline and printing the pages. The claims are in the modules named here, and
+their lemmas are in src/proofs/.
 
 Proved:
 - **The sums** (moments, grid). On every grid, the vector sums equal those of a plain pixel-by-pixel
-  loop, and no lane overflows. A row's runs never overlap or touch, so no pixel is counted twice.
-- **The eyes** (eyes, creature). With a punch, no eye is left as a drawing, and as many are punched as
-  were drawn, all at that size. Each takes out just the pixels whose centers are in its circle, and
-  all within 1 mm of that circle were cardboard. Without a punch, none is punched. The hole and the
-  sticks, below, go by the cardboard that's left. That the circles are where the eyes were is only
-  tested.
-- **The hole** (hole, creature). Everything within 115 pixels (5 mm) of a hole's center is cardboard
-  before it's punched, and not part of a punched eye, which leaves a rim of 4 mm. Punching the hole
-  takes 1,653 pixels. Those that are left balance within a pixel of the hole's column, and at least
-  182 pixels (8 mm) below the hole.
-- **The search** (hole). It finds the highest such spot in the column nearest the balance point, and
-  only gives up if that column has none. The 8 mm is measured before the hole is punched here.
-- **The sticks** (mobile, materials, main). Every creature is hung once, and so is every stick but the first.
-  A creature weighs its punched area of cardboard, and a stick weighs its cut length. Each stick is
-  tied within half a millimeter of where it balances, counting itself and all that's below it. No
-  stick is longer than yours, every knot is 10 mm from both ends, and the knots that things hang from
-  are 5 mm apart. These are the sticks and creatures that the pages are drawn from. Thread and glue
+  loop. Nothing overflows, and no pixel is counted twice.
+- **The eyes** (eyes, creature). With a punch, as many eyes are punched as were drawn, all at that
+  size, and none is left as a drawing. Each takes out just the pixels in its circle, and has 1 mm of
+  cardboard around it. Without a punch, none is punched. The hole and the sticks go by the cardboard
+  that's left. That the circles are where the eyes were is only tested.
+- **The hole** (hole, creature). The hole for the thread has 4 mm of cardboard all around it, and a
+  punched eye doesn't count as cardboard. Once the hole is made, it's directly above the balance
+  point, to within a pixel, and at least 8 mm above it.
+- **The search for a hole** (hole). It looks in the column of pixels that's nearest the balance point,
+  and finds the highest spot that has such a rim and is 8 mm above that point. It only gives up if
+  that column has none.
+- **The sticks** (mobile, materials, main). Every creature is hung once, and so is every stick but the
+  first. Each stick is tied within half a millimeter of where it balances, counting its own cut length
+  and all the sticks and cardboard below it. No stick is longer than yours, every knot is at least
+  10 mm from both ends, and the knots that things hang from are at least 5 mm apart. Thread and glue
   count as weightless, and sticks as even, so a real knot may still have to slide a little.
-- **Three to a stick** (mobile). Any three creatures, with the thread to the next stick, fit along a
-  stick of 300 mm or more, with room to turn and 10 mm at each end. Such a layout is always tried, and
-  is kept if the knot that the stick hangs by is excused from its 5 mm. That this knot finds room on
-  the other sticks is only tested.
+- **Room to turn** (mobile, creature). While the sticks are level, each creature stays 10 mm from its
+  stick, from the other creatures on it, and from the next stick and its thread. That goes by a box
+  around the creature. That the box holds all of it is only tested.
+- **Any three fit** (mobile). Any three creatures, with the thread to the next stick, fit along a
+  stick of 300 mm or more, with room to turn and 10 mm at each end. Such a layout is always tried for
+  the creatures that are picked for a stick. How many are picked, and that the knot which the stick
+  hangs by finds room too, are only tested.
 - **The joins** (strips). A strip's pieces follow each other from one end of its stick to the other,
   none is over 186 mm, and every join is more than 3 mm from every knot.
-- **Room to turn** (mobile, creature). While the sticks are level, each creature stays 10 mm from its
-  stick, from the other creatures on it, and from the next stick and its thread. That goes by the box
-  around its outline, measured from the center of its hole. That the box holds the creature is only
-  tested.
-- **The exit code** (main). Given good options, a run tries to save the mobile, and returns 0 if that
-  worked and 1 if it didn't. That a summary which can't be printed leaves the code at 0 is tested.
-- **The brush's rounding** (proofs/brush). A point on a line or an arc that's worked out in 32-bit
-  floats is within the brush's margin of the same point in 64-bit floats, and an edge that isn't in
-  doubt is the nearest one. These lemmas are about the brush's formulas, for numbers in given ranges.
-  Nothing proves that the brush passes such numbers, so tests measure its error in every row.
+- **The exit code** (main). Given good options, a run tries to save the mobile. It returns 1 if the
+  save reports a failure, and otherwise 0. That a save which fails does report it is only tested, and
+  so is that a summary which can't be printed leaves the code at 0.
+- **The brush's rounding** (proofs/brush). For numbers in given ranges, the brush's quick formulas, in
+  32-bit floats, stay within a known margin of the same ones in 64-bit floats. An edge that's clear of
+  that margin lands on the same pixel. That the brush's numbers are in those ranges is only tested.
 
 Checked for every creature as it's grown:
-- **One piece** (cut, creature). The cut has to be long enough to pass both ends of every run of pixels.
-  It's proved that a drawing which passes this check is one piece before it's punched, where a corner
-  doesn't hold, and that nothing drawn is lost. One that's in pieces is regrown. If one still failed
-  after its gaps were filled, the program would panic. The check doesn't ask how thick a joint is.
-- **Room for scissors** (gaps, creature). One is regrown if a line under 1.1 mm, between two pixel
-  corners on its cut, shuts off over 10 mm² of waste. It's proved that the quick search finds such a
-  line just when trying every pair of corners would, and that every creature has passed it. That the
-  corners follow the outline, and that the formula gives the waste's area, are only tested. The
-  extra 0.1 mm covers lines that end between corners, by an argument that's only in a comment.
-  A line that clips a corner of cardboard may count it as waste, which errs toward regrowing.
-- **Its reach** (creature). One whose outline is over 60 mm to a side of its hole is regrown.
+- **One piece** (cut, creature). A creature that's in pieces is regrown. It's proved that one which
+  passes the check is one piece before it's punched, and that nothing drawn is lost. Parts that only
+  meet at a corner count as apart, but the check doesn't ask how thick a joint is. If a creature
+  failed the check after its enclosed gaps were filled, the program would panic.
+- **Room for scissors** (gaps, creature). A creature is regrown if a line under 1.1 mm, between two
+  pixel corners on its cut, shuts off over 10 mm² of waste. It's proved that every creature has passed
+  this check, and that its quick search agrees with trying every pair of corners. That the corners
+  follow the outline, and that the waste is measured correctly, are only tested. The 0.1 mm beyond the
+  rule's 1 mm covers lines that end between corners, which is only argued in a comment. A line that
+  clips a corner of cardboard may count it as waste, which errs toward regrowing.
+- **Its reach** (creature). A creature that sticks out over 60 mm to a side of its hole is regrown.
 
 Checked for every stick as it's laid out:
-- **Room for the tie** (mobile). A layout is passed over if the knot that the stick hangs by is under
-  5 mm from another. It's proved that every stick has passed this check, except in a mobile of one
-  creature, or where over twelve hang from it.
+- **Room for the tie** (mobile). The tie is the knot that a stick hangs by. A layout is passed over if
+  the tie is under 5 mm from another knot, and it's proved that no stick skips this check, with two
+  exceptions: a mobile of one creature, and a stick with over twelve creatures on or below it. There,
+  the tie may share its mark with another knot.
 
 Only tested:
-- A layout with room for the tie is always found. A comment in `arrange` argues why, and the program would panic if it
-  weren't. How many sticks it takes isn't proved either. In 20,000 dozens, each with 40 sets of
-  materials, it was always five of 300 mm or more, and never over seven of 190 mm.
-- The options become the materials that the sticks are planned for, and that the guide gives.
+- A layout with room for the tie is always found. A comment in `arrange` argues why, and the program
+  would panic if it weren't.
+- How many sticks a mobile takes. In 20,000 dozens, each with 40 sets of materials, it was always five
+  of 300 mm or more, and never over seven of 190 mm.
 - The fast drawing and cut give the same pixels and corners as the plain methods in src/plain.tests.
   So the outline encloses just the pixels that were weighed, and only enclosed gaps are filled.
 - The cut accepts a drawing that's one piece, and regrowing soon finds a creature that can be hung.
@@ -154,7 +153,8 @@ Only tested:
   measured with the longest name and numbers that any mobile has.
 - A kill, a power loss or a failing disk leaves the old file or the whole new one.
 - A mobile's number still grows the same PDF, byte for byte. test/same_mobiles.py tries 515 of them,
-  and checks that 22 with no narrow gaps have the creatures that they had in the first version.
+  all without a punch, and checks that 22 with no narrow gaps have the creatures that they had in the
+  first version.
 - The sums compile to vector instructions. test/vector_sums.py reads an optimized build's machine
   code, in each processor's copy of `measure`.
 
