@@ -39,3 +39,36 @@ No bug found.
   1.4 GB. Every offset and stream length in its 7.4 GB is right.
 - **Saving.** Links, folders, pipes, odd and long names, closed output, a file size limit, a kill
   while writing, and six runs saving one file at once.
+
+## 2027-01-07, a second look
+
+No bug found. The four points above still stand.
+
+### For the owner to decide
+1. **Nothing says to print on one side only.** A dozen has four pages, and the templates are pages 3
+   and 4, as with `--seed 2027`. A printer that's set to use both sides puts them on one sheet, so six
+   creatures would be glued face down. The guide and README.md only ask for actual size, and the PDF
+   doesn't ask the printer for one side.
+2. **Only the guide gives the mobile's number and materials,** so the strips of two prints are easy
+   to mix up. `--seed 189` has the very same words on its strips with and without `--ten-sticks 30`,
+   but its ticks are up to 3 mm apart. Of mobiles 1 to 200, 188 have the same words and other ticks.
+3. **"A dozen takes seven sticks at most" isn't certain.** With `--stick-length 190 --ten-sticks 0`, a
+   dozen that I put together from the creatures of different mobiles took eight. Its first four reach
+   50, 51, 51 and 52 mm from their holes and weigh nearly the same, so each got a stick of its own. I
+   searched 190 million numbers for such a dozen and found none, so I don't count it as a bug. The
+   guide would still ask for the right number of sticks.
+
+### Tried, with nothing wrong
+- **Fast against plain.** 300,000 sketches got the same pixels and cut as by src/plain.tests. The
+  198,000 that were kept also had the same outlines and holes. Each stayed inside its box, and no
+  drawn eye, smile or spot crossed its outline.
+- **Other processors.** The AVX-512, AVX2 and SSE copies of the code gave the same PDFs, byte for byte,
+  for 100,000 creatures, with no punch and with each size. So did a release, for 60,000 of them.
+- **A failing system.** In 1,076 runs, a call of the real system was made to fail, with ten kinds of
+  error. Each left the old file or the whole new one, and none exited with 0 without saving. Read-only
+  and write-only files and folders, and hard links, behaved too.
+- **New mobiles.** No outline came twice in 3,000 mobiles with neighboring numbers, and 2,000 fresh
+  numbers were all different. About one dozen in 12 uses a name twice, with different numbers.
+- **Options.** Odd spellings, repeats, options before FILE and numbers that overflow.
+- **Reading the pages.** I read the guide, strips and templates through a renderer of my own, this
+  time with letters at Helvetica's widths. There's still no PDF viewer here to open them.
