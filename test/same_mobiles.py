@@ -17,22 +17,47 @@ def digest(runs):
     return total.hexdigest()[:32]
 
 
-def digest_of_templates(seeds, options):
-    """Returns a digest of the names, outlines, markings and holes of these mobiles' creatures."""
-    total = hashlib.sha256()
-    for seed in seeds:
-        subprocess.check_output([os.environ["PROGRAM"], "same.pdf", "--seed", str(seed), *options.split()])
-        with open("same.pdf", "rb") as file:
-            total.update(b"".join(re.findall(rb"\(Cut along .*?endstream", file.read(), re.S)))
-    return total.hexdigest()[:32]
+def pdf_of(seed, options):
+    subprocess.check_output([os.environ["PROGRAM"], "same.pdf", "--seed", str(seed), *options.split()])
+    with open("same.pdf", "rb") as file:
+        return file.read()
 
 
-# A number keeps its creatures from one version to the next, so this digest is the first version's.
-# These are the mobiles up to 60 in which no line under 2 mm shuts off over 10 square millimeters.
+def creatures_in(pdf):
+    """Returns each template's drawing and label, without its place on the page or its balance cross."""
+    templates = re.findall(rb"q 0.0440972 .*? cm\n(.*?)BT .*?\((.*?)\)", pdf[pdf.index(b"(Cut along"):], re.S)
+    balance_cross = rb"0.55 0.55 0.55 RG \S+ w\n(?:\S+ \S+ m \S+ \S+ l S\n){2}"
+    return b"".join(re.sub(balance_cross, b"", drawing) + label for drawing, label in templates)
+
+
+def sticks_in(pdf):
+    """Returns the guide's notes on each stick: its length, its marks and its threads."""
+    return b"".join(re.findall(rb"\((?:Stick \d+:|Hang it by|\d+ mm:) .*\)", pdf))
+
+
+def digest_of(parts):
+    return hashlib.sha256(b"".join(parts)).hexdigest()[:32]
+
+
+# A number keeps its creatures from one version to the next, so these are the first version's.
+# They're the mobiles up to 60 in which no line under 2 mm shuts off over 10 square millimeters.
 KEPT = [2, 6, 8, 10, 11, 12, 15, 19, 20, 22, 24, 29, 34, 35, 40, 43, 45, 52, 54, 55, 57, 58]
 for materials in "", "--stick-length 190 --ten-sticks 300 --card-weight 200":
-    found = digest_of_templates(KEPT, materials)
-    assert found == "62fa6413b379c59047de96a304371702", f"creatures have changed, and have the digest {found}"
+    found = digest_of(creatures_in(pdf_of(seed, materials)) for seed in KEPT)
+    assert found == "db137bb24f31074450aab7cce26a7f45", f"creatures have changed, and have the digest {found}"
+
+# The pages' words and layout may change, but the same options keep their creatures and sticks.
+MOBILES = {
+    "": "8e3f5d9ed7fd31e21c190dd304a5c299",
+    "-n 13 --paper letter --ten-sticks 30": "f64d811c16e7835d0b6a0cc85bf4a228",
+    "--eye-punch 3": "ca29aff592006175b97b94ef9bb1da78",
+    "-n 31 --stick-length 190 --ten-sticks 0 --card-weight 1500 --eye-punch 6": "a3cc57fe04bb7fcd4ba8b8948e7ff438",
+}
+
+for options, expected in MOBILES.items():
+    pdfs = (pdf_of(seed, options) for seed in [*range(50), 189, 2027, 3592, 2**64 - 1])
+    found = digest_of(creatures_in(pdf) + sticks_in(pdf) for pdf in pdfs)
+    assert found == expected, f"the mobiles for '{options}' have changed, and have the digest {found}"
 
 # Within one version, the same options give the same bytes.
 CASES = {
