@@ -90,3 +90,31 @@ test "a kill, a power loss or a failing disk leaves the old file or the whole ne
     with scenarios {
   with_tool(() => check_all_or_nothing("old.pdf -n 1 --seed 7"))
 }
+
+fn pdf_for(options: Str) -> Text {
+  expect run_command("m.pdf {options}").exit_code == 0
+  read_file("m.pdf") else panic("a run that succeeds has saved its file")
+}
+
+// Returns the lines of text on each page.
+fn pages_of(file: Str) -> List<List<Text>> {
+  var pages = List<List<Text>>()
+  for line in file.lines() {
+    if line == "stream" { pages.push([]) }
+    if line.cut_text(" Tm (") is (_, some(words)) {
+      pages[pages.size - 1].push(words.trim_suffix(") Tj ET"))
+    }
+  }
+
+  pages
+}
+
+test "a dozen's two pages of templates don't come out back to back" with scenarios {
+  with_tool(() => {
+    file = pdf_for("--seed 2027 --paper letter")
+    pages = pages_of(file)
+    expect pages.size == 4
+    expect pages[0].any(line => line.contains("on one side only"))
+    expect file.contains("/Duplex /Simplex")
+  })
+}
