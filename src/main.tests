@@ -118,3 +118,55 @@ test "a dozen's two pages of templates don't come out back to back" with scenari
     expect file.contains("/Duplex /Simplex")
   })
 }
+
+// Any mobile that someone could ask for, with up to several pages of each kind.
+data Order {
+  seed: u64,
+  creatures: Int where 1 <= it <= 20,
+  paper: pdf.Paper,
+  stock: Materials,
+  punch: eyes.Punch?,
+}
+
+fn Order.options(self) -> Text {
+  var options = "--seed {@seed} -n {@creatures} --paper {@paper.name}"
+  options.add(" --stick-length {@stock.stick_length} --card-weight {@stock.card_weight}")
+  if @stock.ten_sticks is some(grams) { options.add(" --ten-sticks {grams}") }
+  if @punch is some(mm) { options.add(" --eye-punch {mm}") }
+  options
+}
+
+// Returns the guide's step that has these words, from each of its pages.
+fn steps_with(words: Str, file: Str) -> List<Text> {
+  guides = pages_of(file).filter(page => page[0].starts_with("Creature mobile"))
+  expect not guides.is_empty()
+  guides.map(page => {
+    var steps: List<Text> = [""]
+    for line in page {
+      if line.starts_with(" ") {
+        steps[steps.size - 1].add(" {line.trim()}")
+      } else {
+        steps.push(line)
+      }
+    }
+
+    steps.first_where(step => step.contains(words)) else panic("no step says '{words}'")
+  })
+}
+
+test "the guide and the PDF both ask for all that a printer has to do" (order: Order)
+    with scenarios {
+  with_tool(() => {
+    file = pdf_for(order.options())
+    catalog = file.lines()[2]
+    for (advice, preference, since) in [
+      ("at actual size", "/PrintScaling /None", "%PDF-1.6"),
+      ("on one side only", "/Duplex /Simplex", "%PDF-1.7"),
+    ] {
+      expect steps_with("Print every page", file).all(step => step.contains(advice))
+      expect catalog.cut_text("/ViewerPreferences <<") is (_, some(rest))
+        and rest.contains(preference)
+      expect file.lines()[0] >= since
+    }
+  })
+}
