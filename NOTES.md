@@ -27,7 +27,6 @@
 11. A strip's length and ticks, measured on the print, are within 0.1 mm of the guide's numbers.
 12. With `--eye-punch MM`, each eye has one circle to punch, and its diameter on the print is within
     0.1 mm of MM.
-13. Without `--eye-punch`, every PDF is as it was before there was such an option, byte for byte.
 
 ## Other rules
 - Within one version, the same options give the same PDF, byte for byte. From one version to the
@@ -79,3 +78,4 @@
 - A strip that's too long for the page comes in numbered pieces, all on one page, and no tick is within
   3 mm of a join. With the default materials, a dozen's strips fit on one page.
 - Every page of strips or templates has a labeled 100 mm bar.
+- The guide says to print at actual size and on one side only, and the PDF asks the printer for both.

@@ -5,7 +5,7 @@ It starts with a guide, which shows how many sticks you need and where to tie ev
 full-size strip for each stick, to lay it on and copy the marks from. The last two pages are cutting
 templates, one for each side of a cereal box, with a hole marked above each balance point. You also
 need thread, glue, tape, scissors, a needle, a pen, a ruler, and sticks such as five 30 cm skewers.
-Print at actual size, and check the 100 mm bars.
+Print at actual size, on one side only, and check the 100 mm bars.
 
     stet build
     tmp/main mobile.pdf                            # a new mobile each time

@@ -10,7 +10,7 @@ import ./templates { margin }
 
 const sticks_per_page = 5
 const max_scale = 0.28  // At this scale, five of the longest threads fit on Letter paper.
-const picture_top = 70.0
+const picture_top = 76.0
 const line_height = 4.4
 
 // The widest note is like "288 mm: 100000. Scrimbington, thread 135 mm", and A4 is the narrower
@@ -35,7 +35,8 @@ fn instructions(stock: Materials, punch: Punch?, stick_count: Size) -> Text {
   """
     You need {sticks} of {stock.stick_length} mm, cardboard, thread, glue, tape, scissors, {tools}, a pen and a ruler.
     It's planned for ten uncut sticks that weigh {grams} g, and cardboard of {stock.card_weight} g per square meter, template included.
-    1. Print every page at actual size. Glue the templates to flat cardboard without folds, and cut the creatures out.
+    1. Print every page at actual size, on one side only. Glue the templates to flat cardboard without folds.
+        Cut the creatures out.
     2. {punching} Color both sides however you like.
     3. Lay each stick on its strip, copy the marks and cut it. Every mark is measured from the left end of its stick.
     4. Tie things on, from the lowest stick up. A thread's length is from hole or stick to stick, so cut it longer.
@@ -58,7 +59,7 @@ pub fn draw_page(
   // allow(slow-guard): checking that a few short lines are ASCII costs nothing.
   page.write(vec2(margin, 20.0), :title, "Creature mobile {seed}")
   for row, line in instructions(stock, punch, sticks.size).lines() {
-    page.write(vec2(margin, 29.0 + F64(row) * line_height), :plain, line)
+    page.write(vec2(margin, 27.0 + F64(row) * line_height), :plain, line)
   }
 
   first = number * sticks_per_page
@@ -67,7 +68,7 @@ pub fn draw_page(
   scale = min(max_scale, picture_width / F64(right - left))
   var tie = vec2(margin + (picture_width - F64(left + right) * scale) / 2.0, picture_top)
   page.pen(:gray, 0.2)
-  page.line(tie - vec2(0.0, 9.0), tie)
+  page.line(tie - vec2(0.0, 7.0), tie)
 
   for slot, stick in shown {
     for row, note in notes(creatures, stick, first + slot) {

@@ -262,13 +262,13 @@ fn File.finish<E>(edit self, add: fn([u8]) fails E) {
 // Passes the file to `add` in pieces, and holds only one page at a time.
 pub fn write<E>(paper: Paper, page_count: Size, draw: fn(Int) -> Page, add: fn([u8]) fails E) {
   var file = File {}
-  file.add("%PDF-1.6\n", add)
+  file.add("%PDF-1.7\n", add)
 
   // Objects 1 to 4 are the catalog, the list of pages and two fonts. Then each page takes two.
   width = (paper.width * points_per_mm).to_fixed(3)
   height = (paper.height * points_per_mm).to_fixed(3)
   kids = List.filled_by(page_count, number => "{5 + 2 * number} 0 R").join("\n")
-  preferences = "/ViewerPreferences << /PrintScaling /None >>"
+  preferences = "/ViewerPreferences << /PrintScaling /None /Duplex /Simplex >>"
   file.add_object("<< /Type /Catalog /Pages 2 0 R {preferences} >>", add)
   box = "/MediaBox [0 0 {width} {height}]"
   file.add_object("<< /Type /Pages {box} /Count {page_count} /Kids [{kids}] >>", add)

@@ -61,9 +61,9 @@ for options, expected in MOBILES.items():
 
 # Within one version, the same options give the same bytes.
 CASES = {
-    "a whole school": ([(seed, 12, "a4") for seed in range(1, 501)], "352e2fd56b1e0e759e3ba5b42c26e961"),
-    "small mobiles": ([(2**64 - count, count, "letter") for count in range(1, 15)], "d247ad800f1ec0a927c50269bceca8e4"),
-    "a large mobile": ([(0, 1500, "a4")], "8a5fd42490c0750b9f79467da41473af"),
+    "a whole school": ([(seed, 12, "a4") for seed in range(1, 501)], "4465abd112479e3124f5405944a34b04"),
+    "small mobiles": ([(2**64 - count, count, "letter") for count in range(1, 15)], "7b7b21fdd08cbde605717e70d7571db0"),
+    "a large mobile": ([(0, 1500, "a4")], "966b58fce7ee94add624b009f718a8e4"),
 }
 
 for name, (runs, expected) in CASES.items():
