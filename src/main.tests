@@ -170,3 +170,10 @@ test "the guide and the PDF both ask for all that a printer has to do" (order: O
     }
   })
 }
+
+test "two creatures of one kind can be told apart once they're cut out" with scenarios {
+  with_tool(() => {
+    guide_page = pages_of(pdf_for("--seed 2027"))[0]
+    expect guide_page.any(line => line.contains("write each creature's number on its back"))
+  })
+}
