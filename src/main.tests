@@ -177,3 +177,12 @@ test "two creatures of one kind can be told apart once they're cut out" with sce
     expect guide_page.any(line => line.contains("write each creature's number on its back"))
   })
 }
+
+test "whenever the guide says to cut creatures out, that step has them numbered" (order: Order)
+    with scenarios {
+  with_tool(() => {
+    for step in steps_with("the creatures out", pdf_for(order.options())) {
+      expect step.contains("write each creature's number on its back")
+    }
+  })
+}
