@@ -79,3 +79,4 @@
   3 mm of a join. With the default materials, a dozen's strips fit on one page.
 - Every page of strips or templates has a labeled 100 mm bar.
 - The guide says to print at actual size and on one side only, and the PDF asks the printer for both.
+- The guide's step for cutting out says to write each creature's number on its back.

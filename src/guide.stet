@@ -36,7 +36,7 @@ fn instructions(stock: Materials, punch: Punch?, stick_count: Size) -> Text {
     You need {sticks} of {stock.stick_length} mm, cardboard, thread, glue, tape, scissors, {tools}, a pen and a ruler.
     It's planned for ten uncut sticks that weigh {grams} g, and cardboard of {stock.card_weight} g per square meter, template included.
     1. Print every page at actual size, on one side only. Glue the templates to flat cardboard without folds.
-        Cut the creatures out.
+        Cut the creatures out, and write each creature's number on its back as you go. Don't color over it.
     2. {punching} Color both sides however you like.
     3. Lay each stick on its strip, copy the marks and cut it. Every mark is measured from the left end of its stick.
     4. Tie things on, from the lowest stick up. A thread's length is from hole or stick to stick, so cut it longer.

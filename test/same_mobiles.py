@@ -61,9 +61,9 @@ for options, expected in MOBILES.items():
 
 # Within one version, the same options give the same bytes.
 CASES = {
-    "a whole school": ([(seed, 12, "a4") for seed in range(1, 501)], "4465abd112479e3124f5405944a34b04"),
-    "small mobiles": ([(2**64 - count, count, "letter") for count in range(1, 15)], "7b7b21fdd08cbde605717e70d7571db0"),
-    "a large mobile": ([(0, 1500, "a4")], "966b58fce7ee94add624b009f718a8e4"),
+    "a whole school": ([(seed, 12, "a4") for seed in range(1, 501)], "46dde4af5708eada05ae37e180c94435"),
+    "small mobiles": ([(2**64 - count, count, "letter") for count in range(1, 15)], "ba0df4966f70ae5c060221901b2a147e"),
+    "a large mobile": ([(0, 1500, "a4")], "f3c8bd03cfd7234140629de096f034b7"),
 }
 
 for name, (runs, expected) in CASES.items():
