@@ -186,3 +186,12 @@ test "whenever the guide says to cut creatures out, that step has them numbered"
     }
   })
 }
+
+test "the strips of two prints, with other ticks, have other words" with scenarios {
+  with_tool(() => {
+    usual = pages_of(pdf_for("--seed 189"))
+    heavy = pages_of(pdf_for("--seed 189 --ten-sticks 30"))
+    expect usual[1] != heavy[1]
+    for pages in [usual, heavy] { expect pages[1].has("Mobile 189, page 2 of 4") }
+  })
+}
