@@ -195,3 +195,31 @@ test "the strips of two prints, with other ticks, have other words" with scenari
     for pages in [usual, heavy] { expect pages[1].has("Mobile 189, page 2 of 4") }
   })
 }
+
+test "every page gives its mobile's number and its own place" (order: Order) with scenarios {
+  with_tool(() => {
+    pages = pages_of(pdf_for(order.options()))
+    for at, page in pages {
+      expect page.filter(line => line.starts_with("Mobile "))
+        == ["Mobile {order.seed}, page {at + 1} of {pages.size}"]
+    }
+  })
+}
+
+test "every page with a stick on it gives the materials that its marks are for" (order: Order)
+    with scenarios {
+  Materials { stick_length, ten_sticks, card_weight } = order.stock
+  grams = ten_sticks.map(given => F64(given)) else F64(stick_length) / 20.0
+  with_tool(() => {
+    pages = pages_of(pdf_for(order.options()))
+    plans = pages.filter(page => page.any(line => line.starts_with("Stick ")))
+    expect plans.size >= 2
+    for page in plans {
+      words = page.join("\n")
+      expect words.contains(" of {stick_length} mm") and words.contains(" weigh {grams} g")
+      expect words.contains(" {card_weight} g per square meter")
+      expect words.count(" mm punch") == Int(order.punch is not none)
+      if order.punch is some(mm) { expect words.contains(" {mm} mm punch") }
+    }
+  })
+}
