@@ -27,6 +27,8 @@
 11. A strip's length and ticks, measured on the print, are within 0.1 mm of the guide's numbers.
 12. With `--eye-punch MM`, each eye has one circle to punch, and its diameter on the print is within
     0.1 mm of MM.
+13. Every page says which mobile it belongs to, and which page it is. However long the numbers, no
+    words run into anything or come within 10 mm of the paper's edge.
 
 ## Other rules
 - Within one version, the same options give the same PDF, byte for byte. From one version to the
@@ -67,7 +69,6 @@
 - Creatures go on the sticks in the order of their numbers, from the top, but in any order along a
   stick. If one is too light to hang that way even on a stick of its own, they all go by weight
   instead, with the heaviest on top.
-- No text runs into other text or a drawing, for any count on either paper.
 - A stick's weight is spread evenly along its cut length, and a creature weighs its punched area of
   cardboard. Thread and glue weigh nothing.
 - Marks on sticks are whole millimeters.
@@ -76,7 +77,9 @@
   number, its left end, where to cut, and a tick for each knot, with what hangs there on how long a
   thread. The tick that it hangs by is red, and says so in words.
 - A strip that's too long for the page comes in numbered pieces, all on one page, and no tick is within
-  3 mm of a join. With the default materials, a dozen's strips fit on one page.
+  3 mm of a join. With the default materials, a dozen takes four pages on either paper.
+- Every page has a footer like "Mobile 189, page 2 of 4". Its numbers have no commas.
+- Every page of strips gives the sticks' length, the two weights and any punch, as the guide does.
 - Every page of strips or templates has a labeled 100 mm bar.
 - The guide says to print at actual size and on one side only, and the PDF asks the printer for both.
 - The guide's step for cutting out says to write each creature's number on its back.

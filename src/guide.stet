@@ -9,7 +9,7 @@ import ./sketch { Point }
 import ./templates { margin }
 
 const sticks_per_page = 5
-const max_scale = 0.28  // At this scale, five of the longest threads fit on Letter paper.
+const max_scale = 0.28  // At this scale, five of the longest threads end above the footer.
 const picture_top = 76.0
 const line_height = 4.4
 
@@ -21,7 +21,7 @@ const picture_width = notes_left - margin - 4.0
 
 fn instructions(stock: Materials, punch: Punch?, stick_count: Size) -> Text {
   sticks = stick_count.with_noun("stick", "sticks")
-  grams = F64(stock.ten_sticks_centigrams()) / 100.0
+  grams = stock.ten_sticks_grams()
   tools = if punch is none { "a needle" } else { "a hole punch, a needle" }
   punching = if punch is some(mm) {
     """

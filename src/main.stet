@@ -66,15 +66,16 @@ fn write<E>(
   first_template = guide_pages + sheets.size
   pages = first_template + templates.page_count(creatures)
   pdf.write(options.paper, pages, number => {
-    if number < guide_pages {
-      return guide.draw_page(seed, stock, options.eye_punch, creatures, sticks, number)
+    var page = if number < guide_pages {
+      guide.draw_page(seed, stock, options.eye_punch, creatures, sticks, number)
+    } else if number < first_template {
+      strips.draw_page(stock, options.eye_punch, creatures, sticks, sheets[number - guide_pages])
+    } else {
+      templates.draw_page(creatures, options.eye_punch, number - first_template)
     }
 
-    if number < first_template {
-      return strips.draw_page(creatures, sticks, sheets[number - guide_pages])
-    }
-
-    templates.draw_page(creatures, options.eye_punch, number - first_template)
+    templates.draw_footer(edit page, "Mobile {seed}, page {number + 1} of {pages}")
+    page
   }, add)
 }
 

@@ -26,6 +26,8 @@ pub fn Materials.ten_sticks_centigrams(self) -> Int {
   if @ten_sticks is some(grams) { 100 * grams } else { 5 * @stick_length }
 }
 
+pub fn Materials.ten_sticks_grams(self) -> F64 { F64(@ten_sticks_centigrams()) / 100.0 }
+
 pub fn Materials.weigh_card(self, pixels: Int) -> Weight {
   // An inch is 576 pixels, and a meter is 10,000 / 254 inches.
   claim result * (576 * 10_000) * (576 * 10_000) == pixels * 254 * 254 * @card_weight * @gram()

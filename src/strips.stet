@@ -2,7 +2,9 @@
 // both A4 and Letter paper.
 import vectors { vec2 }
 import ./creature { Creature }
+import ./eyes { Punch }
 import ./guide
+import ./materials { Materials }
 import ./mobile { Stick }
 import ./pdf { Page }
 import ./templates { margin }
@@ -12,8 +14,8 @@ const min_last_piece = 20
 
 // Each piece of a strip has a row. Ten hold five strips of 300 mm.
 const rows_per_page = 10
-const first_row = 28.0
-const row_height = 24.0
+const first_row = 30.0
+const row_height = 23.6
 
 // The band that the stick lies on, from the top of its row. Ticks stick out past a straw's sides.
 const band_top = 9.4
@@ -82,7 +84,24 @@ fn last_join(stick: Stick, after: Int, limit: Int) -> Int {
   panic("five ticks can only rule out 35 mm")
 }
 
-pub fn draw_page(creatures: [Creature], sticks: [Stick], sheet: Sheet) -> Page {
+// Other materials, or another punch, give the same mobile other ticks.
+fn planned_for(stock: Materials, punch: Punch?) -> Text {
+  sticks = "sticks of {stock.stick_length} mm, ten of which weigh {stock.ten_sticks_grams()} g"
+  card = "cardboard of {stock.card_weight} g per square meter"
+  if punch is some(mm) {
+    "Planned for {sticks}, {card}, and a {mm} mm punch."
+  } else {
+    "Planned for {sticks}, and {card}."
+  }
+}
+
+pub fn draw_page(
+  stock: Materials,
+  punch: Punch?,
+  creatures: [Creature],
+  sticks: [Stick],
+  sheet: Sheet,
+) -> Page {
   var page = Page.new(), top = first_row
   templates.draw_header(
     edit page,
@@ -94,6 +113,8 @@ pub fn draw_page(creatures: [Creature], sticks: [Stick], sheet: Sheet) -> Page {
     :plain,
     "If a strip is in pieces, cut them out with their words, and tape them in order so that the tall gray lines meet.",
   )
+
+  page.write(vec2(margin, 26.6), :plain, planned_for(stock, punch))
 
   for level in sheet.first..sheet.end {
     stick = sticks[level]

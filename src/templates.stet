@@ -9,6 +9,9 @@ import ./sketch { Disc, Marking, Point }
 
 pub const margin = 12.0
 
+// Every page leaves what's below this to the footer, which ends 10 mm above Letter paper's edge.
+pub const footer_top = 266.0
+
 const columns = 2
 const per_page = 6
 const first_cell = vec2(margin, 19.0)
@@ -27,6 +30,10 @@ pub fn draw_header(edit page: Page, advice: Str) {
   for end in [left, right] { page.line(end - vec2(0.0, 1.0), end + vec2(0.0, 1.0)) }
   page.write(right + vec2(2.0, 1.2), :plain, "This bar is 100 mm long at actual size.")
   page.write(vec2(margin, 13.2), :plain, advice)
+}
+
+pub fn draw_footer(edit page: Page, words: Str) {
+  page.write(vec2(margin, footer_top + 2.6), :small, words)
 }
 
 // With a punch, there are two kinds of circle, and they're told apart without color.

@@ -40,7 +40,8 @@ LONGEST = {
     r"(?<=You need )[\d,]+ sticks?": "100,000 sticks",
     r"[\d.]+(?= g,)": "29.95",
     r"\d+(?= g per)": "1500",
-    r"(?<=Creature mobile )\d+": str(2**64 - 1),
+    r"(?<=[Mm]obile )\d+": str(2**64 - 1),
+    r"(?<=page )\d+ of \d+": "100000 of 100000",
 }
 
 
@@ -420,7 +421,10 @@ def check_strips(strips, sticks):
 
 
 def pages_of(seed, count, paper, materials=Materials(), punch=None):
-    """Runs the program, and yields the paths and the lines of text of each page, once its layout is checked."""
+    """Runs the program, and yields the paths and the lines of text of each page, once its layout is checked.
+
+    The footer is checked too, and is left out.
+    """
     command = ["out.pdf", "--seed", str(seed), "-n", str(count), "--paper", paper, *materials.options()]
     command += ["--eye-punch", str(punch)] if punch else []
     subprocess.run([os.environ["PROGRAM"], *command], check=True)
@@ -431,10 +435,12 @@ def pages_of(seed, count, paper, materials=Materials(), punch=None):
     width, height = (round(float(points) * MM_PER_POINT, 1) for points in size)
     assert (width, height) == PAPERS[paper]
 
-    for length, content in re.findall(r"/Length (\d+) >>\nstream\n(.*?)\nendstream", pdf, re.S):
+    streams = re.findall(r"/Length (\d+) >>\nstream\n(.*?)\nendstream", pdf, re.S)
+    for number, (length, content) in enumerate(streams, 1):
         assert int(length) == len(content)
         paths, texts = read_page(content)
         check_layout(paths, texts, width, height)
+        assert texts.pop().words == f"Mobile {seed}, page {number} of {len(streams)}"
         yield paths, texts
 
 
@@ -530,3 +536,6 @@ for paper, materials in ("a4", Materials()), ("letter", Materials(450, 60)):
     guide, _, _ = check_plans(pages_of(0, 1500, paper, materials))
     assert "Scrimbington" in guide and " 1500. " in guide
     assert any(at == stick.tie for stick in read_guide(guide) for at, _, _ in stick.knots)
+
+# These options give the longest footers, and a long line of materials on each page of strips.
+check_plans(pages_of(2**64 - 1, 1500, "letter", Materials(600, 300, 1500), punch=6))

@@ -61,9 +61,9 @@ for options, expected in MOBILES.items():
 
 # Within one version, the same options give the same bytes.
 CASES = {
-    "a whole school": ([(seed, 12, "a4") for seed in range(1, 501)], "46dde4af5708eada05ae37e180c94435"),
-    "small mobiles": ([(2**64 - count, count, "letter") for count in range(1, 15)], "ba0df4966f70ae5c060221901b2a147e"),
-    "a large mobile": ([(0, 1500, "a4")], "f3c8bd03cfd7234140629de096f034b7"),
+    "a whole school": ([(seed, 12, "a4") for seed in range(1, 501)], "40222ae85adc4a232b60c24528ad7fa1"),
+    "small mobiles": ([(2**64 - count, count, "letter") for count in range(1, 15)], "7cfddd1d323fe04f7a005a2fd7b16973"),
+    "a large mobile": ([(0, 1500, "a4")], "50818b13e619dc460aebd44fbb1b329f"),
 }
 
 for name, (runs, expected) in CASES.items():
