@@ -280,6 +280,14 @@ def drawn_eyes(outline, paths):
     return [center for center, after in zip(centers, centers[1:]) if math.dist(center, after) < 0.001]
 
 
+def balance_crosses(outline, paths):
+    """Returns the center of each gray cross."""
+    lines = [path.points for path in paths if path.color == GRAY and len(path.points) == 2]
+    centers = [center_of(line) for line in lines if not are_apart(box(line), box(outline))]
+    assert all(math.dist(*arms) < 0.001 for arms in zip(centers[::2], centers[1::2], strict=True))
+    return centers[::2]
+
+
 def check_templates(paths, punch):
     """Returns the figures of a page's creatures."""
     outlines = [path.points for path in paths if path.is_closed]
@@ -496,6 +504,13 @@ def regrown_for(punch, seed, count):
     return regrown
 
 
+def uncrossed(seed, punch):
+    """Returns the numbers of a dozen's creatures that have no balance cross."""
+    templates = check_plans(pages_of(seed, 12, "a4", punch=punch))[2]
+    crosses = [balance_crosses(path.points, paths) for paths, _ in templates for path in paths if path.is_closed]
+    return [number for number, centers in enumerate(crosses, 1) if not centers]
+
+
 for count in (1, 2, 3, 4, 7):
     check_mobile(count, count, "a4")
 for seed in (0, 2027, 2**64 - 1):
@@ -529,6 +544,10 @@ check_mobile(4, 12, "letter", Materials(190, 0, 1500), punch=6)
 check_mobile(5, 70, "a4", punch=6)
 for punch, seed, regrown in (6, 17, ["3. Noodet"]), (3, 56, []), (4, 25, []), (5, 25, []):
     assert regrown_for(punch, seed, 12) == regrown
+
+# Creature 9 balances near the middle of a spot.
+for punch in None, 3:
+    assert uncrossed(3592, punch) == [9], "a spot looks like the hole for the thread"
 
 # A large mobile has longer numbers, and most names, of which Scrimbington is the widest. Most of its
 # sticks are tied at the mark that the next one hangs from.
