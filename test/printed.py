@@ -226,8 +226,25 @@ def check_eyes(outline, hole, hole_radius, eyes, punch):
         assert all(math.dist(center, center_of(other)) - punch >= 1 for other in eyes[:at]), "two eyes would join"
 
 
-def check_creature(outline, circle, eyes, punch):
-    """Checks the gaps, the hole and the eyes, and returns the creature's figure."""
+def check_cross(outline, paths, balance_point):
+    """Checks that the balance point has a cross just when that wouldn't be inside a circle of any kind."""
+    circles = [circle.points for circle in circles_on(outline, paths)]
+
+    def clearance(point):
+        return min(math.dist(point, center_of(circle)) - math.dist(circle[0], center_of(circle)) for circle in circles)
+
+    # The program weighs circles of pixels and not true ones, which moves the point very slightly.
+    crosses, slack = balance_crosses(outline, paths), PIXEL / 20
+    if crosses:
+        (cross,) = crosses
+        assert math.dist(cross, balance_point) < slack, "a cross isn't at the balance point"
+        assert clearance(cross) > 0, "a creature has a second crossed circle"
+    else:
+        assert clearance(balance_point) < slack, "a creature has lost its cross"
+
+
+def check_creature(outline, circle, eyes, punch, paths):
+    """Checks the gaps, the hole, the eyes and the balance cross, and returns the creature's figure."""
     # Each end of a line under 1 mm long may be up to a pixel from the ends that are tried.
     waste = most_shut_off(outline, 1 + 2 * PIXEL)
     assert waste <= 10, f"scissors can't get at {waste:.0f} square millimeters of waste"
@@ -253,6 +270,7 @@ def check_creature(outline, circle, eyes, punch):
 
     assert abs(moment_x / area) <= PIXEL, "the hole isn't in line with the balance point"
     assert moment_y / area <= -8, "the hole isn't well above the balance point"
+    check_cross(outline, paths, (hole_x + moment_x / area, hole_y + moment_y / area))
     left, bottom, right, top = box(points)
     return Figure(area, max(-left, right), top, -bottom)
 
@@ -304,7 +322,7 @@ def check_templates(paths, punch):
         drawn = drawn_eyes(outline, paths)
         used, unused = (punched, drawn) if punch else (drawn, punched)
         assert len(used) in (1, 2) and not unused
-    return [check_creature(*creature, punch) for creature in zip(outlines, circles, eyes)]
+    return [check_creature(*creature, punch, paths) for creature in zip(outlines, circles, eyes)]
 
 
 def check_room_to_turn(knots, figures):
@@ -478,6 +496,7 @@ def check_mobile(seed, count, paper, materials=Materials(), punch=None):
         check_bar(paths, texts)
         for words in guide, texts[1].words:
             assert re.search(f"Punch .*eye.* a {punch} mm punch", words) if punch else "eye" not in words
+            assert not re.search("(each|every|all).{0,9} balance point", words), "some have no cross"
         figures.update(zip([text.words for text in texts[2:]], check_templates(paths, punch), strict=True))
     assert len(figures) == count
     check_sticks(guide, figures, materials.assumed())
@@ -548,6 +567,10 @@ for punch, seed, regrown in (6, 17, ["3. Noodet"]), (3, 56, []), (4, 25, []), (5
 # Creature 9 balances near the middle of a spot.
 for punch in None, 3:
     assert uncrossed(3592, punch) == [9], "a spot looks like the hole for the thread"
+
+# In each of these, a creature balances within a tenth of a pixel of a spot's edge: in, out, in and out.
+for seed, punch in (2190, None), (8420, None), (5710, 6), (5248, 3):
+    check_mobile(seed, 12, "a4", punch=punch)
 
 # A large mobile has longer numbers, and most names, of which Scrimbington is the widest. Most of its
 # sticks are tied at the mark that the next one hangs from.
