@@ -29,6 +29,7 @@
     0.1 mm of MM.
 13. Every page says which mobile it belongs to, and which page it is. However long the numbers, no
     words run into anything or come within 10 mm of the paper's edge.
+14. No balance cross has its center inside a spot or an eye.
 
 ## Other rules
 - Within one version, the same options give the same PDF, byte for byte. From one version to the
@@ -50,6 +51,8 @@
 - A run that's killed may leave a hidden, partly written file beside FILE. The next save removes it.
 - A wrong option is named and exits with 2, and a file that can't be saved exits with 1. A saved
   mobile exits with 0, even if its summary can't be printed. Its number then goes to standard error.
+- A template has a gray cross at its balance point, unless that's inside a spot or an eye, drawn or
+  punched. A smile doesn't count. No page says that each balance point is marked.
 - A wrong folder is only reported after the creatures have grown.
 - A hole is 2 mm across, and has 4 mm of cardboard all around it.
 - A creature is at most 88 by 74 mm, and is drawn with strokes at least 3 mm wide.

@@ -41,7 +41,7 @@ fn instructions(punch: Punch?) -> Text {
   if punch is some(mm) {
     "Cut along the outlines. Punch dashed eyes with a {mm} mm punch. Pierce crossed circles. A gray cross is a balance point."
   } else {
-    "Cut along the black lines and punch the red circles. A gray cross marks each balance point."
+    "Cut along the black lines and punch the red circles. A gray cross is a balance point."
   }
 }
 
@@ -103,12 +103,24 @@ fn draw_template(edit page: Page, beast: Creature) {
 
   sums = beast.hole.punched
   balance_point = vec2(F64(sums.x), F64(sums.y)) * (1.0 / F64(sums.area)) + half_pixel
-  page.pen(:gray, 0.2 * pixels_per_mm)
-  draw_cross(edit page, balance_point, 1.2 * pixels_per_mm)
+
+  // A circle with a cross in it would pass for the thread's hole.
+  if not is_in_spot_or_eye(beast, balance_point) {
+    page.pen(:gray, 0.2 * pixels_per_mm)
+    draw_cross(edit page, balance_point, 1.2 * pixels_per_mm)
+  }
 
   page.pen(:red, 0.2 * pixels_per_mm)
   page.circle(hole_center(beast), F64(hole.radius))
   draw_cross(edit page, hole_center(beast), 2.0 * pixels_per_mm)
+}
+
+fn is_in_spot_or_eye(beast: Creature, point: Point) -> Bool {
+  beast.punched_eyes.any(eye => (point - center_of(eye.center)).length() <= radius_of(eye))
+    or beast.markings.any(marking => {
+      marking.feature is :spot | :eye
+        and (point - marking.disc.center).length() <= marking.disc.radius
+    })
 }
 
 fn draw_cross(edit page: Page, center: Point, arm: F64) {

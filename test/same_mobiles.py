@@ -61,9 +61,9 @@ for options, expected in MOBILES.items():
 
 # Within one version, the same options give the same bytes.
 CASES = {
-    "a whole school": ([(seed, 12, "a4") for seed in range(1, 501)], "40222ae85adc4a232b60c24528ad7fa1"),
-    "small mobiles": ([(2**64 - count, count, "letter") for count in range(1, 15)], "7cfddd1d323fe04f7a005a2fd7b16973"),
-    "a large mobile": ([(0, 1500, "a4")], "50818b13e619dc460aebd44fbb1b329f"),
+    "a whole school": ([(seed, 12, "a4") for seed in range(1, 501)], "10c02a805de59d4c6d61666a51ef1100"),
+    "small mobiles": ([(2**64 - count, count, "letter") for count in range(1, 15)], "978ae64695764d7b20a31712d0a7a66d"),
+    "a large mobile": ([(0, 1500, "a4")], "0d891d6cf78995b8454ff80f4b51c4c3"),
 }
 
 for name, (runs, expected) in CASES.items():
