@@ -223,3 +223,12 @@ test "every page with a stick on it gives the materials that its marks are for" 
     }
   })
 }
+
+test "a stick whose red knot shares its mark can still be leveled" with scenarios {
+  with_tool(() => {
+    guide_page = pages_of(pdf_for("--seed 13 -n 13"))[0]
+    expect guide_page.has("Hang it by the 67 mm mark")
+    expect guide_page.any(line => line.starts_with("67 mm: stick 2,"))
+    expect guide_page.any(line => line.contains("tape a scrap of cardboard"))
+  })
+}
