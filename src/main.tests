@@ -232,3 +232,14 @@ test "a stick whose red knot shares its mark can still be leveled" with scenario
     expect guide_page.any(line => line.contains("tape a scrap of cardboard"))
   })
 }
+
+// Even a knot with 5 mm of room may have to go further, so this holds for every mobile.
+test "whenever the guide says to slide a knot, it has a cure that needs no room" (order: Order)
+    with scenarios {
+  with_tool(() => {
+    for step in steps_with("slide", pdf_for(order.options())) {
+      expect step.contains("another knot is in the way")
+      expect step.contains("tape a scrap of cardboard to the stick's high end")
+    }
+  })
+}
