@@ -86,3 +86,5 @@
 - Every page of strips or templates has a labeled 100 mm bar.
 - The guide says to print at actual size and on one side only, and the PDF asks the printer for both.
 - The guide's step for cutting out says to write each creature's number on its back.
+- The guide's cure for a tilt is to slide the red knot or, if another knot is in the way, to tape a
+  scrap of cardboard to the stick's high end.

@@ -40,7 +40,8 @@ fn instructions(stock: Materials, punch: Punch?, stick_count: Size) -> Text {
     2. {punching} Color both sides however you like.
     3. Lay each stick on its strip, copy the marks and cut it. Every mark is measured from the left end of its stick.
     4. Tie things on, from the lowest stick up. A thread's length is from hole or stick to stick, so cut it longer.
-    5. The marks allow for the sticks' weight. If a stick still tilts, slide its red knot. Then fix the knots with glue.
+    5. The marks allow for the sticks' weight. If a stick still tilts, slide its red knot.
+        If another knot is in the way, tape a scrap of cardboard to the stick's high end. Then fix the knots with glue.
     """
 }
 

@@ -61,9 +61,9 @@ for options, expected in MOBILES.items():
 
 # Within one version, the same options give the same bytes.
 CASES = {
-    "a whole school": ([(seed, 12, "a4") for seed in range(1, 501)], "10c02a805de59d4c6d61666a51ef1100"),
-    "small mobiles": ([(2**64 - count, count, "letter") for count in range(1, 15)], "978ae64695764d7b20a31712d0a7a66d"),
-    "a large mobile": ([(0, 1500, "a4")], "0d891d6cf78995b8454ff80f4b51c4c3"),
+    "a whole school": ([(seed, 12, "a4") for seed in range(1, 501)], "481cd17e32df2bdadb33314ea2d13d5e"),
+    "small mobiles": ([(2**64 - count, count, "letter") for count in range(1, 15)], "56daf25d881ddd59c2017f859e830d68"),
+    "a large mobile": ([(0, 1500, "a4")], "12e21cac82c3c730dbf0b3e0af31ccb6"),
 }
 
 for name, (runs, expected) in CASES.items():
