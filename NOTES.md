@@ -1,8 +1,7 @@
 # Notes
 
 ## Open questions
-- How much cardboard does a punched eye need around it? None was given, so it's 1 mm, which keeps
-  the most creatures. With 2 mm, a 6 mm punch would regrow about one creature in five.
+None.
 
 ## Rules that must always hold
 1. A creature's area and balance moments are exactly those that a pixel-by-pixel loop gives.
@@ -30,10 +29,11 @@
 13. Every page says which mobile it belongs to, and which page it is. However long the numbers, no
     words run into anything or come within 10 mm of the paper's edge.
 14. No balance cross has its center inside a spot or an eye.
+15. The same options give the same outlines, holes, eyes, markings, names, sticks and marks from one
+    version to the next. The pages' words and layout may change.
 
 ## Other rules
-- Within one version, the same options give the same PDF, byte for byte. From one version to the
-  next, a number keeps its creatures, except any that break a rule above.
+- Within one version, the same options give the same PDF, byte for byte.
 - A mobile has 1 to 100,000 creatures. Many more wouldn't fit in a PDF, which ends at 10 GB.
 - The materials are whole numbers: `--stick-length` is 190 to 600 mm (300 if not given),
   `--ten-sticks` 0 to 300 g (5 g per meter of stick), and `--card-weight` 200 to 1,500 g/m² (450).
@@ -46,6 +46,7 @@
 - A creature can't take the punch if an eye would have less than 1 mm of cardboard around it (1.05 mm,
   to be safe), or if, with its eyes out, it has no spot for its hole or sticks out too far from it.
   It's then regrown, and keeps its name. No other creature changes.
+- An eye stays where it's drawn, however far that is from the edge for a punch to reach.
 - An existing FILE is replaced, and is left as it was if the run fails. But a kill or a disk error at
   the very end can leave the whole new file instead.
 - A run that's killed may leave a hidden, partly written file beside FILE. The next save removes it.
@@ -67,8 +68,8 @@
   end. A lone creature gets one short stick.
 - Any three creatures, with the thread to the next stick, fit along a stick of 300 mm or more.
 - With sticks of 300 mm or more, every five creatures take two sticks, and a dozen takes five. Shorter
-  ones may carry fewer, but a dozen takes seven at most. If the rules need another stick, it's added.
-  No mobile is refused.
+  ones may carry fewer, and no number is promised but the guide's. If the rules need another stick,
+  it's added. No mobile is refused.
 - Creatures go on the sticks in the order of their numbers, from the top, but in any order along a
   stick. If one is too light to hang that way even on a stick of its own, they all go by weight
   instead, with the heaviest on top.

@@ -5,7 +5,8 @@ It starts with a guide, which shows how many sticks you need and where to tie ev
 full-size strip for each stick, to lay it on and copy the marks from. The last two pages are cutting
 templates, one for each side of a cereal box, with a hole marked above each balance point. You also
 need thread, glue, tape, scissors, a needle, a pen, a ruler, and sticks such as five 30 cm skewers.
-Print at actual size, on one side only, and check the 100 mm bars.
+Print at actual size, on one side only, and check the 100 mm bars. Each page's footer gives the
+mobile's number and the page's, and the strips say which materials they're for.
 
     stet build
     tmp/main mobile.pdf                            # a new mobile each time
@@ -31,7 +32,8 @@ To find both weights with a kitchen scale:
   Multiply the grams by 10,000, and divide by the width and by the height in centimeters. A piece of
   20 by 25 cm that weighs 26 g gives 520. Weighing several pieces together is more exact.
 
-A dozen creatures take five sticks of 300 mm or more, and up to seven shorter ones.
+A dozen creatures take five sticks of 300 mm or more, and may take more of shorter ones. The tests have
+seen up to seven, but that's no promise, so go by the guide's count.
 
 ## Eyes that let the light through
 
@@ -133,7 +135,8 @@ Checked for every stick as it's laid out:
 - **Room for the tie** (mobile). The tie is the knot that a stick hangs by. A layout is passed over if
   the tie is under 5 mm from another knot, and it's proved that no stick skips this check, with two
   exceptions: a mobile of one creature, and a stick with over twelve creatures on or below it. There,
-  the tie may share its mark with another knot.
+  the tie may share its mark with another knot, so the guide also says how to level a stick with a
+  scrap of cardboard.
 
 Only tested:
 - A layout with room for the tie is always found. A comment in `arrange` argues why, and the program
@@ -148,13 +151,18 @@ Only tested:
   and checks the gaps, the holes, the ties and the thread lengths against them. It also measures the
   100 mm bars, and each strip's length and ticks, which have to be within 0.1 mm of the guide's numbers.
   Each eye has to have one dashed circle, of the punch's size, where it's drawn without a punch.
+- Each balance point has a gray cross, unless it's inside a spot or an eye.
+- Every page gives its mobile and its place, and every page of strips gives the materials. The
+  guide says to print on one side, to number the creatures' backs and how to cure a tilt. The PDF asks
+  for one side too, but no real printer has been tried, and some ignore that.
 - A strip's pieces are all on one page, and so are a dozen's strips with the default materials.
 - Drawings and text stay 10 mm from the paper's edges, and no text runs into anything. Each line is
   measured with the longest name and numbers that any mobile has.
 - A kill, a power loss or a failing disk leaves the old file or the whole new one.
-- A mobile's number still grows the same PDF, byte for byte. test/same_mobiles.py tries 515 of them,
-  all without a punch, and checks that 22 with no narrow gaps have the creatures that they had in the
-  first version.
+- Within one version, a mobile's number grows the same PDF, byte for byte. test/same_mobiles.py tries
+  515 of them, all without a punch. It also checks that 216 mobiles, half with a punch, keep their
+  creatures and sticks from one version to the next, and that 22 with no narrow gaps have the creatures
+  that they had in the first version.
 - The sums compile to vector instructions. test/vector_sums.py reads an optimized build's machine
   code, in each processor's copy of `measure`.
 
