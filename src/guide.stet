@@ -2,21 +2,22 @@
 import vectors { vec2 }
 import ./creature { Creature }
 import ./eyes { Punch }
+import ./frame { margin }
 import ./materials { Materials }
 import ./mobile { Stick }
 import ./pdf { Page }
 import ./sketch { Point }
-import ./templates { margin }
+import ./templates
 
 const sticks_per_page = 5
 const max_scale = 0.28  // At this scale, five of the longest threads end above the footer.
 const picture_top = 76.0
 const line_height = 4.4
 
-// The widest note is like "288 mm: 100000. Scrimbington, thread 135 mm", and A4 is the narrower
-// paper. The picture has the rest of the width.
+// The widest note is like "288 mm: 100000. Scrimbington, thread 135 mm". The picture has the rest
+// of the width.
 const notes_width = 70.0
-const notes_left = pdf.Paper.a4.width - margin - notes_width
+const notes_left = margin + frame.width - notes_width
 const picture_width = notes_left - margin - 4.0
 
 fn instructions(stock: Materials, punch: Punch?, stick_count: Size) -> Text {

@@ -11,7 +11,7 @@ test "the longest threads end above the footer" (above: Above, seed: u64) {
   for stick in mobile.arrange(List.filled(30, figure), Materials {}, seed) {
     for load in stick.loads {
       height = max(F64(load.drop) * max_scale, F64(stick.loads.size + 3) * line_height)
-      expect picture_top + F64(sticks_per_page) * height < templates.footer_top
+      expect picture_top + F64(sticks_per_page) * height < frame.footer_top
     }
   }
 }

@@ -5,6 +5,7 @@ import file_changes
 import io
 import ./creature { Creature }
 import ./eyes
+import ./frame
 import ./guide
 import ./materials { Materials }
 import ./mobile { Stick }
@@ -74,7 +75,7 @@ fn write<E>(
       templates.draw_page(creatures, options.eye_punch, number - first_template)
     }
 
-    templates.draw_footer(edit page, "Mobile {seed}, page {number + 1} of {pages}")
+    frame.draw_footer(edit page, seed, number, pages)
     page
   }, add)
 }

@@ -3,13 +3,13 @@
 import vectors { vec2 }
 import ./creature { Creature }
 import ./eyes { Punch }
+import ./frame { margin }
 import ./guide
 import ./materials { Materials }
 import ./mobile { Stick }
 import ./pdf { Page }
-import ./templates { margin }
 
-const page_width = 186  // between A4's margins
+const max_piece_length = frame.width.floor().to_int() else panic("a page's width is finite")
 const min_last_piece = 20
 
 // Each piece of a strip has a row. Ten hold five strips of 300 mm.
@@ -59,8 +59,8 @@ fn pieces_of(stick: Stick) -> List<Piece> {
   }
 
   var pieces = List<Piece>(), from = 0
-  while stick.length - from > page_width {
-    to = last_join(stick, from, min(from + page_width, stick.length - min_last_piece))
+  while stick.length - from > max_piece_length {
+    to = last_join(stick, from, min(from + max_piece_length, stick.length - min_last_piece))
     pieces.push(Piece { from, to })
     from = to
   }
@@ -103,7 +103,7 @@ pub fn draw_page(
   sheet: Sheet,
 ) -> Page {
   var page = Page.new(), top = first_row
-  templates.draw_header(
+  frame.draw_header(
     edit page,
     "Lay each stick on its strip, starting at the LEFT end. Copy the ticks, and cut the stick at the end that says CUT.",
   )
@@ -162,7 +162,7 @@ fn draw_band(edit row: Page, stick: Stick, piece: Piece) {
 // Each tick points the way that its thread goes, so both show where the tie shares a load's mark.
 fn draw_ticks(edit row: Page, creatures: [Creature], stick: Stick, level: Size, piece: Piece) {
   // Words may go past the stick's end, but not past a join, where they'd be cut off.
-  width = if piece.to == stick.length { page_width } else { piece.to - piece.from }
+  width = if piece.to == stick.length { max_piece_length } else { piece.to - piece.from }
   loads = stick.loads.filter(load => piece.has(load.at))
   ticks = loads.map(load => load.at - piece.from)
   foot = band_bottom + tick_overhang

@@ -2,15 +2,11 @@
 import vectors { vec2 }
 import ./creature { Creature }
 import ./eyes { Eye, Punch }
+import ./frame { margin }
 import ./grid { Pixel, pixels_per_mm }
 import ./hole
 import ./pdf { Page }
 import ./sketch { Disc, Marking, Point }
-
-pub const margin = 12.0
-
-// Every page leaves what's below this to the footer, which ends 10 mm above Letter paper's edge.
-pub const footer_top = 266.0
 
 const columns = 2
 const per_page = 6
@@ -21,20 +17,6 @@ const label_height = 7.0
 pub fn page_count(creatures: [Creature]) -> Size { creatures.size.ceil_div(per_page) }
 
 pub fn label(creatures: [Creature], index: Size) -> Text { "{index + 1}. {creatures[index].name}" }
-
-// Starts a page that has to be printed at actual size, with a bar that shows whether it was.
-pub fn draw_header(edit page: Page, advice: Str) {
-  (left, right) = (vec2(margin, 16.5), vec2(margin + 100.0, 16.5))
-  page.pen(:black, 0.2)
-  page.line(left, right)
-  for end in [left, right] { page.line(end - vec2(0.0, 1.0), end + vec2(0.0, 1.0)) }
-  page.write(right + vec2(2.0, 1.2), :plain, "This bar is 100 mm long at actual size.")
-  page.write(vec2(margin, 13.2), :plain, advice)
-}
-
-pub fn draw_footer(edit page: Page, words: Str) {
-  page.write(vec2(margin, footer_top + 2.6), :small, words)
-}
 
 // With a punch, there are two kinds of circle, and they're told apart without color.
 fn instructions(punch: Punch?) -> Text {
@@ -47,7 +29,7 @@ fn instructions(punch: Punch?) -> Text {
 
 pub fn draw_page(creatures: [Creature], punch: Punch?, number: Size) -> Page {
   var page = Page.new()
-  draw_header(edit page, instructions(punch))
+  frame.draw_header(edit page, instructions(punch))
 
   first = number * per_page
   for slot, beast in creatures[first..].first_items(per_page) {
