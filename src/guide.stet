@@ -1,9 +1,8 @@
 // The pages that say how to put a mobile together, with a picture of each stick and its marks.
 import vectors { vec2 }
 import ./creature { Creature }
-import ./eyes { Punch }
+import ./design { Design }
 import ./frame { margin }
-import ./materials { Materials }
 import ./mobile { Stick }
 import ./pdf { Page }
 import ./sketch { Point }
@@ -20,8 +19,9 @@ const notes_width = 70.0
 const notes_left = margin + frame.width - notes_width
 const picture_width = notes_left - margin - 4.0
 
-fn instructions(stock: Materials, punch: Punch?, stick_count: Size) -> Text {
-  sticks = stick_count.with_noun("stick", "sticks")
+fn instructions(design: Design) -> Text {
+  Design { stock, punch, .. } = design
+  sticks = design.sticks.size.with_noun("stick", "sticks")
   grams = stock.ten_sticks_grams()
   tools = if punch is none { "a needle" } else { "a hole punch, a needle" }
   punching = if punch is some(mm) {
@@ -46,34 +46,27 @@ fn instructions(stock: Materials, punch: Punch?, stick_count: Size) -> Text {
     """
 }
 
-pub fn page_count(sticks: [Stick]) -> Size { sticks.size.ceil_div(sticks_per_page) }
+pub fn page_count(design: Design) -> Size { design.sticks.size.ceil_div(sticks_per_page) }
 
-pub fn draw_page(
-  seed: u64,
-  stock: Materials,
-  punch: Punch?,
-  creatures: [Creature],
-  sticks: [Stick],
-  number: Size,
-) -> Page {
+pub fn draw_page(design: Design, number: Size) -> Page {
   var page = Page.new()
 
   // allow(slow-guard): checking that a few short lines are ASCII costs nothing.
-  page.write(vec2(margin, 20.0), :title, "Creature mobile {seed}")
-  for row, line in instructions(stock, punch, sticks.size).lines() {
+  page.write(vec2(margin, 20.0), :title, "Creature mobile {design.seed}")
+  for row, line in instructions(design).lines() {
     page.write(vec2(margin, 27.0 + F64(row) * line_height), :plain, line)
   }
 
   first = number * sticks_per_page
-  shown = sticks[first..].first_items(sticks_per_page)
-  (left, right) = spread(creatures, shown)
+  shown = design.sticks[first..].first_items(sticks_per_page)
+  (left, right) = spread(design.creatures, shown)
   scale = min(max_scale, picture_width / F64(right - left))
   var tie = vec2(margin + (picture_width - F64(left + right) * scale) / 2.0, picture_top)
   page.pen(:gray, 0.2)
   page.line(tie - vec2(0.0, 7.0), tie)
 
   for slot, stick in shown {
-    for row, note in notes(creatures, stick, first + slot) {
+    for row, note in notes(design, first + slot) {
       page.write(
         vec2(notes_left, tie.y + F64(row) * line_height),
         if row == 0 { :heading } else { :plain },
@@ -81,7 +74,9 @@ pub fn draw_page(
       )
     }
 
-    if draw_stick(edit page, creatures, stick, tie, scale) is some(next_tie) { tie = next_tie }
+    if draw_stick(edit page, design.creatures, stick, tie, scale) is some(next_tie) {
+      tie = next_tie
+    }
   }
 
   page
@@ -109,24 +104,17 @@ fn spread(creatures: [Creature], sticks: [Stick]) -> (Int, Int) {
   (left, right)
 }
 
-fn notes(creatures: [Creature], stick: Stick, level: Size) -> List<Text> {
+fn notes(design: Design, level: Size) -> List<Text> {
+  stick = design.sticks[level]
   var lines: List<Text> = [
     "Stick {level + 1}: {stick.length} mm long",
     "Hang it by the {stick.tie} mm mark",
   ]
   for load in stick.loads {
-    lines.push("{load.at} mm: {name_of(creatures, load.hanging, level)}, thread {load.drop} mm")
+    lines.push("{load.at} mm: {design.load_label(load.hanging, level)}, thread {load.drop} mm")
   }
 
   lines
-}
-
-// `level` is that of the stick that it hangs from.
-pub fn name_of(creatures: [Creature], hanging: mobile.Hanging, level: Size) -> Text {
-  match hanging {
-    :creature(index) => templates.label(creatures, index)
-    :next_stick => "stick {level + 2}"
-  }
 }
 
 // Returns where the next stick is tied, if there is one.

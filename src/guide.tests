@@ -1,4 +1,5 @@
 import ./creature { Figure }
+import ./materials { Materials }
 
 // A creature is just over 74 mm tall at most, and its parts above and below the hole are rounded
 // up.

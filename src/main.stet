@@ -3,15 +3,11 @@
 import cli
 import file_changes
 import io
-import ./creature { Creature }
+import ./design { Design }
 import ./eyes
-import ./frame
-import ./guide
 import ./materials { Materials }
-import ./mobile { Stick }
 import ./pdf
-import ./strips
-import ./templates
+import ./printout
 
 // Grows a mobile of cardboard creatures, and saves its guide, strips and templates in FILE, as a
 // PDF.
@@ -50,48 +46,16 @@ type Count = Int where 1 <= it <= 100_000
 // A fresh seed is short enough to copy from the printed page.
 const fresh_seeds = 1_000_000_000_000
 
-// The guide comes first, then the strips, and then the templates.
-fn write<E>(
-  options: Options,
-  seed: u64,
-  stock: Materials,
-  creatures: [Creature],
-  sticks: [Stick],
-  add: fn([u8]) fails E,
-) {
-  // The sticks were arranged for the very creatures that are printed with them.
-  proved require mobile.is_sound(creatures.map(Creature.figure), stock, sticks)
-
-  guide_pages = guide.page_count(sticks)
-  sheets = strips.sheets(sticks)
-  first_template = guide_pages + sheets.size
-  pages = first_template + templates.page_count(creatures)
-  pdf.write(options.paper, pages, number => {
-    var page = if number < guide_pages {
-      guide.draw_page(seed, stock, options.eye_punch, creatures, sticks, number)
-    } else if number < first_template {
-      strips.draw_page(stock, options.eye_punch, creatures, sticks, sheets[number - guide_pages])
-    } else {
-      templates.draw_page(creatures, options.eye_punch, number - first_template)
-    }
-
-    frame.draw_footer(edit page, seed, number, pages)
-    page
-  }, add)
-}
-
-fn save(options: Options, seed: u64, stock: Materials, creatures: [Creature], sticks: [Stick]) {
-  proved require mobile.is_sound(creatures.map(Creature.figure), stock, sticks)
-
+fn save(design: Design, paper: pdf.Paper, path: Path) {
   // Flushing each piece saves filling the writer's own, much larger, buffer.
-  file_changes.save_by_writer(options.file.path(), (edit out) => {
-    write(options, seed, stock, creatures, sticks, piece => {
+  file_changes.save_by_writer(path, (edit out) => {
+    printout.write(design, paper, piece => {
       out.add(piece)
       out.flush()
     })
   }) catch io.Error { reason: :invalid, .. } {
     // A writer refuses /dev/null, which this accepts.
-    io.save_with(options.file.path(), add => write(options, seed, stock, creatures, sticks, add))
+    io.save_with(path, add => printout.write(design, paper, add))
   }
 }
 
@@ -111,12 +75,11 @@ fn main() -> u8 {
     card_weight: options.card_weight,
   }
 
-  creatures = creature.grow_all(seed, options.creatures, options.eye_punch)
-  sticks = mobile.arrange(creatures.map(Creature.figure), stock, seed)
-  save(options, seed, stock, creatures, sticks) catch e { return io.report(1, "mobile: {e}") }
+  design = Design.grow(seed, options.creatures, stock, options.eye_punch)
+  save(design, options.paper, options.file.path()) catch e { return io.report(1, "mobile: {e}") }
 
-  creature_count = creatures.size.with_noun("creature", "creatures")
-  stick_count = sticks.size.with_noun("stick", "sticks")
+  creature_count = design.creatures.size.with_noun("creature", "creatures")
+  stick_count = design.sticks.size.with_noun("stick", "sticks")
   io.write_stdout("Mobile {seed} has {creature_count} on {stick_count}.\n") catch e {
     Log.line("mobile: saved mobile {seed}, but couldn't print its summary: {e}")
   }

@@ -1,10 +1,9 @@
 // The pages of full-size strips, to lay each stick on and copy its marks from. Their layout fits
 // both A4 and Letter paper.
 import vectors { vec2 }
-import ./creature { Creature }
+import ./design { Design }
 import ./eyes { Punch }
 import ./frame { margin }
-import ./guide
 import ./materials { Materials }
 import ./mobile { Stick }
 import ./pdf { Page }
@@ -95,13 +94,7 @@ fn planned_for(stock: Materials, punch: Punch?) -> Text {
   }
 }
 
-pub fn draw_page(
-  stock: Materials,
-  punch: Punch?,
-  creatures: [Creature],
-  sticks: [Stick],
-  sheet: Sheet,
-) -> Page {
+pub fn draw_page(design: Design, sheet: Sheet) -> Page {
   var page = Page.new(), top = first_row
   frame.draw_header(
     edit page,
@@ -114,10 +107,10 @@ pub fn draw_page(
     "If a strip is in pieces, cut them out with their words, and tape them in order so that the tall gray lines meet.",
   )
 
-  page.write(vec2(margin, 26.6), :plain, planned_for(stock, punch))
+  page.write(vec2(margin, 26.6), :plain, planned_for(design.stock, design.punch))
 
   for level in sheet.first..sheet.end {
-    stick = sticks[level]
+    stick = design.sticks[level]
     pieces = pieces_of(stick)
     for number, piece in pieces {
       var heading = "Stick {level + 1}"
@@ -125,7 +118,7 @@ pub fn draw_page(
       page.within(vec2(margin, top), 1.0, (edit row) => {
         row.write(vec2(1.0, 3.2), :heading, heading)
         draw_band(edit row, stick, piece)
-        draw_ticks(edit row, creatures, stick, level, piece)
+        draw_ticks(edit row, design, level, piece)
       })
 
       top += row_height
@@ -160,7 +153,9 @@ fn draw_band(edit row: Page, stick: Stick, piece: Piece) {
 }
 
 // Each tick points the way that its thread goes, so both show where the tie shares a load's mark.
-fn draw_ticks(edit row: Page, creatures: [Creature], stick: Stick, level: Size, piece: Piece) {
+fn draw_ticks(edit row: Page, design: Design, level: Size, piece: Piece) {
+  stick = design.sticks[level]
+
   // Words may go past the stick's end, but not past a join, where they'd be cut off.
   width = if piece.to == stick.length { max_piece_length } else { piece.to - piece.from }
   loads = stick.loads.filter(load => piece.has(load.at))
@@ -170,7 +165,7 @@ fn draw_ticks(edit row: Page, creatures: [Creature], stick: Stick, level: Size, 
     (tick, left) = (F64(ticks[at]), F64(start))
     row.pen(:black, 0.3)
     draw_upright(edit row, tick, band_top, foot)
-    row.write(vec2(left, foot + 3.2), :small, guide.name_of(creatures, loads[at].hanging, level))
+    row.write(vec2(left, foot + 3.2), :small, design.load_label(loads[at].hanging, level))
     row.write(vec2(left, foot + 6.2), :small, "thread {loads[at].drop} mm")
 
     // A label that had to move gets a line from its tick.

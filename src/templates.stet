@@ -1,6 +1,7 @@
 // The pages to cut out. Their layout fits both A4 and Letter paper.
 import vectors { vec2 }
 import ./creature { Creature }
+import ./design { Design }
 import ./eyes { Eye, Punch }
 import ./frame { margin }
 import ./grid { Pixel, pixels_per_mm }
@@ -14,9 +15,7 @@ const first_cell = vec2(margin, 19.0)
 const cell_size = vec2(93.0, 83.0)
 const label_height = 7.0
 
-pub fn page_count(creatures: [Creature]) -> Size { creatures.size.ceil_div(per_page) }
-
-pub fn label(creatures: [Creature], index: Size) -> Text { "{index + 1}. {creatures[index].name}" }
+pub fn page_count(design: Design) -> Size { design.creatures.size.ceil_div(per_page) }
 
 // With a punch, there are two kinds of circle, and they're told apart without color.
 fn instructions(punch: Punch?) -> Text {
@@ -27,12 +26,12 @@ fn instructions(punch: Punch?) -> Text {
   }
 }
 
-pub fn draw_page(creatures: [Creature], punch: Punch?, number: Size) -> Page {
+pub fn draw_page(design: Design, number: Size) -> Page {
   var page = Page.new()
-  frame.draw_header(edit page, instructions(punch))
+  frame.draw_header(edit page, instructions(design.punch))
 
   first = number * per_page
-  for slot, beast in creatures[first..].first_items(per_page) {
+  for slot, beast in design.creatures[first..].first_items(per_page) {
     cell = first_cell + cell_size.times(vec2(F64(slot % columns), F64(slot / columns)))
     middle = cell + vec2(cell_size.x, cell_size.y - label_height) * 0.5
     bounds = beast.outline.bounds
@@ -40,7 +39,7 @@ pub fn draw_page(creatures: [Creature], punch: Punch?, number: Size) -> Page {
     with_pixels(edit page, center, middle, (edit pixels) => draw_template(edit pixels, beast))
 
     baseline = middle.y + (F64(bounds.bottom) - center.y) / pixels_per_mm + 5.0
-    page.write(vec2(middle.x - 11.0, baseline), :heading, label(creatures, first + slot))
+    page.write(vec2(middle.x - 11.0, baseline), :heading, design.creature_label(first + slot))
   }
 
   page
