@@ -2,6 +2,7 @@
 import vectors { vec2 }
 import ./creature { Creature }
 import ./design { Design }
+import ./eyes { Punch }
 import ./frame { margin }
 import ./mobile { Stick }
 import ./pdf { Page }
@@ -19,30 +20,47 @@ const notes_width = 70.0
 const notes_left = margin + frame.width - notes_width
 const picture_width = notes_left - margin - 4.0
 
-fn instructions(design: Design) -> Text {
+// Returns the lines above the picture: what's needed, and then the numbered steps.
+fn instructions(design: Design) -> List<Text> {
   Design { stock, punch, .. } = design
   sticks = design.sticks.size.with_noun("stick", "sticks")
   grams = stock.ten_sticks_grams()
   tools = if punch is none { "a needle" } else { "a hole punch, a needle" }
-  punching = if punch is some(mm) {
-    """
-      Punch out every eye, which is a dashed circle, with a {mm} mm punch. The balance is worked out with the eyes gone.
-          Pierce each small circle that has a cross through it, for the thread.
-      """
-  } else {
-    "Punch each red circle."
+  var lines: List<Text> = [
+    "You need {sticks} of {stock.stick_length} mm, cardboard, thread, glue, tape, scissors, {tools}, a pen and a ruler.",
+    "It's planned for ten uncut sticks that weigh {grams} g, and cardboard of {stock.card_weight} g per square meter, template included.",
+  ]
+
+  for number, step in steps(punch) {
+    for row, line in step.lines() {
+      lines.push(if row == 0 { "{number + 1}. {line}" } else { "    {line}" })
+    }
   }
 
+  lines
+}
+
+fn steps(punch: Punch?) -> List<Text> {
+  [
+    """
+      Print every page at actual size, on one side only. Glue the templates to flat cardboard without folds.
+      Cut the creatures out, and write each creature's number on its back as you go. Don't color over it.
+      """,
+    "{how_to_punch(punch)} Color both sides however you like.",
+    "Lay each stick on its strip, copy the marks and cut it. Every mark is measured from the left end of its stick.",
+    "Tie things on, from the lowest stick up. A thread's length is from hole or stick to stick, so cut it longer.",
+    """
+      The marks allow for the sticks' weight. If a stick still tilts, slide its red knot.
+      If another knot is in the way, tape a scrap of cardboard to the stick's high end. Then fix the knots with glue.
+      """,
+  ]
+}
+
+fn how_to_punch(punch: Punch?) -> Text {
+  mm = punch else return "Punch each red circle."
   """
-    You need {sticks} of {stock.stick_length} mm, cardboard, thread, glue, tape, scissors, {tools}, a pen and a ruler.
-    It's planned for ten uncut sticks that weigh {grams} g, and cardboard of {stock.card_weight} g per square meter, template included.
-    1. Print every page at actual size, on one side only. Glue the templates to flat cardboard without folds.
-        Cut the creatures out, and write each creature's number on its back as you go. Don't color over it.
-    2. {punching} Color both sides however you like.
-    3. Lay each stick on its strip, copy the marks and cut it. Every mark is measured from the left end of its stick.
-    4. Tie things on, from the lowest stick up. A thread's length is from hole or stick to stick, so cut it longer.
-    5. The marks allow for the sticks' weight. If a stick still tilts, slide its red knot.
-        If another knot is in the way, tape a scrap of cardboard to the stick's high end. Then fix the knots with glue.
+    Punch out every eye, which is a dashed circle, with a {mm} mm punch. The balance is worked out with the eyes gone.
+    Pierce each small circle that has a cross through it, for the thread.
     """
 }
 
@@ -53,7 +71,7 @@ pub fn draw_page(design: Design, number: Size) -> Page {
 
   // allow(slow-guard): checking that a few short lines are ASCII costs nothing.
   page.write(vec2(margin, 20.0), :title, "Creature mobile {design.seed}")
-  for row, line in instructions(design).lines() {
+  for row, line in instructions(design) {
     page.write(vec2(margin, 27.0 + F64(row) * line_height), :plain, line)
   }
 
