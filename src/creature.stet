@@ -47,21 +47,21 @@ spec fn spans(pixel: Int, before: Int, after: Int, low: Int, high: Int) -> Bool 
     and (2 * high - twice_center) * 254 <= 2 * after * grid.pixels_per_inch * 10
 }
 
-// What a mobile needs to know of a creature. `weight` is its area in pixels once it's punched, and
-// `above` and `below` are how far it extends from its hole, in millimeters.
-pub data Figure { weight: Weight, reach: Reach, above: Extent, below: Extent }
-pub type Weight = Int where 1 <= it <= grid.side * grid.side
-pub type Extent = Int where 0 <= it <= 91  // the grid's side
+// What a mobile needs to know of a creature. `area` is what's left once the hole and any eyes are
+// out, and `above` and `below` are how far it extends from its hole.
+pub data Figure { area: Area, reach: Reach, above: VerticalReach, below: VerticalReach }
+pub type Area = Int where 1 <= it <= grid.side * grid.side  // in pixels
+pub type VerticalReach = Int where 0 <= it <= 91            // in millimeters, up to the grid's side
 
 pub fn Creature.figure(self) -> Figure {
-  claim result.weight == hole.total_left(@pierced, @hole.center, :area), result.reach == @reach
+  claim result.area == hole.total_left(@pierced, @hole.center, :area), result.reach == @reach
   claim spans(
     @hole.center.y, result.above, result.below, @outline.bounds.top, @outline.bounds.bottom,
   )
 
   bounds = @outline.bounds
   Figure {
-    weight: @hole.punched.area,
+    area: @hole.punched.area,
     reach: @reach,
     above: mm_before(@hole.center.y, bounds.top),
     below: mm_after(@hole.center.y, bounds.bottom),

@@ -101,7 +101,7 @@ test "a sketch is refused if a limb all but touches its body, whichever way it p
 test "a disc's figure is measured from its hole" {
   // It's two inches across, and its hole is a little over 5 mm from the top.
   blob = blob_from(Sketch { strokes: [[disc(700.5, 800.0, 576.0)]] }) else panic("a disc hangs")
-  expect blob.figure() == Figure { weight: blob.hole.punched.area, reach: 26, above: 6, below: 46 }
+  expect blob.figure() == Figure { area: blob.hole.punched.area, reach: 26, above: 6, below: 46 }
 }
 
 test "every plan often gives a creature, so regrowing soon ends" {

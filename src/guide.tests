@@ -8,7 +8,7 @@ type Above = Int where 0 <= it <= tallest
 
 // Real mobiles seldom have five long threads in a row, so these creatures are all the tallest.
 test "the longest threads end above the footer" (above: Above, seed: u64) {
-  figure = Figure { weight: 1_000_000, reach: 40, above, below: tallest - above }
+  figure = Figure { area: 1_000_000, reach: 40, above, below: tallest - above }
   for stick in mobile.arrange(List.filled(30, figure), Materials {}, seed) {
     for load in stick.loads {
       height = max(F64(load.drop) * max_scale, F64(stick.loads.size + 3) * line_height)

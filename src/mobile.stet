@@ -102,7 +102,7 @@ spec fn weighs_truly(figures: [Figure], stock: Materials, stick: Stick, weight_b
   stick.own_weight == stock.weigh_stick(stick.length) and every load in stick.loads {
     match load.hanging {
       :creature(index) =>
-        index < figures.size and load.weight == stock.weigh_card(figures[index].weight)
+        index < figures.size and load.weight == stock.weigh_card(figures[index].area)
       :next_stick => load.weight == weight_below
     }
   }
@@ -159,7 +159,7 @@ pub fn arrange(figures: [Figure], stock: Materials, seed: u64) -> List<Stick> {
   // a twelfth of the sticks' weight moves it 7 mm. Nor can it pull the tie onto its own knot, which
   // would take 36 times the weight: a creature spans 74 mm with strokes of 3 mm, or more, and is at
   // most 88 by 74 mm.
-  order.sort_by(index => -figures[index].weight)
+  order.sort_by(index => -figures[index].area)
   hang(figures, order, stock, edit rng) else panic("creatures can be hung with the heaviest on top")
 }
 
@@ -243,7 +243,7 @@ fn pendants_of(
     lowest = max(lowest, drop + figure.below)
     pendants.push(Pendant {
       hanging: :creature(index),
-      weight: stock.weigh_card(figure.weight),
+      weight: stock.weigh_card(figure.area),
       drop,
       reach: figure.reach,
     })

@@ -8,7 +8,7 @@ fn expect_sound(figures: [Figure], stock: Materials, sticks: [Stick]) {
     var torque = weight * (F64(stick.length) / 2.0 - F64(stick.tie))
     for load in stick.loads {
       load_weight = match load.hanging {
-        :creature(index) => F64(figures[index].weight) * grams_per_pixel
+        :creature(index) => F64(figures[index].area) * grams_per_pixel
         :next_stick => weight_below
       }
 
@@ -59,18 +59,18 @@ test "every stick balances, every creature hangs once, and nothing collides" (
 }
 
 // From a stroke of 74 by 3 mm to a whole box of 88 by 74 mm.
-type GrownWeight = Int where 110_000 <= it <= creature.max_width * creature.max_height
+type GrownArea = Int where 110_000 <= it <= creature.max_width * creature.max_height
 
 test "any creatures that could be grown can be hung with any materials" (
-  shapes: List<(Figure, GrownWeight)>,
+  shapes: List<(Figure, GrownArea)>,
   stock: Materials,
   seed: u64,
 ) {
-  figures = shapes.map(((shape, weight)) => Figure { ..shape, weight })
+  figures = shapes.map(((shape, area)) => Figure { ..shape, area })
   expect_sound(figures, stock, arrange(figures, stock, seed))
 }
 
-fn figure_of(weight: Int, reach: Int) -> Figure { Figure { weight, reach, above: 30, below: 45 } }
+fn figure_of(area: Int, reach: Int) -> Figure { Figure { area, reach, above: 30, below: 45 } }
 
 fn creatures_by_stick(sticks: [Stick]) -> List<List<Int>> {
   sticks.map(stick => {
@@ -124,7 +124,7 @@ test "every order along a stick is tried" {
 
 test "the widest creatures fit on skewers, with very uneven weights" {
   figures = List.filled_by(each(1..30), index => {
-    Figure { weight: if index % 4 == 0 { 4_000_000 } else { 1 }, reach: 60, above: 30, below: 45 }
+    Figure { area: if index % 4 == 0 { 4_000_000 } else { 1 }, reach: 60, above: 30, below: 45 }
   })
 
   expect_sound(figures, Materials {}, arrange(figures, Materials {}, u64(each(0..5))))
@@ -146,6 +146,6 @@ test "a stick's own weight pulls its tie toward its middle" {
 }
 
 test "a dozen creatures take five sticks" {
-  figures = List.filled(12, Figure { weight: 9, reach: 40, above: 9, below: 50 })
+  figures = List.filled(12, Figure { area: 9, reach: 40, above: 9, below: 50 })
   expect arrange(figures, Materials {}, 1).size == 5
 }

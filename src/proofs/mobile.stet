@@ -5,7 +5,7 @@ part of mobile
 spec fn Pendant.is_of(self, figures: [Figure], stock: Materials, weight_below: Int) -> Bool {
   match @hanging {
     :creature(index) => figures.get(index) is some(figure)
-      and @weight == stock.weigh_card(figure.weight)
+      and @weight == stock.weigh_card(figure.area)
       and @reach == figure.reach
       and @drop >= figure.above + clearance
     :next_stick => @weight == weight_below and @reach == 0
