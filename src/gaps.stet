@@ -15,26 +15,26 @@ const max_twice_waste = 10_285
 claim (min_mouth - 2) * 254 >= 10 * pixels_per_inch
 claim max_twice_waste == 2 * 10 * (10 * pixels_per_inch) * (10 * pixels_per_inch) / (254 * 254)
 
-// `swept` is the area between the cut so far and the grid's left side. It grows as the cut goes
-// down, and shrinks as it goes up.
-pub data Point { x: ShortEdge, y: ShortEdge, swept: i32 }
+// A pixel's corner on the cut. `swept` is the area between the cut so far and the grid's left side.
+// It grows as the cut goes down, and shrinks as it goes up.
+pub data TrailPoint { x: ShortEdge, y: ShortEdge, swept: i32 }
 
 // Every pixel's corner along a cut. It starts and ends at the top, which can't be inside a gap.
-pub type Trail { points: List<Point> }
+pub type Trail { points: List<TrailPoint> }
   claim @points.size > 0, is_unbroken(@points)
 
-spec fn is_unbroken(points: [Point]) -> Bool {
+spec fn is_unbroken(points: [TrailPoint]) -> Bool {
   every at in 1..points.size { leads_to(points[at - 1], points[at]) }
 }
 
-spec fn leads_to(from: Point, to: Point) -> Bool {
+spec fn leads_to(from: TrailPoint, to: TrailPoint) -> Bool {
   (to.x - from.x).abs() + (to.y - from.y).abs() == 1
     and to.swept == from.swept + from.x * (to.y - from.y)
 }
 
 pub fn Trail.of(cut: Outline) -> Trail {
   (left, top) = cut.corner(0)
-  var points = List<Point>(), last = Point { x: i16(left), y: i16(top), swept: 0 }
+  var points = List<TrailPoint>(), last = TrailPoint { x: i16(left), y: i16(top), swept: 0 }
   points.reserve(32 * 1024)  // Few creatures need more, so the points are seldom moved.
   points.push(last)
   for at, step in cut.steps {
@@ -50,7 +50,7 @@ pub fn Trail.of(cut: Outline) -> Trail {
 
     down: i16 = if last.y < y { 1 } else { -1 }
     while last.y != y {
-      last = Point { x: last.x, y: last.y + down, swept: last.swept + i32(last.x) * down }
+      last = TrailPoint { x: last.x, y: last.y + down, swept: last.swept + i32(last.x) * down }
       points.push(last)
     }
   }
@@ -64,7 +64,7 @@ pub spec fn Trail.has_narrow_gap(self) -> Bool {
   }
 }
 
-fn is_too_narrow(from: Point, to: Point) -> Bool {
+fn is_too_narrow(from: TrailPoint, to: TrailPoint) -> Bool {
   (across, down) = (Int(to.x) - from.x, Int(to.y) - from.y)
   across * across + down * down < min_mouth * min_mouth and twice_waste(from, to) > max_twice_waste
 }
@@ -73,7 +73,7 @@ fn is_too_narrow(from: Point, to: Point) -> Bool {
 // goes around waste the other way than around cardboard, so a line across cardboard gives a
 // negative area. A line across waste may also clip a corner of cardboard, and take in up to 0.3 mm²
 // of it. That errs toward caution, and a creature's round strokes have far less to clip.
-fn twice_waste(from: Point, to: Point) -> Int {
+fn twice_waste(from: TrailPoint, to: TrailPoint) -> Int {
   2 * (Int(from.swept) - to.swept) + (Int(from.x) + to.x) * (Int(to.y) - from.y)
 }
 
@@ -89,7 +89,7 @@ data Stretch { first: Size, last: Size }
 
 // Returns whether a line from one of `starts` to a later one of `ends` is too narrow. A trail has
 // far too many lines to try them all, but the middle one usually rules out the rest.
-fn search(points: [Point], starts: Stretch, ends: Stretch) -> Bool {
+fn search(points: [TrailPoint], starts: Stretch, ends: Stretch) -> Bool {
   proved require is_unbroken(points)
   proved require starts.first <= starts.last < points.size, ends.first <= ends.last < points.size
   claim result == any to in ends.first..=ends.last {
@@ -122,9 +122,11 @@ fn search(points: [Point], starts: Stretch, ends: Stretch) -> Bool {
 
 // Returns false if a line can't be made too narrow by moving its ends this far along the cut, in
 // all. A move of one pixel changes its span by 1 at most, and twice its waste by its span at most.
-inline fn could_narrow(from: Point, to: Point, moves: Int) -> Bool {
+inline fn could_narrow(from: TrailPoint, to: TrailPoint, moves: Int) -> Bool {
   max_span = min_mouth + moves
   span(from, to) < max_span and twice_waste(from, to) + moves * max_span > max_twice_waste
 }
 
-fn span(from: Point, to: Point) -> Int { max((to.x - from.x).abs(), (to.y - from.y).abs()) }
+fn span(from: TrailPoint, to: TrailPoint) -> Int {
+  max((to.x - from.x).abs(), (to.y - from.y).abs())
+}

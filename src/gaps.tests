@@ -19,7 +19,7 @@ test "a trail follows the whole outline, and sweeps the area inside it" (seed: u
   }
 
   expect corners == corners_of(line)
-  expect points.last() == Point { ..points[0], swept: i32(moments.measure(pixels).area) }
+  expect points.last() == TrailPoint { ..points[0], swept: i32(moments.measure(pixels).area) }
 }
 
 // A block's left, top, right and bottom.
