@@ -11,28 +11,28 @@ import ./runs { Run, empty }
 // The cut goes clockwise: down the right ends of runs, and up the left ends.
 pub type Way = up | down
 
-// The cut's passage through the slab that has the rows `top..bottom`.
-pub data Leg { top: Coordinate, bottom: Edge, layer: Size, way: Way }
+// The part of the cut that goes through the slab that has the rows `top..bottom`.
+pub data Passage { top: Coordinate, bottom: Edge, layer: Size, way: Way }
 
 // Returns the cut, from the top of the highest row's first run, and leaves in the grid what it
 // encloses. So any gap in the drawing, as between crossed legs, becomes cardboard. Returns none if
 // the drawing is empty, or if the cut would leave some of it behind. Pixels that only meet at a
 // corner don't hold together.
-pub fn around(edit drawing: Grid) -> List<Leg>? {
+pub fn around(edit drawing: Grid) -> List<Passage>? {
   claim if result is not none { drawing.is_one_piece() }
   claim has_all_of(drawing, old drawing)  // Nothing that was drawn is lost.
 
   walk = try walk_around(edit drawing)
-  if walk.is_whole() { return take walk.legs }
+  if walk.is_whole() { return take walk.passages }
 
-  // Across each slab, the legs come in pairs that enclose some of its runs.
-  var legs = take walk.legs
-  legs.sort_by_int(leg => (leg.top * side + leg.layer) * 2 + Int(leg.way))
+  // Across each slab, the passages come in pairs that enclose some of its runs.
+  var passages = take walk.passages
+  passages.sort_by_int(passage => (passage.top * side + passage.layer) * 2 + Int(passage.way))
   var enclosed = 0
-  for at in 0..legs.size by 2 {
+  for at in 0..passages.size by 2 {
     invariant is_in_order(drawing), has_all_of(drawing, old drawing)
 
-    (left, right) = (legs[at], legs[at + 1])
+    (left, right) = (passages[at], passages[at + 1])
     enclosed += (right.layer - left.layer + 1) * (left.bottom - left.top)
     if left.layer < right.layer {
       for y in left.top..left.bottom { drawing.join_runs(y, left.layer, right.layer) }
@@ -42,7 +42,7 @@ pub fn around(edit drawing: Grid) -> List<Leg>? {
   if enclosed < walk.runs { return none }
   filled = try walk_around(edit drawing)
   if not filled.is_whole() { panic("what a cut encloses is one piece, with no gaps") }
-  take filled.legs
+  take filled.passages
 }
 
 spec fn has_all_of(now: Grid, before: Grid) -> Bool {
@@ -54,10 +54,12 @@ spec fn has_all_of(now: Grid, before: Grid) -> Bool {
 }
 
 // A walk around the piece that has the highest pixel. `runs` counts the whole grid's.
-data Walk { legs: List<Leg>, runs: Int }
+data Walk { passages: List<Passage>, runs: Int }
 
 // Returns whether the walk is long enough to pass both ends of every run.
-fn Walk.is_whole(self) -> Bool { @legs.sum(leg => leg.bottom - leg.top) == 2 * @runs }
+fn Walk.is_whole(self) -> Bool {
+  @passages.sum(passage => passage.bottom - passage.top) == 2 * @runs
+}
 
 fn walk_around(edit drawing: Grid) -> Walk? {
   claim if result is some(walk) and walk.is_whole() returns true { drawing.is_one_piece() }
@@ -65,12 +67,12 @@ fn walk_around(edit drawing: Grid) -> Walk? {
 
   drawing.sort_runs()
   slabs = Slabs.of(drawing)
-  legs = follow_edge(drawing, slabs, try first_row(drawing))
-  proof if legs.sum(leg => leg.bottom - leg.top) == 2 * slabs.runs {
-    whole_walk_joins_all(drawing, slabs, legs)
+  passages = follow_edge(drawing, slabs, try first_row(drawing))
+  proof if passages.sum(passage => passage.bottom - passage.top) == 2 * slabs.runs {
+    whole_walk_joins_all(drawing, slabs, passages)
   }
 
-  Walk { legs, runs: slabs.runs }
+  Walk { passages, runs: slabs.runs }
 }
 
 spec fn is_in_order(drawing: Grid) -> Bool {
@@ -177,106 +179,114 @@ fn Slabs.top_of(self, y: Coordinate) -> Coordinate {
   band * band_rows + earlier.bit_width()
 }
 
-inline fn Slabs.going_down(self, top: Coordinate, layer: Size) -> Leg {
-  Leg { top, bottom: @bottom_of(top), layer, way: :down }
+inline fn Slabs.going_down(self, top: Coordinate, layer: Size) -> Passage {
+  Passage { top, bottom: @bottom_of(top), layer, way: :down }
 }
 
-inline fn Slabs.going_up(self, bottom: Edge, layer: Size) -> Leg {
-  Leg { top: @top_of(bottom - 1), bottom, layer, way: :up }
+inline fn Slabs.going_up(self, bottom: Edge, layer: Size) -> Passage {
+  Passage { top: @top_of(bottom - 1), bottom, layer, way: :up }
 }
 
-fn follow_edge(sorted: Grid, slabs: Slabs, top: Coordinate) -> List<Leg> {
+fn follow_edge(sorted: Grid, slabs: Slabs, top: Coordinate) -> List<Passage> {
   proved require is_sorted(sorted), slabs.are_of(sorted)
   proved require has_run(sorted, top, 0), not has_run(sorted, top - 1, 0)
   claim is_walk(sorted, slabs, result), has_no_repeat(result)
 
   first = slabs.going_down(top, 0)
   proof slab_is_joined(sorted, slabs, first, top)
-  var legs = List<Leg>(), leg = first
-  legs.reserve(256)
+  var passages = List<Passage>(), passage = first
+  passages.reserve(256)
   loop {
-    spec path = legs + [leg]
+    spec path = passages + [passage]
 
     invariant path[0] == first, every at in 1..path.size { path[at] != first }
     invariant is_walk(sorted, slabs, path)
-    invariant every at in 0..legs.size { leg_after(sorted, slabs, legs[at]) == path[at + 1] }
+    invariant every at in 0..passages.size {
+      passage_after(sorted, slabs, passages[at]) == path[at + 1]
+    }
 
-    legs.push(leg)
-    leg = leg_after(sorted, slabs, leg)
-    if leg == first {
-      prove every j in 0..legs.size {
-        every i in 0..j { legs[i] != legs[j] }
+    passages.push(passage)
+    passage = passage_after(sorted, slabs, passage)
+    if passage == first {
+      prove every j in 0..passages.size {
+        every i in 0..j { passages[i] != passages[j] }
       } by {
-        cycle_has_no_repeat(legs, i, j)
+        cycle_has_no_repeat(passages, i, j)
       }
 
-      return legs
+      return passages
     }
   }
 }
 
-inline fn leg_after(sorted: Grid, slabs: Slabs, leg: Leg) -> Leg {
-  claim if can_walk(sorted, slabs, leg) { leads_on(sorted, slabs, leg, result) }
+inline fn passage_after(sorted: Grid, slabs: Slabs, passage: Passage) -> Passage {
+  claim if can_walk(sorted, slabs, passage) { leads_on(sorted, slabs, passage, result) }
 
-  match leg.way {
-    :down => after_going_down(sorted, slabs, leg)
-    :up => after_going_up(sorted, slabs, leg)
+  match passage.way {
+    :down => after_going_down(sorted, slabs, passage)
+    :up => after_going_up(sorted, slabs, passage)
   }
 }
 
-inline fn after_going_down(sorted: Grid, slabs: Slabs, leg: Leg) -> Leg {
-  claim if can_walk(sorted, slabs, leg) { leads_on(sorted, slabs, leg, result) }
+inline fn after_going_down(sorted: Grid, slabs: Slabs, passage: Passage) -> Passage {
+  claim if can_walk(sorted, slabs, passage) { leads_on(sorted, slabs, passage, result) }
 
-  (y, below) = (leg.bottom - 1, leg.bottom)
-  (left, right) = (sorted.layers[leg.layer].lefts[y], sorted.layers[leg.layer].rights[y])
+  (y, below) = (passage.bottom - 1, passage.bottom)
+  (left, right) = (sorted.layers[passage.layer].lefts[y], sorted.layers[passage.layer].rights[y])
 
   // Only the last run below that starts before this one's end can lead on.
   starting_before = sorted.layers.count(layer => layer.lefts[below] < right)
   proof if is_sorted(sorted) { lefts_are_sorted(sorted, below, right, sorted.layers.size) }
   if starting_before == 0 or sorted.layers[starting_before - 1].rights[below] <= left {
-    return Leg { ..leg, way: :up }
+    return Passage { ..passage, way: :up }
   }
 
   right_below = sorted.layers[starting_before - 1].rights[below]
-  if sorted.layers.get(leg.layer + 1) is some(next) and next.lefts[y] < right_below {
-    back = Leg { ..leg, layer: leg.layer + 1, way: :up }
-    proof if can_walk(sorted, slabs, leg) {
-      turn_is_joined(sorted, slabs, leg, y, back, below, starting_before - 1)
+  if sorted.layers.get(passage.layer + 1) is some(next) and next.lefts[y] < right_below {
+    back = Passage { ..passage, layer: passage.layer + 1, way: :up }
+    proof if can_walk(sorted, slabs, passage) {
+      turn_is_joined(sorted, slabs, passage, y, back, below, starting_before - 1)
     }
 
     return back
   }
 
   onward = slabs.going_down(below, starting_before - 1)
-  proof if can_walk(sorted, slabs, leg) { step_is_joined(sorted, slabs, leg, y, onward, below) }
+  proof if can_walk(sorted, slabs, passage) {
+    step_is_joined(sorted, slabs, passage, y, onward, below)
+  }
+
   onward
 }
 
-inline fn after_going_up(sorted: Grid, slabs: Slabs, leg: Leg) -> Leg {
-  claim if can_walk(sorted, slabs, leg) { leads_on(sorted, slabs, leg, result) }
+inline fn after_going_up(sorted: Grid, slabs: Slabs, passage: Passage) -> Passage {
+  claim if can_walk(sorted, slabs, passage) { leads_on(sorted, slabs, passage, result) }
 
-  if leg.top == 0 { return Leg { ..leg, way: :down } }
-  (y, above) = (leg.top, leg.top - 1)
-  (left, right) = (sorted.layers[leg.layer].lefts[y], sorted.layers[leg.layer].rights[y])
+  if passage.top == 0 { return Passage { ..passage, way: :down } }
+  (y, above) = (passage.top, passage.top - 1)
+  (left, right) = (sorted.layers[passage.layer].lefts[y], sorted.layers[passage.layer].rights[y])
 
   // Only the first run above that ends after this one's start can lead on.
   ending_before = sorted.layers.count(layer => layer.rights[above] <= left)
   proof if is_sorted(sorted) { rights_are_sorted(sorted, above, left, sorted.layers.size) }
   if ending_before == sorted.layers.size or sorted.layers[ending_before].lefts[above] >= right {
-    return Leg { ..leg, way: :down }
+    return Passage { ..passage, way: :down }
   }
 
   left_above = sorted.layers[ending_before].lefts[above]
-  if leg.layer > 0 and sorted.layers[leg.layer - 1].rights[y] > left_above {
-    back = Leg { ..leg, layer: leg.layer - 1, way: :down }
-    proof if can_walk(sorted, slabs, leg) {
-      turn_is_joined(sorted, slabs, leg, y, back, above, ending_before)
+  if passage.layer > 0 and sorted.layers[passage.layer - 1].rights[y] > left_above {
+    back = Passage { ..passage, layer: passage.layer - 1, way: :down }
+    proof if can_walk(sorted, slabs, passage) {
+      turn_is_joined(sorted, slabs, passage, y, back, above, ending_before)
     }
 
     return back
   }
 
   onward = slabs.going_up(y, ending_before)
-  proof if can_walk(sorted, slabs, leg) { step_is_joined(sorted, slabs, leg, y, onward, above) }
+  proof if can_walk(sorted, slabs, passage) {
+    step_is_joined(sorted, slabs, passage, y, onward, above)
+  }
+
   onward
 }

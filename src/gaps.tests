@@ -37,8 +37,8 @@ fn can_cut(blocks: [Block], facing: Int) -> Bool {
     }
   }
 
-  legs = cut.around(edit pixels) else panic("the blocks are one piece")
-  Trail.of(Outline.of(legs, pixels)).lets_scissors_in()
+  passages = cut.around(edit pixels) else panic("the blocks are one piece")
+  Trail.of(Outline.of(passages, pixels)).lets_scissors_in()
 }
 
 // Returns the cardboard around a gap that has a straight neck, and then a chamber. Each size is a

@@ -1,5 +1,5 @@
 // The line to cut a creature out by.
-import ./cut { Leg }
+import ./cut { Passage }
 import ./grid { Edge, Grid, ShortEdge, side }
 
 // A step goes straight up or down to `y`, and then level to `x`, so it makes two corners. Outlines
@@ -18,10 +18,10 @@ pub data Bounds { left: Edge, top: Edge, right: Edge, bottom: Edge }
 pub type Outline { pub readonly steps: List<Step>, pub readonly bounds: Bounds }
 
 // `silhouette` is the grid as `cut.around` left it.
-pub simd fn Outline.of(legs: [Leg], silhouette: Grid) -> Outline {
-  var steps = List.filled(legs.sum(leg => leg.bottom - leg.top) + lanes, u32(0))
-  var count: Size = 0, x = silhouette.layers[0].lefts[legs[0].top]
-  for Leg { top, bottom, layer, way } in legs {
+pub simd fn Outline.of(passages: [Passage], silhouette: Grid) -> Outline {
+  var steps = List.filled(passages.sum(passage => passage.bottom - passage.top) + lanes, u32(0))
+  var count: Size = 0, x = silhouette.layers[0].lefts[passages[0].top]
+  for Passage { top, bottom, layer, way } in passages {
     // A row only makes a step if it moves the cut sideways.
     match way {
       :down => {
@@ -67,7 +67,10 @@ pub simd fn Outline.of(legs: [Leg], silhouette: Grid) -> Outline {
     (left, right, bottom) = (min(left, x_of(step)), max(right, x_of(step)), max(bottom, y_of(step)))
   }
 
-  Outline { steps: copy steps[..count], bounds: Bounds { left, top: legs[0].top, right, bottom } }
+  Outline {
+    steps: copy steps[..count],
+    bounds: Bounds { left, top: passages[0].top, right, bottom },
+  }
 }
 
 const lanes = 8

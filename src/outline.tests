@@ -7,12 +7,12 @@ data Piece { outline: Outline, silhouette: Bitmap }
 // Also checks the answer against a walk from pixel to pixel.
 fn cut_around(take drawing: Grid) -> Piece? {
   expected = plain.cut_around(Bitmap.of(drawing))
-  legs = cut.around(edit drawing) else {
+  passages = cut.around(edit drawing) else {
     expect expected is none
     return none
   }
 
-  piece = Piece { outline: Outline.of(legs, drawing), silhouette: Bitmap.of(drawing) }
+  piece = Piece { outline: Outline.of(passages, drawing), silhouette: Bitmap.of(drawing) }
   expect expected
     == plain.Piece { corners: corners_of(piece.outline), silhouette: piece.silhouette }
   piece

@@ -28,8 +28,8 @@ test "any stroke, however thin, is fitted as one piece inside its box" (
 ) {
   stroke = steps.map(((x, y, radius)) => disc_at(F64(x), F64(y), 0.001 + F64(radius)))
   var drawing = draw(Sketch { strokes: [stroke] }.fitted(vec2(2048.0, 900.0), is_mirrored))
-  legs = cut.around(edit drawing) else panic("it fell apart")
-  bounds = Outline.of(legs, drawing).bounds
+  passages = cut.around(edit drawing) else panic("it fell apart")
+  bounds = Outline.of(passages, drawing).bounds
   expect bounds.bottom <= 900
   expect bounds.right >= 2048 - 35 or bounds.bottom >= 900 - 35
 }

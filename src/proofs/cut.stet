@@ -1,5 +1,5 @@
-// Why a walk that's as long as both ends of every run shows that the drawing is one piece. Each leg
-// is joined to the one before it, and no leg comes twice, so no run can have been left out.
+// Why a walk that's as long as both ends of every run shows that the drawing is one piece. Each
+// passage is joined to the one before it, and none comes twice, so no run can have been left out.
 part of cut
 
 spec fn run_at(pixels: Grid, y: Int, layer: Int) -> Run {
@@ -31,12 +31,12 @@ spec fn Slabs.are_of(self, pixels: Grid) -> Bool {
   every y in 0..side { @is_last(y) or carries_on(pixels, y, pixels.layers.size) }
 }
 
-// A leg goes all the way through one slab.
-spec fn Slabs.spans(self, leg: Leg) -> Bool {
-  leg.top < leg.bottom
-    and @is_last(leg.top - 1)
-    and @is_last(leg.bottom - 1)
-    and every y in leg.top..leg.bottom - 1 { not @is_last(y) }
+// A passage goes all the way through one slab.
+spec fn Slabs.spans(self, passage: Passage) -> Bool {
+  passage.top < passage.bottom
+    and @is_last(passage.top - 1)
+    and @is_last(passage.bottom - 1)
+    and every y in passage.top..passage.bottom - 1 { not @is_last(y) }
 }
 
 // No area that comes away has one of these runs and not the other.
@@ -52,25 +52,28 @@ spec fn is_in(area: Set<(Int, Int)>, pixels: Grid, y: Int, layer: Int) -> Bool {
   area.has((run_at(pixels, y, layer).left, y))
 }
 
-spec fn is_leg(pixels: Grid, slabs: Slabs, leg: Leg) -> Bool {
-  slabs.spans(leg) and every y in leg.top..leg.bottom { has_run(pixels, y, leg.layer) }
+spec fn is_passage(pixels: Grid, slabs: Slabs, passage: Passage) -> Bool {
+  slabs.spans(passage)
+    and every y in passage.top..passage.bottom { has_run(pixels, y, passage.layer) }
 }
 
-spec fn can_walk(pixels: Grid, slabs: Slabs, leg: Leg) -> Bool {
-  is_sorted(pixels) and slabs.are_of(pixels) and is_leg(pixels, slabs, leg)
+spec fn can_walk(pixels: Grid, slabs: Slabs, passage: Passage) -> Bool {
+  is_sorted(pixels) and slabs.are_of(pixels) and is_passage(pixels, slabs, passage)
 }
 
-spec fn leads_on(pixels: Grid, slabs: Slabs, leg: Leg, next: Leg) -> Bool {
-  is_leg(pixels, slabs, next) and are_joined(pixels, leg.top, leg.layer, next.top, next.layer)
+spec fn leads_on(pixels: Grid, slabs: Slabs, passage: Passage, next: Passage) -> Bool {
+  is_passage(pixels, slabs, next)
+    and are_joined(pixels, passage.top, passage.layer, next.top, next.layer)
 }
 
-spec fn is_walk(pixels: Grid, slabs: Slabs, legs: [Leg]) -> Bool {
-  legs.size > 0 and every at in 0..legs.size { leads_on(pixels, slabs, legs[0], legs[at]) }
+spec fn is_walk(pixels: Grid, slabs: Slabs, passages: [Passage]) -> Bool {
+  passages.size > 0
+    and every at in 0..passages.size { leads_on(pixels, slabs, passages[0], passages[at]) }
 }
 
-spec fn has_no_repeat(legs: [Leg]) -> Bool {
-  every j in 0..legs.size {
-    every i in 0..j { legs[i] != legs[j] }
+spec fn has_no_repeat(passages: [Passage]) -> Bool {
+  every j in 0..passages.size {
+    every i in 0..j { passages[i] != passages[j] }
   }
 }
 
@@ -101,42 +104,56 @@ proof fn overlap_joins(pixels: Grid, y: Int, layer: Int, other_y: Int, other_lay
   }
 }
 
-proof fn slab_carries_on(pixels: Grid, slabs: Slabs, leg: Leg, y: Int) {
-  require slabs.are_of(pixels), slabs.spans(leg), leg.top <= y < leg.bottom
+proof fn slab_carries_on(pixels: Grid, slabs: Slabs, passage: Passage, y: Int) {
+  require slabs.are_of(pixels), slabs.spans(passage), passage.top <= y < passage.bottom
   decreases y
-  claim has_run(pixels, y, leg.layer) == has_run(pixels, leg.top, leg.layer)
-  claim if has_run(pixels, y, leg.layer) { are_joined(pixels, leg.top, leg.layer, y, leg.layer) }
+  claim has_run(pixels, y, passage.layer) == has_run(pixels, passage.top, passage.layer)
+  claim if has_run(pixels, y, passage.layer) {
+    are_joined(pixels, passage.top, passage.layer, y, passage.layer)
+  }
 
-  if y > leg.top {
-    slab_carries_on(pixels, slabs, leg, y - 1)
-    if has_run(pixels, y, leg.layer) { overlap_joins(pixels, y - 1, leg.layer, y, leg.layer) }
+  if y > passage.top {
+    slab_carries_on(pixels, slabs, passage, y - 1)
+    if has_run(pixels, y, passage.layer) {
+      overlap_joins(pixels, y - 1, passage.layer, y, passage.layer)
+    }
   }
 }
 
 // If a layer has a run in one row of a slab, it has one in every row, and they're joined.
-proof fn slab_is_joined(pixels: Grid, slabs: Slabs, leg: Leg, y: Int) {
+proof fn slab_is_joined(pixels: Grid, slabs: Slabs, passage: Passage, y: Int) {
   require slabs.are_of(pixels),
-    slabs.spans(leg),
-    leg.top <= y < leg.bottom,
-    has_run(pixels, y, leg.layer)
-  claim is_leg(pixels, slabs, leg), are_joined(pixels, leg.top, leg.layer, y, leg.layer)
+    slabs.spans(passage),
+    passage.top <= y < passage.bottom,
+    has_run(pixels, y, passage.layer)
+  claim is_passage(pixels, slabs, passage),
+    are_joined(pixels, passage.top, passage.layer, y, passage.layer)
 
-  slab_carries_on(pixels, slabs, leg, y)
-  prove every other in leg.top..leg.bottom { has_run(pixels, other, leg.layer) } by {
-    slab_carries_on(pixels, slabs, leg, other)
+  slab_carries_on(pixels, slabs, passage, y)
+  prove every other in passage.top..passage.bottom { has_run(pixels, other, passage.layer) } by {
+    slab_carries_on(pixels, slabs, passage, other)
   }
 }
 
 // The cut goes on from row `y` into the next slab.
-proof fn step_is_joined(pixels: Grid, slabs: Slabs, leg: Leg, y: Int, next: Leg, next_y: Int) {
-  require slabs.are_of(pixels), is_leg(pixels, slabs, leg), slabs.spans(next)
-  require leg.top <= y < leg.bottom, next.top <= next_y < next.bottom, (y - next_y).abs() == 1
-  require overlap(run_at(pixels, y, leg.layer), run_at(pixels, next_y, next.layer))
-  claim leads_on(pixels, slabs, leg, next)
+proof fn step_is_joined(
+  pixels: Grid,
+  slabs: Slabs,
+  passage: Passage,
+  y: Int,
+  next: Passage,
+  next_y: Int,
+) {
+  require slabs.are_of(pixels), is_passage(pixels, slabs, passage), slabs.spans(next)
+  require passage.top <= y < passage.bottom,
+    next.top <= next_y < next.bottom,
+    (y - next_y).abs() == 1
+  require overlap(run_at(pixels, y, passage.layer), run_at(pixels, next_y, next.layer))
+  claim leads_on(pixels, slabs, passage, next)
 
-  // The chain goes along this leg, across the overlap, and along the next leg.
-  slab_is_joined(pixels, slabs, leg, y)
-  overlap_joins(pixels, y, leg.layer, next_y, next.layer)
+  // The chain goes along this passage, across the overlap, and along the next passage.
+  slab_is_joined(pixels, slabs, passage, y)
+  overlap_joins(pixels, y, passage.layer, next_y, next.layer)
   slab_is_joined(pixels, slabs, next, next_y)
 }
 
@@ -144,29 +161,29 @@ proof fn step_is_joined(pixels: Grid, slabs: Slabs, leg: Leg, y: Int, next: Leg,
 proof fn turn_is_joined(
   pixels: Grid,
   slabs: Slabs,
-  leg: Leg,
+  passage: Passage,
   y: Int,
-  next: Leg,
+  next: Passage,
   bridge_y: Int,
   bridge_layer: Int,
 ) {
   spec bridge = run_at(pixels, bridge_y, bridge_layer)
 
   require slabs.are_of(pixels),
-    is_leg(pixels, slabs, leg),
-    next.top == leg.top,
-    next.bottom == leg.bottom
-  require leg.top <= y < leg.bottom, (y - bridge_y).abs() == 1
-  require overlap(run_at(pixels, y, leg.layer), bridge),
+    is_passage(pixels, slabs, passage),
+    next.top == passage.top,
+    next.bottom == passage.bottom
+  require passage.top <= y < passage.bottom, (y - bridge_y).abs() == 1
+  require overlap(run_at(pixels, y, passage.layer), bridge),
     overlap(run_at(pixels, y, next.layer), bridge)
 
-  claim leads_on(pixels, slabs, leg, next)
+  claim leads_on(pixels, slabs, passage, next)
 
-  // The chain goes along this leg, and onto the bridge.
-  slab_is_joined(pixels, slabs, leg, y)
-  overlap_joins(pixels, y, leg.layer, bridge_y, bridge_layer)
+  // The chain goes along this passage, and onto the bridge.
+  slab_is_joined(pixels, slabs, passage, y)
+  overlap_joins(pixels, y, passage.layer, bridge_y, bridge_layer)
 
-  // Then it leaves the bridge, and goes back along the next leg.
+  // Then it leaves the bridge, and goes back along the next passage.
   overlap_joins(pixels, y, next.layer, bridge_y, bridge_layer)
   slab_is_joined(pixels, slabs, next, y)
 }
@@ -192,23 +209,23 @@ proof fn rights_are_sorted(pixels: Grid, y: Int, edge: Int, end: Int) {
   if end > 0 { rights_are_sorted(pixels, y, edge, end - 1) }
 }
 
-// If each leg decides the next, one that came twice would have led back to the first too soon.
-spec fn is_cycle(legs: [Leg]) -> Bool {
-  (every at in 1..legs.size { legs[at] != legs[0] }) and every j in 0..legs.size {
+// If each passage decides the next, one that came twice would have led back to the first too soon.
+spec fn is_cycle(passages: [Passage]) -> Bool {
+  (every at in 1..passages.size { passages[at] != passages[0] }) and every j in 0..passages.size {
     every i in 0..j {
-      if legs[i] == legs[j] {
-        legs[i + 1] == if j + 1 < legs.size { legs[j + 1] } else { legs[0] }
+      if passages[i] == passages[j] {
+        passages[i + 1] == if j + 1 < passages.size { passages[j + 1] } else { passages[0] }
       }
     }
   }
 }
 
-proof fn cycle_has_no_repeat(legs: [Leg], i: Int, j: Int) {
-  require is_cycle(legs), 0 <= i < j < legs.size
-  decreases legs.size - j
-  claim legs[i] != legs[j]
+proof fn cycle_has_no_repeat(passages: [Passage], i: Int, j: Int) {
+  require is_cycle(passages), 0 <= i < j < passages.size
+  decreases passages.size - j
+  claim passages[i] != passages[j]
 
-  if j + 1 < legs.size { cycle_has_no_repeat(legs, i + 1, j + 1) }
+  if j + 1 < passages.size { cycle_has_no_repeat(passages, i + 1, j + 1) }
 }
 
 // These count the runs in the first `count` layers of a row, or of `rows` rows.
@@ -262,101 +279,126 @@ proof fn band_is_counted(pixels: Grid, band: Int, depth: Int, rows: Int) {
   }
 }
 
-spec fn Leg.passes(self, y: Int, layer: Int) -> Bool { @top <= y < @bottom and @layer == layer }
+spec fn Passage.passes(self, y: Int, layer: Int) -> Bool { @top <= y < @bottom and @layer == layer }
 
-spec fn is_passed(legs: [Leg], y: Int, layer: Int) -> Bool {
-  any at in 0..legs.size { legs[at].passes(y, layer) }
+spec fn is_passed(passages: [Passage], y: Int, layer: Int) -> Bool {
+  any at in 0..passages.size { passages[at].passes(y, layer) }
 }
 
-spec fn are_different_legs(pixels: Grid, slabs: Slabs, legs: [Leg]) -> Bool {
-  has_no_repeat(legs) and every at in 0..legs.size { is_leg(pixels, slabs, legs[at]) }
+spec fn are_different_passages(pixels: Grid, slabs: Slabs, passages: [Passage]) -> Bool {
+  has_no_repeat(passages)
+    and every at in 0..passages.size { is_passage(pixels, slabs, passages[at]) }
 }
 
-proof fn end_is_passed_once(pixels: Grid, slabs: Slabs, legs: [Leg], y: Int, layer: Int, way: Way) {
-  require are_different_legs(pixels, slabs, legs)
-  decreases legs.size
-  claim legs.count(leg => leg.passes(y, layer) and leg.way == way) <= Int(is_passed(legs, y, layer))
+proof fn end_is_passed_once(
+  pixels: Grid,
+  slabs: Slabs,
+  passages: [Passage],
+  y: Int,
+  layer: Int,
+  way: Way,
+) {
+  require are_different_passages(pixels, slabs, passages)
+  decreases passages.size
+  claim passages.count(passage => passage.passes(y, layer) and passage.way == way)
+    <= Int(is_passed(passages, y, layer))
 
-  if legs.last() is some(last) {
-    rest = legs[..legs.size - 1]
+  if passages.last() is some(last) {
+    rest = passages[..passages.size - 1]
     end_is_passed_once(pixels, slabs, rest, y, layer, way)
   }
 }
 
 // A row is crossed at most twice for each run, and less if the run in layer `missed` isn't passed.
-proof fn row_is_crossed(pixels: Grid, slabs: Slabs, legs: [Leg], y: Int, count: Int, missed: Int) {
-  require are_different_legs(pixels, slabs, legs), count >= 0
+proof fn row_is_crossed(
+  pixels: Grid,
+  slabs: Slabs,
+  passages: [Passage],
+  y: Int,
+  count: Int,
+  missed: Int,
+) {
+  require are_different_passages(pixels, slabs, passages), count >= 0
   decreases count
 
-  spec is_missed = missed < count and has_run(pixels, y, missed) and not is_passed(legs, y, missed)
-  claim legs.count(leg => leg.top <= y < leg.bottom and leg.layer < count) + Int(is_missed)
+  spec is_missed =
+    missed < count and has_run(pixels, y, missed) and not is_passed(passages, y, missed)
+  claim passages.count(passage => passage.top <= y < passage.bottom and passage.layer < count)
+      + Int(is_missed)
     <= 2 * runs_in_row(pixels, y, count)
 
   if count > 0 {
     layer = count - 1
-    row_is_crossed(pixels, slabs, legs, y, layer, missed)
-    end_is_passed_once(pixels, slabs, legs, y, layer, :up)
-    end_is_passed_once(pixels, slabs, legs, y, layer, :down)
-    prove legs.count(leg => leg.top <= y < leg.bottom and leg.layer < count)
-      == legs.count(leg => leg.top <= y < leg.bottom and leg.layer < layer)
-        + legs.count(leg => leg.passes(y, layer) and leg.way == :up)
-        + legs.count(leg => leg.passes(y, layer) and leg.way == :down)
+    row_is_crossed(pixels, slabs, passages, y, layer, missed)
+    end_is_passed_once(pixels, slabs, passages, y, layer, :up)
+    end_is_passed_once(pixels, slabs, passages, y, layer, :down)
+    prove passages.count(passage => passage.top <= y < passage.bottom and passage.layer < count)
+      == passages.count(passage => passage.top <= y < passage.bottom and passage.layer < layer)
+        + passages.count(passage => passage.passes(y, layer) and passage.way == :up)
+        + passages.count(passage => passage.passes(y, layer) and passage.way == :down)
   }
 }
 
-spec fn length_above(legs: [Leg], end: Int) -> Int {
-  legs.sum(leg => min(leg.bottom, end) - min(leg.top, end))
+spec fn length_above(passages: [Passage], end: Int) -> Int {
+  passages.sum(passage => min(passage.bottom, end) - min(passage.top, end))
 }
 
 proof fn missed_run_shortens(
   pixels: Grid,
   slabs: Slabs,
-  legs: [Leg],
+  passages: [Passage],
   end: Int,
   y: Int,
   layer: Int,
 ) {
-  require are_different_legs(pixels, slabs, legs), end >= 0
-  require has_run(pixels, y, layer), not is_passed(legs, y, layer)
+  require are_different_passages(pixels, slabs, passages), end >= 0
+  require has_run(pixels, y, layer), not is_passed(passages, y, layer)
   decreases end
-  claim length_above(legs, end) + Int(y < end) <= 2 * runs_above(pixels, end)
+  claim length_above(passages, end) + Int(y < end) <= 2 * runs_above(pixels, end)
 
   if end > 0 {
     (last, count) = (end - 1, pixels.layers.size)
-    missed_run_shortens(pixels, slabs, legs, last, y, layer)
-    row_is_crossed(pixels, slabs, legs, last, count, layer)
-    prove every leg in legs {
-      leg.top < leg.bottom and has_run(pixels, leg.top, leg.layer) and leg.layer < count
+    missed_run_shortens(pixels, slabs, passages, last, y, layer)
+    row_is_crossed(pixels, slabs, passages, last, count, layer)
+    prove every passage in passages {
+      passage.top < passage.bottom
+        and has_run(pixels, passage.top, passage.layer)
+        and passage.layer < count
     }
 
-    prove length_above(legs, end)
-      == length_above(legs, last)
-        + legs.count(leg => leg.top <= last < leg.bottom and leg.layer < count)
+    prove length_above(passages, end)
+      == length_above(passages, last)
+        + passages.count(passage => passage.top <= last < passage.bottom and passage.layer < count)
   }
 }
 
-proof fn whole_walk_joins_run(pixels: Grid, slabs: Slabs, legs: [Leg], y: Int, layer: Int) {
+proof fn whole_walk_joins_run(pixels: Grid, slabs: Slabs, passages: [Passage], y: Int, layer: Int) {
   require slabs.are_of(pixels),
-    is_walk(pixels, slabs, legs),
-    has_no_repeat(legs),
+    is_walk(pixels, slabs, passages),
+    has_no_repeat(passages),
     has_run(pixels, y, layer)
-  require legs.sum(leg => leg.bottom - leg.top) == 2 * runs_above(pixels, side)
-  claim are_joined(pixels, legs[0].top, legs[0].layer, y, layer)
+  require passages.sum(passage => passage.bottom - passage.top) == 2 * runs_above(pixels, side)
+  claim are_joined(pixels, passages[0].top, passages[0].layer, y, layer)
 
-  if not is_passed(legs, y, layer) { missed_run_shortens(pixels, slabs, legs, side, y, layer) }
-  prove every at in 0..legs.size {
-    if legs[at].passes(y, layer) { are_joined(pixels, legs[0].top, legs[0].layer, y, layer) }
+  if not is_passed(passages, y, layer) {
+    missed_run_shortens(pixels, slabs, passages, side, y, layer)
+  }
+
+  prove every at in 0..passages.size {
+    if passages[at].passes(y, layer) {
+      are_joined(pixels, passages[0].top, passages[0].layer, y, layer)
+    }
   } by {
-    slab_is_joined(pixels, slabs, legs[at], y)
+    slab_is_joined(pixels, slabs, passages[at], y)
   }
 }
 
-proof fn whole_walk_joins_all(pixels: Grid, slabs: Slabs, legs: [Leg]) {
-  require slabs.are_of(pixels), is_walk(pixels, slabs, legs), has_no_repeat(legs)
-  require legs.sum(leg => leg.bottom - leg.top) == 2 * runs_above(pixels, side)
+proof fn whole_walk_joins_all(pixels: Grid, slabs: Slabs, passages: [Passage]) {
+  require slabs.are_of(pixels), is_walk(pixels, slabs, passages), has_no_repeat(passages)
+  require passages.sum(passage => passage.bottom - passage.top) == 2 * runs_above(pixels, side)
   claim pixels.is_one_piece()
 
-  (top, first) = (legs[0].top, legs[0].layer)
+  (top, first) = (passages[0].top, passages[0].layer)
   prove has_run(pixels, top, first)
   start = Pixel { x: run_at(pixels, top, first).left, y: top }
   prove pixels.is_cardboard(start.x, start.y)
@@ -373,7 +415,7 @@ proof fn whole_walk_joins_all(pixels: Grid, slabs: Slabs, legs: [Leg]) {
       }
     } by {
       run_holds_together(pixels, area, y, layer, x)
-      whole_walk_joins_run(pixels, slabs, legs, y, layer)
+      whole_walk_joins_run(pixels, slabs, passages, y, layer)
     }
   }
 }
