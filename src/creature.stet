@@ -31,11 +31,11 @@ pub type Creature {
 
   // The pixels that the outline was traced around, and those that are left without the eyes.
   pub readonly silhouette: ProofOnly<Grid>,
-  pub readonly pierced: ProofOnly<Grid>,
+  pub readonly cardboard: ProofOnly<Grid>,
 }
   claim @silhouette.is_one_piece()
-  claim eyes.are_punched(@punched_eyes, @silhouette, @pierced)
-  claim @hole.suits(@pierced)
+  claim eyes.are_punched(@punched_eyes, @silhouette, @cardboard)
+  claim @hole.suits(@cardboard)
   claim not Trail.of(@outline).has_narrow_gap()
   claim spans(@hole.center.x, @reach, @reach, @outline.bounds.left, @outline.bounds.right)
 
@@ -54,14 +54,14 @@ pub type Area = Int where 1 <= it <= grid.side * grid.side  // in pixels
 pub type VerticalReach = Int where 0 <= it <= 91            // in millimeters, up to the grid's side
 
 pub fn Creature.figure(self) -> Figure {
-  claim result.area == hole.total_left(@pierced, @hole.center, :area), result.reach == @reach
+  claim result.area == hole.total_left(@cardboard, @hole.center, :area), result.reach == @reach
   claim spans(
     @hole.center.y, result.above, result.below, @outline.bounds.top, @outline.bounds.bottom,
   )
 
   bounds = @outline.bounds
   Figure {
-    area: @hole.punched.area,
+    area: @hole.sums_left.area,
     reach: @reach,
     above: mm_before(@hole.center.y, bounds.top),
     below: mm_after(@hole.center.y, bounds.bottom),
@@ -133,7 +133,7 @@ fn from_sketch(name: Str, fitted: Sketch, edit easel: Easel) -> Creature? {
     markings: fitted.markings,
     punched_eyes: [],
     silhouette: proof_only(easel.pixels),
-    pierced: proof_only(easel.pixels),
+    cardboard: proof_only(easel.pixels),
   }
 }
 
@@ -158,7 +158,7 @@ fn Creature.with_eyes_out(self, punch: Punch, edit pixels: Grid) -> Creature? {
     reach: try reach_from(found, @outline),
     markings: @markings.filter(marking => marking.feature is not :eye),
     punched_eyes,
-    pierced: proof_only(pixels),
+    cardboard: proof_only(pixels),
   }
 }
 

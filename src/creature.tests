@@ -48,7 +48,7 @@ fn are_alike(a: Creature, b: Creature) -> Bool {
 test "a seed repeats its creatures, and no two are alike" {
   creatures = grow_all(7, 7)
   for at, again in grow_all(7, 7) { expect are_alike(again, creatures[at]) }
-  areas = (creatures + grow_all(8, 7)).map(creature => creature.hole.punched.area)
+  areas = (creatures + grow_all(8, 7)).map(creature => creature.hole.sums_left.area)
   expect Set.of(areas).size == 14
 }
 
@@ -101,7 +101,7 @@ test "a sketch is refused if a limb all but touches its body, whichever way it p
 test "a disc's figure is measured from its hole" {
   // It's two inches across, and its hole is a little over 5 mm from the top.
   blob = blob_from(Sketch { strokes: [[disc(700.5, 800.0, 576.0)]] }) else panic("a disc hangs")
-  expect blob.figure() == Figure { area: blob.hole.punched.area, reach: 26, above: 6, below: 46 }
+  expect blob.figure() == Figure { area: blob.hole.sums_left.area, reach: 26, above: 6, below: 46 }
 }
 
 test "every plan often gives a creature, so regrowing soon ends" {
@@ -138,9 +138,9 @@ test "with its eyes punched, a creature of any plan is one piece with a good hol
   expect creature.punched_eyes.size == if plan is :drifter { 2 } else { 1 }
 
   silhouette = plain.inside(corners_of(creature.outline))
-  pierced = punch_plainly(creature.punched_eyes, silhouette) else panic("every eye has a rim")
-  expect is_connected(pierced)
-  expect_good_hole(pierced, creature.hole)
+  cardboard = punch_plainly(creature.punched_eyes, silhouette) else panic("every eye has a rim")
+  expect is_connected(cardboard)
+  expect_good_hole(cardboard, creature.hole)
 }
 
 test "a punch keeps every name, and nearly every creature with its eyes where they were" {

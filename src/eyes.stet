@@ -21,11 +21,11 @@ fn pixel_at(position: F64) -> Coordinate {
 // That leaves a rim of 1 mm, and a pixel to spare for the corners of those beyond it.
 const rim_tenths = 21
 
-// `pierced` is the silhouette without these eyes, and each of them had a full rim.
-pub spec fn are_punched(eyes: [Eye], silhouette: Grid, pierced: Grid) -> Bool {
+// `cardboard` is the silhouette without these eyes, and each of them had a full rim.
+pub spec fn are_punched(eyes: [Eye], silhouette: Grid, cardboard: Grid) -> Bool {
   (every y in 0..side {
     every x in 0..side {
-      pierced.is_cardboard(x, y) == is_left(eyes, silhouette, x, y)
+      cardboard.is_cardboard(x, y) == is_left(eyes, silhouette, x, y)
     }
   }) and have_rims(eyes, silhouette)
 }

@@ -59,5 +59,5 @@ test "eyes are punched, or refused, as they would be pixel by pixel" (
 
   expected = punch_plainly(eyes, Bitmap.of(pixels))
   expect punch_out(eyes, edit pixels) == (expected is not none)
-  if expected is some(pierced) { expect Bitmap.of(pixels) == pierced }
+  if expected is some(cardboard) { expect Bitmap.of(pixels) == cardboard }
 }

@@ -57,12 +57,12 @@ pub fn punch_plainly(punched: [Eye], take pixels: Bitmap) -> Bitmap? {
 }
 
 // Punches the hole pixel by pixel, and checks its rim and the balance of what's left.
-pub fn expect_good_hole(silhouette: Bitmap, found: Hole) {
+pub fn expect_good_hole(cardboard: Bitmap, found: Hole) {
   var left = Moments { area: 0, x: 0, y: 0 }, nearest_gap_squared = Int.max_value()
   for y in -1..=grid.side {
     for x in -1..=grid.side {
       (dx, dy) = (x - found.center.x, y - found.center.y)
-      if not silhouette.has(x, y) {
+      if not cardboard.has(x, y) {
         nearest_gap_squared = min(nearest_gap_squared, dx * dx + dy * dy)
       } else if dx * dx + dy * dy > hole.radius * hole.radius {
         left = Moments { area: left.area + 1, x: left.x + x, y: left.y + y }
@@ -70,7 +70,7 @@ pub fn expect_good_hole(silhouette: Bitmap, found: Hole) {
     }
   }
 
-  expect left == found.punched
+  expect left == found.sums_left
   expect F64(nearest_gap_squared).sqrt() - F64(hole.radius) >= 4.0 * grid.pixels_per_mm
   expect (F64(left.x) / F64(left.area)).is_near(F64(found.center.x), 1.0)
   expect F64(left.y) / F64(left.area) - F64(found.center.y) >= 8.0 * grid.pixels_per_mm

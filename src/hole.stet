@@ -1,4 +1,5 @@
-// Finds where to punch a silhouette so that it hangs upright. All distances are in pixels.
+// Finds where to make the thread's hole in a creature's cardboard, so that it hangs upright. Any
+// eyes to punch are already out. All distances are in pixels.
 part proofs/hole
 
 import ./grid { Coordinate, Grid, Pixel, band_rows, side }
@@ -21,65 +22,65 @@ claim min_rise * 254 >= 80 * grid.pixels_per_inch
 // The number of pixels within `radius` of the hole's center.
 const hole_area = 1653
 
-// `punched` has the sums for the cardboard that's left once the hole is made.
-pub data Hole { center: Pixel, punched: Moments }
+// `sums_left` are the sums for the cardboard that's left once the hole is made.
+pub data Hole { center: Pixel, sums_left: Moments }
 
-// A thread through this hole holds the silhouette, and it hangs upright.
-pub spec fn Hole.suits(self, silhouette: Grid) -> Bool {
-  Hole { center, punched } = self
+// A thread through this hole holds the cardboard, and it hangs upright.
+pub spec fn Hole.suits(self, cardboard: Grid) -> Bool {
+  Hole { center, sums_left } = self
 
   // The hole has a full rim, its sums are those of the cardboard that's left, and that balances
   // within a pixel of the hole's column, and well below the hole.
-  has_rim(silhouette, center.x, center.y)
-    and punched.area == total_left(silhouette, center, :area)
-    and punched.x == total_left(silhouette, center, :x)
-    and punched.y == total_left(silhouette, center, :y)
-    and punched.area > 0
-    and -punched.area <= punched.x - center.x * punched.area <= punched.area
-    and punched.y >= (center.y + min_rise) * punched.area
+  has_rim(cardboard, center.x, center.y)
+    and sums_left.area == total_left(cardboard, center, :area)
+    and sums_left.x == total_left(cardboard, center, :x)
+    and sums_left.y == total_left(cardboard, center, :y)
+    and sums_left.area > 0
+    and -sums_left.area <= sums_left.x - center.x * sums_left.area <= sums_left.area
+    and sums_left.y >= (center.y + min_rise) * sums_left.area
 }
 
 spec fn is_in_hole(dx: Int, dy: Int) -> Bool { dx * dx + dy * dy <= radius * radius }
 
-// A sum over the pixels that are left once a hole is punched at `center`.
-pub spec fn total_left(silhouette: Grid, center: Pixel, sum: Sum) -> Int {
-  range_list(0, side).sum(y => row_total_left(silhouette, center, sum, y))
+// A sum over the pixels that are left once a hole is made at `center`.
+pub spec fn total_left(cardboard: Grid, center: Pixel, sum: Sum) -> Int {
+  range_list(0, side).sum(y => row_total_left(cardboard, center, sum, y))
 }
 
-spec fn row_total_left(silhouette: Grid, center: Pixel, sum: Sum, y: Int) -> Int {
+spec fn row_total_left(cardboard: Grid, center: Pixel, sum: Sum, y: Int) -> Int {
   range_list(0, side).sum(x => {
-    is_left = silhouette.is_cardboard(x, y) and not is_in_hole(x - center.x, y - center.y)
+    is_left = cardboard.is_cardboard(x, y) and not is_in_hole(x - center.x, y - center.y)
     if is_left { term(sum, x, y) } else { 0 }
   })
 }
 
-// A good spot has a full rim, is in the column that's nearest to where the unpunched silhouette
-// balances, and is at least `min_rise` above that point.
-pub spec fn is_good_spot(silhouette: Grid, x: Int, y: Int) -> Bool {
-  area = total(silhouette, :area)
-  has_rim(silhouette, x, y)
-    and -area <= 2 * (total(silhouette, :x) - x * area) < area
-    and total(silhouette, :y) >= (y + min_rise) * area
+// A good spot has a full rim, is in the column that's nearest to where the cardboard balances
+// without the hole, and is at least `min_rise` above that point.
+pub spec fn is_good_spot(cardboard: Grid, x: Int, y: Int) -> Bool {
+  area = total(cardboard, :area)
+  has_rim(cardboard, x, y)
+    and -area <= 2 * (total(cardboard, :x) - x * area) < area
+    and total(cardboard, :y) >= (y + min_rise) * area
 }
 
 // Returns the highest good spot, which is the steadiest, or none if there isn't one.
-pub fn find(silhouette: Grid) -> Hole? {
-  claim if result is some(hole) { hole.suits(silhouette) }
-  claim if result is some(hole) { hole.punched.area == total(silhouette, :area) - hole_area }
-  claim if result is some(hole) { is_good_spot(silhouette, hole.center.x, hole.center.y) }
+pub fn find(cardboard: Grid) -> Hole? {
+  claim if result is some(hole) { hole.suits(cardboard) }
+  claim if result is some(hole) { hole.sums_left.area == total(cardboard, :area) - hole_area }
+  claim if result is some(hole) { is_good_spot(cardboard, hole.center.x, hole.center.y) }
 
   // No good spot is passed over.
   claim every spot: Pixel {
-    if is_good_spot(silhouette, spot.x, spot.y) { result is some(hole) and hole.center.y <= spot.y }
+    if is_good_spot(cardboard, spot.x, spot.y) { result is some(hole) and hole.center.y <= spot.y }
   }
 
   prove every spot: Pixel {
-    if has_rim(silhouette, spot.x, spot.y) { total(silhouette, :area) >= 2 * hole_area }
+    if has_rim(cardboard, spot.x, spot.y) { total(cardboard, :area) >= 2 * hole_area }
   } by {
-    rim_has_area(silhouette, spot)
+    rim_has_area(cardboard, spot)
   }
 
-  sums = moments.measure(silhouette)
+  sums = moments.measure(cardboard)
 
   // Rounding to a column is off by half a pixel at most. Punching moves the balance point straight
   // away from the hole, but it can't double that error while half of the cardboard is left.
@@ -87,11 +88,11 @@ pub fn find(silhouette: Grid) -> Hole? {
   x: Coordinate = (2 * sums.x + sums.area).floor_div(2 * sums.area)
   balance_row: Coordinate = sums.y.floor_div(sums.area)
   prove every spot: Pixel {
-    if is_good_spot(silhouette, spot.x, spot.y) { spot.x == x and spot.y <= balance_row - min_rise }
+    if is_good_spot(cardboard, spot.x, spot.y) { spot.x == x and spot.y <= balance_row - min_rise }
   }
 
-  y = try highest_rim(silhouette, x, balance_row - min_rise)
-  punched = Moments {
+  y = try highest_rim(cardboard, x, balance_row - min_rise)
+  sums_left = Moments {
     area: sums.area - hole_area,
     x: sums.x - x * hole_area,
     y: sums.y - y * hole_area,
@@ -99,20 +100,20 @@ pub fn find(silhouette: Grid) -> Hole? {
 
   center = Pixel { x, y }
   proof {
-    punching_takes_hole(silhouette, center, :area)
-    punching_takes_hole(silhouette, center, :x)
-    punching_takes_hole(silhouette, center, :y)
+    punching_takes_hole(cardboard, center, :area)
+    punching_takes_hole(cardboard, center, :x)
+    punching_takes_hole(cardboard, center, :y)
   }
 
-  Hole { center, punched }
+  Hole { center, sums_left }
 }
 
 spec fn is_in_rim(dx: Int, dy: Int) -> Bool { dx * dx + dy * dy <= rim_radius * rim_radius }
 
-spec fn has_rim(silhouette: Grid, x: Int, y: Int) -> Bool {
+spec fn has_rim(cardboard: Grid, x: Int, y: Int) -> Bool {
   every row in y - rim_radius..=y + rim_radius {
     every column in x - rim_radius..=x + rim_radius {
-      if is_in_rim(column - x, row - y) { silhouette.is_cardboard(column, row) }
+      if is_in_rim(column - x, row - y) { cardboard.is_cardboard(column, row) }
     }
   }
 }
@@ -124,14 +125,14 @@ const window = 256
 type Gap = i16 where 0 <= it <= rim_radius + 1
 
 // Returns the first row, down to `lowest`, where a hole in column `x` would have a full rim.
-simd fn highest_rim(silhouette: Grid, x: Coordinate, lowest: Int) -> Coordinate? {
+simd fn highest_rim(cardboard: Grid, x: Coordinate, lowest: Int) -> Coordinate? {
   require lowest + rim_radius < side
-  claim if result is some(y) { y <= lowest and has_rim(silhouette, x, y) }
+  claim if result is some(y) { y <= lowest and has_rim(cardboard, x, y) }
   claim every y in 0..lowest + 1 {
-    if has_rim(silhouette, x, y) { result is some(found) and found <= y }
+    if has_rim(cardboard, x, y) { result is some(found) and found <= y }
   }
 
-  prove every y in 0..rim_radius { not has_rim(silhouette, x, y) }
+  prove every y in 0..rim_radius { not has_rim(cardboard, x, y) }
 
   if lowest < rim_radius { return none }
 
@@ -139,10 +140,10 @@ simd fn highest_rim(silhouette: Grid, x: Coordinate, lowest: Int) -> Coordinate?
   var gaps: [Gap; side + band_rows] = [0; side + band_rows]
   var shadows: [Gap; side + band_rows] = [0; side + band_rows]
   for band in 0..(lowest + rim_radius) / band_rows + 1 {
-    invariant every row in 0..band * band_rows { is_gap(silhouette, x, row, gaps[row]) }
+    invariant every row in 0..band * band_rows { is_gap(cardboard, x, row, gaps[row]) }
     invariant every row in 0..band * band_rows { is_shadow(gaps[row], shadows[row]) }
 
-    found = nearest_gaps(silhouette, x, band)
+    found = nearest_gaps(cardboard, x, band)
     for k in 0..band_rows {
       gaps[band * band_rows + k] = found[k]
       shadows[band * band_rows + k] = shadow_of(found[k])
@@ -151,14 +152,14 @@ simd fn highest_rim(silhouette: Grid, x: Coordinate, lowest: Int) -> Coordinate?
 
   var y: Int = rim_radius
   while y <= lowest {
-    invariant every passed in 0..y { not has_rim(silhouette, x, passed) }
+    invariant every passed in 0..y { not has_rim(cardboard, x, passed) }
 
     var jump: i16 = 0
     for k in 0..window {
       invariant jump >= 0
 
       // No row that's jumped over has a full rim.
-      invariant every passed in y..y + jump { not has_rim(silhouette, x, passed) }
+      invariant every passed in y..y + jump { not has_rim(cardboard, x, passed) }
       invariant if jump == 0 {
         every row in y - rim_radius..y - rim_radius + k { is_beyond_rim(gaps[row], i16(row - y)) }
       }
@@ -166,9 +167,9 @@ simd fn highest_rim(silhouette: Grid, x: Coordinate, lowest: Int) -> Coordinate?
       (row, down) = (y - rim_radius + k, i16(k - rim_radius))
       clears_row = max(down + shadows[row] + 1, 1)
       prove if not is_beyond_rim(gaps[row], down) {
-        every passed in y..y + clears_row { not has_rim(silhouette, x, passed) }
+        every passed in y..y + clears_row { not has_rim(cardboard, x, passed) }
       } by {
-        gap_spoils_rims(silhouette, x, y, row, gaps[row], shadows[row])
+        gap_spoils_rims(cardboard, x, y, row, gaps[row], shadows[row])
       }
 
       jump = max(jump, if is_beyond_rim(gaps[row], down) { 0 } else { clears_row })
@@ -182,16 +183,16 @@ simd fn highest_rim(silhouette: Grid, x: Coordinate, lowest: Int) -> Coordinate?
 }
 
 // There's cardboard along the row wherever it's less than `gap` from column `x`.
-spec fn is_solid(silhouette: Grid, x: Int, row: Int, gap: Int) -> Bool {
-  every column in x - gap + 1..x + gap { silhouette.is_cardboard(column, row) }
+spec fn is_solid(cardboard: Grid, x: Int, row: Int, gap: Int) -> Bool {
+  every column in x - gap + 1..x + gap { cardboard.is_cardboard(column, row) }
 }
 
 // The cardboard also ends there, unless that's too far to matter.
-spec fn is_gap(silhouette: Grid, x: Int, row: Int, gap: Int) -> Bool {
-  is_solid(silhouette, x, row, gap)
+spec fn is_gap(cardboard: Grid, x: Int, row: Int, gap: Int) -> Bool {
+  is_solid(cardboard, x, row, gap)
     and (gap > rim_radius
-      or not silhouette.is_cardboard(x - gap, row)
-      or not silhouette.is_cardboard(x + gap, row))
+      or not cardboard.is_cardboard(x - gap, row)
+      or not cardboard.is_cardboard(x + gap, row))
 }
 
 spec fn is_shadow(gap: Int, shadow: Int) -> Bool { gap > rim_radius or is_in_rim(gap, shadow) }
@@ -215,14 +216,14 @@ inline fn shadow_of(gap: Gap) -> Gap {
   i16(room.sqrt().to_int(0, rim_radius) else panic("a rim is no taller than its radius"))
 }
 
-inline fn nearest_gaps(silhouette: Grid, x: Coordinate, band: grid.Band) -> [Gap; band_rows] {
-  claim every k in 0..band_rows { is_gap(silhouette, x, band * band_rows + k, result[k]) }
+inline fn nearest_gaps(cardboard: Grid, x: Coordinate, band: grid.Band) -> [Gap; band_rows] {
+  claim every k in 0..band_rows { is_gap(cardboard, x, band * band_rows + k, result[k]) }
 
   top = band * band_rows
   var gaps: [Gap; band_rows] = [0; band_rows]
-  for at, layer in silhouette.layers_of(band) {
+  for at, layer in cardboard.layers_of(band) {
     invariant every k in 0..band_rows {
-      gaps[k] == widest_gap(grid.row(silhouette.layers, top + k), x, at)
+      gaps[k] == widest_gap(grid.row(cardboard.layers, top + k), x, at)
     }
 
     for k in 0..band_rows {
@@ -232,8 +233,8 @@ inline fn nearest_gaps(silhouette: Grid, x: Coordinate, band: grid.Band) -> [Gap
     }
   }
 
-  prove every k in 0..band_rows { is_gap(silhouette, x, top + k, gaps[k]) } by {
-    widest_is_gap(silhouette, x, top + k)
+  prove every k in 0..band_rows { is_gap(cardboard, x, top + k, gaps[k]) } by {
+    widest_is_gap(cardboard, x, top + k)
   }
 
   gaps

@@ -3,14 +3,14 @@ import ./plain { Bitmap }
 
 // Each box is its left, top, right and bottom edges.
 fn boxes(parts: [(Int, Int, Int, Int)]) -> Grid {
-  var silhouette = Grid.new()
-  for (left, top, right, bottom) in parts { fill_box(edit silhouette, left, top, right, bottom) }
-  silhouette
+  var cardboard = Grid.new()
+  for (left, top, right, bottom) in parts { fill_box(edit cardboard, left, top, right, bottom) }
+  cardboard
 }
 
-fn center_in(silhouette: Grid) -> Pixel? {
-  hole = try find(silhouette)
-  expect_good_hole(Bitmap.of(silhouette), hole)
+fn center_in(cardboard: Grid) -> Pixel? {
+  hole = try find(cardboard)
+  expect_good_hole(Bitmap.of(cardboard), hole)
   hole.center
 }
 
@@ -46,13 +46,13 @@ test "an empty grid and a crumb have no spot" {
 }
 
 test "the search finds the row that trying each in turn does" (parts: [(u8, u8, u8, u8); 6]) {
-  silhouette = boxes(parts.map(((left, top, width, height)) => {
+  cardboard = boxes(parts.map(((left, top, width, height)) => {
     (2 * Int(left), 4 * Int(top), 2 * Int(left) + 2 * Int(width), 4 * Int(top) + 4 * Int(height))
   }))
 
-  bitmap = Bitmap.of(silhouette)
+  bitmap = Bitmap.of(cardboard)
   for x in 0..1000 by 111 {
     lowest = side - rim_radius - 1 - x
-    expect highest_rim(silhouette, x, lowest) == plain.highest_rim(bitmap, x, lowest)
+    expect highest_rim(cardboard, x, lowest) == plain.highest_rim(bitmap, x, lowest)
   }
 }

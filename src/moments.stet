@@ -1,4 +1,4 @@
-// Sums the area and the balance moments of a silhouette, with vector instructions.
+// Sums the area and the balance moments of a grid's cardboard, with vector instructions.
 part proofs/moments
 
 import ./grid { Band, Grid, Layer, band_rows, bands, row, side }
@@ -20,13 +20,13 @@ pub spec fn term(sum: Sum, x: Int, y: Int) -> Int {
   }
 }
 
-pub spec fn row_total(silhouette: Grid, sum: Sum, y: Int) -> Int {
-  range_list(0, side).sum(x => if silhouette.is_cardboard(x, y) { term(sum, x, y) } else { 0 })
+pub spec fn row_total(cardboard: Grid, sum: Sum, y: Int) -> Int {
+  range_list(0, side).sum(x => if cardboard.is_cardboard(x, y) { term(sum, x, y) } else { 0 })
 }
 
 // What the sums are: a term for each pixel of cardboard.
-pub spec fn total(silhouette: Grid, sum: Sum) -> Int {
-  range_list(0, side).sum(y => row_total(silhouette, sum, y))
+pub spec fn total(cardboard: Grid, sum: Sum) -> Int {
+  range_list(0, side).sum(y => row_total(cardboard, sum, y))
 }
 
 pub spec fn Moments.get(self, sum: Sum) -> Int {
@@ -37,24 +37,24 @@ pub spec fn Moments.get(self, sum: Sum) -> Int {
   }
 }
 
-pub spec fn Moments.are_of(self, silhouette: Grid) -> Bool {
-  @area == total(silhouette, :area) and @x == total(silhouette, :x) and @y == total(silhouette, :y)
+pub spec fn Moments.are_of(self, cardboard: Grid) -> Bool {
+  @area == total(cardboard, :area) and @x == total(cardboard, :x) and @y == total(cardboard, :y)
 }
 
 // The plain loop. Only the claim on `measure` and the tests use it.
-fn measure_plainly(silhouette: Grid) -> Moments {
-  claim result.are_of(silhouette)
+fn measure_plainly(cardboard: Grid) -> Moments {
+  claim result.are_of(cardboard)
 
   var sums = Moments { area: 0, x: 0, y: 0 }
   for y in 0..side {
-    invariant every sum: Sum { sums.get(sum) == total_above(silhouette, sum, y) }
+    invariant every sum: Sum { sums.get(sum) == total_above(cardboard, sum, y) }
 
     for x in 0..side {
       invariant every sum: Sum {
-        sums.get(sum) == total_above(silhouette, sum, y) + total_before(silhouette, sum, x, y)
+        sums.get(sum) == total_above(cardboard, sum, y) + total_before(cardboard, sum, x, y)
       }
 
-      if silhouette.has(x, y) {
+      if cardboard.has(x, y) {
         sums.area += 1
         sums.x += x
         sums.y += y
@@ -66,41 +66,41 @@ fn measure_plainly(silhouette: Grid) -> Moments {
 }
 
 // Each row of a band has a lane, and each step adds a whole run of pixels in every lane.
-pub simd fn measure(silhouette: Grid) -> Moments {
-  claim result.are_of(silhouette)
+pub simd fn measure(cardboard: Grid) -> Moments {
+  claim result.are_of(cardboard)
   claim same as measure_plainly
   claim never panics
 
   var lanes = Lanes {}
   for band in 0..bands {
-    invariant lanes.have_added(silhouette, band, 0)
+    invariant lanes.have_added(cardboard, band, 0)
 
-    for at, layer in silhouette.layers_of(band) {
-      invariant lanes.have_added(silhouette, band, at)
+    for at, layer in cardboard.layers_of(band) {
+      invariant lanes.have_added(cardboard, band, at)
 
-      proof lanes_have_room(lanes, silhouette, band, at)
+      proof lanes_have_room(lanes, cardboard, band, at)
       spec before = lanes
       lanes.add(layer, band)
-      proof lanes_add_layer(before, lanes, silhouette, band, at)
+      proof lanes_add_layer(before, lanes, cardboard, band, at)
     }
 
-    proof lanes_end_band(lanes, silhouette, band)
+    proof lanes_end_band(lanes, cardboard, band)
   }
 
   var sums = Moments { area: 0, x: 0, y: 0 }
   for k in 0..band_rows {
-    invariant every sum: Sum { sums.get(sum) == lanes_total(silhouette, sum, k, bands) }
+    invariant every sum: Sum { sums.get(sum) == lanes_total(cardboard, sum, k, bands) }
 
-    proof lane_is_whole(lanes, silhouette, k)
+    proof lane_is_whole(lanes, cardboard, k)
     sums.area += lanes.areas[k]
     sums.x += lanes.twice_xs[k] / 2
     sums.y += lanes.ys[k]
   }
 
   prove every sum: Sum {
-    lanes_total(silhouette, sum, band_rows, bands) == total(silhouette, sum)
+    lanes_total(cardboard, sum, band_rows, bands) == total(cardboard, sum)
   } by {
-    lanes_have_every_row(silhouette, sum, bands)
+    lanes_have_every_row(cardboard, sum, bands)
   }
 
   sums

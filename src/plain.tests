@@ -209,9 +209,9 @@ pub fn inside(corners: [(Int, Int)]) -> Bitmap {
 }
 
 // Returns the first row, down to `lowest`, where a hole in column `x` would have a full rim.
-pub fn highest_rim(silhouette: Bitmap, x: Coordinate, lowest: Int) -> Coordinate? {
+pub fn highest_rim(cardboard: Bitmap, x: Coordinate, lowest: Int) -> Coordinate? {
   if lowest < rim_radius { return none }
-  gaps = List.filled_by(lowest + rim_radius + 1, y => nearest_gap(silhouette, x, y))
+  gaps = List.filled_by(lowest + rim_radius + 1, y => nearest_gap(cardboard, x, y))
   for y in rim_radius..=lowest {
     if every row in y - rim_radius..=y + rim_radius { is_beyond_rim(gaps[row], row - y) } {
       return y
@@ -225,11 +225,9 @@ fn is_beyond_rim(across: Size, down: Int) -> Bool {
   across * across + down * down > rim_radius * rim_radius
 }
 
-fn nearest_gap(silhouette: Bitmap, x: Coordinate, y: Int) -> Int {
+fn nearest_gap(cardboard: Bitmap, x: Coordinate, y: Int) -> Int {
   for distance in 0..=rim_radius {
-    if not silhouette.has(x - distance, y) or not silhouette.has(x + distance, y) {
-      return distance
-    }
+    if not cardboard.has(x - distance, y) or not cardboard.has(x + distance, y) { return distance }
   }
 
   rim_radius + 1

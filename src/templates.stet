@@ -82,7 +82,7 @@ fn draw_template(edit page: Page, beast: Creature) {
     page.dashed_circle(center_of(eye.center), radius_of(eye))
   }
 
-  sums = beast.hole.punched
+  sums = beast.hole.sums_left
   balance_point = vec2(F64(sums.x), F64(sums.y)) * (1.0 / F64(sums.area)) + half_pixel
 
   // A circle with a cross in it would pass for the thread's hole.

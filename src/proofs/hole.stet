@@ -61,61 +61,61 @@ proof fn hole_adds_up(end: Int) {
   if end > radius + 1 { hole_adds_up(end - 1) }
 }
 
-proof fn punching_takes_run(silhouette: Grid, center: Pixel, sum: Sum, y: Int) {
-  require has_rim(silhouette, center.x, center.y)
-  claim moments.row_total(silhouette, sum, y) - row_total_left(silhouette, center, sum, y)
+proof fn punching_takes_run(cardboard: Grid, center: Pixel, sum: Sum, y: Int) {
+  require has_rim(cardboard, center.x, center.y)
+  claim moments.row_total(cardboard, sum, y) - row_total_left(cardboard, center, sum, y)
     == width(y - center.y) * term(sum, center.x, y)
 
   dy = y - center.y
   left = center.x - half_width(dy)
   run = Run { left, right: left + width(dy) }
-  prove silhouette.is_cardboard(center.x - rim_radius, center.y),
-    silhouette.is_cardboard(center.x + rim_radius, center.y)
+  prove cardboard.is_cardboard(center.x - rim_radius, center.y),
+    cardboard.is_cardboard(center.x + rim_radius, center.y)
   prove every x in 0..side { is_in_hole(x - center.x, dy) == run.has(x) } by {
     half_width_fits(x - center.x, dy)
   }
 
-  prove moments.row_total(silhouette, sum, y)
-    == row_total_left(silhouette, center, sum, y) + moments.run_total(run, sum, y, side)
+  prove moments.row_total(cardboard, sum, y)
+    == row_total_left(cardboard, center, sum, y) + moments.run_total(run, sum, y, side)
   moments.run_adds_up(run, sum, y, side)
   prove moments.twice_of(run, sum, y) == 2 * (width(dy) * term(sum, center.x, y))
 }
 
-proof fn punching_takes_rows(silhouette: Grid, center: Pixel, sum: Sum, end: Int) {
-  require has_rim(silhouette, center.x, center.y), end >= 0
+proof fn punching_takes_rows(cardboard: Grid, center: Pixel, sum: Sum, end: Int) {
+  require has_rim(cardboard, center.x, center.y), end >= 0
   decreases end
 
-  spec whole = range_list(0, end).sum(y => moments.row_total(silhouette, sum, y))
-  spec left = range_list(0, end).sum(y => row_total_left(silhouette, center, sum, y))
+  spec whole = range_list(0, end).sum(y => moments.row_total(cardboard, sum, y))
+  spec left = range_list(0, end).sum(y => row_total_left(cardboard, center, sum, y))
   claim whole - left
     == area_above(end - center.y) * term(sum, center.x, center.y)
       + if sum is :y { moment_above(end - center.y) } else { 0 }
 
-  prove silhouette.is_cardboard(center.x, center.y - rim_radius)
+  prove cardboard.is_cardboard(center.x, center.y - rim_radius)
   if end > 0 {
-    punching_takes_rows(silhouette, center, sum, end - 1)
-    punching_takes_run(silhouette, center, sum, end - 1)
+    punching_takes_rows(cardboard, center, sum, end - 1)
+    punching_takes_run(cardboard, center, sum, end - 1)
   }
 }
 
-proof fn punching_takes_hole(silhouette: Grid, center: Pixel, sum: Sum) {
-  require has_rim(silhouette, center.x, center.y)
-  claim total_left(silhouette, center, sum)
-    == total(silhouette, sum) - hole_area * term(sum, center.x, center.y)
+proof fn punching_takes_hole(cardboard: Grid, center: Pixel, sum: Sum) {
+  require has_rim(cardboard, center.x, center.y)
+  claim total_left(cardboard, center, sum)
+    == total(cardboard, sum) - hole_area * term(sum, center.x, center.y)
 
-  prove silhouette.is_cardboard(center.x, center.y + rim_radius)
+  prove cardboard.is_cardboard(center.x, center.y + rim_radius)
 
-  punching_takes_rows(silhouette, center, sum, side)
+  punching_takes_rows(cardboard, center, sum, side)
   hole_adds_up(side - center.y)
 }
 
 // A rim has a square of 60 by 60 pixels in it.
-proof fn rim_has_area(silhouette: Grid, center: Pixel) {
-  require has_rim(silhouette, center.x, center.y)
-  claim total(silhouette, :area) >= 3600
+proof fn rim_has_area(cardboard: Grid, center: Pixel) {
+  require has_rim(cardboard, center.x, center.y)
+  claim total(cardboard, :area) >= 3600
 
-  prove silhouette.is_cardboard(center.x - 30, center.y - 30),
-    silhouette.is_cardboard(center.x + 30, center.y + 30)
+  prove cardboard.is_cardboard(center.x - 30, center.y - 30),
+    cardboard.is_cardboard(center.x + 30, center.y + 30)
 
   (across, down) = (
     Run { left: center.x - 30, right: center.x + 30 },
@@ -123,30 +123,30 @@ proof fn rim_has_area(silhouette: Grid, center: Pixel) {
   )
   moments.run_adds_up(down, :area, 0, side)
   prove every y in 0..side {
-    moments.row_total(silhouette, :area, y) >= if down.has(y) { 60 } else { 0 }
+    moments.row_total(cardboard, :area, y) >= if down.has(y) { 60 } else { 0 }
   } by {
     if down.has(y) {
       prove every x in 0..side {
         if across.has(x) {
-          is_in_rim(x - center.x, y - center.y) and silhouette.is_cardboard(x, y)
+          is_in_rim(x - center.x, y - center.y) and cardboard.is_cardboard(x, y)
         }
       }
 
-      prove moments.row_total(silhouette, :area, y) >= moments.run_total(across, :area, y, side)
+      prove moments.row_total(cardboard, :area, y) >= moments.run_total(across, :area, y, side)
       moments.run_adds_up(across, :area, y, side)
     }
   }
 
   prove every end in 0..=side {
-    range_list(0, end).sum(y => moments.row_total(silhouette, :area, y))
+    range_list(0, end).sum(y => moments.row_total(cardboard, :area, y))
       >= 60 * moments.run_total(down, :area, 0, end)
   }
 }
 
-proof fn gap_spoils_rims(silhouette: Grid, x: Int, y: Int, row: Int, gap: Int, shadow: Int) {
+proof fn gap_spoils_rims(cardboard: Grid, x: Int, y: Int, row: Int, gap: Int, shadow: Int) {
   require gap >= 0, shadow >= 0, is_in_rim(gap, row - y)
-  require is_gap(silhouette, x, row, gap), is_shadow(gap, shadow)
-  claim every passed in y..max(row + shadow, y) + 1 { not has_rim(silhouette, x, passed) } by {
+  require is_gap(cardboard, x, row, gap), is_shadow(gap, shadow)
+  claim every passed in y..max(row + shadow, y) + 1 { not has_rim(cardboard, x, passed) } by {
     down = row - passed
     prove down * down <= shadow * shadow or down * down <= (row - y) * (row - y)
   }
@@ -170,9 +170,9 @@ spec fn widest_gap(all: [Run], x: Int, count: Int) -> Int {
 }
 
 // This is where it matters that runs don't touch.
-proof fn widest_is_gap(silhouette: Grid, x: Int, y: Int) {
+proof fn widest_is_gap(cardboard: Grid, x: Int, y: Int) {
   require 0 <= x < side, 0 <= y < side
 
-  spec all = grid.row(silhouette.layers, y)
-  claim is_gap(silhouette, x, y, widest_gap(all, x, silhouette.depths[y / band_rows]))
+  spec all = grid.row(cardboard.layers, y)
+  claim is_gap(cardboard, x, y, widest_gap(all, x, cardboard.depths[y / band_rows]))
 }

@@ -1,12 +1,12 @@
 // Why adding whole runs, in lanes, gives the same sums as adding each pixel.
 part of moments
 
-spec fn total_above(silhouette: Grid, sum: Sum, end: Int) -> Int {
-  range_list(0, end).sum(y => row_total(silhouette, sum, y))
+spec fn total_above(cardboard: Grid, sum: Sum, end: Int) -> Int {
+  range_list(0, end).sum(y => row_total(cardboard, sum, y))
 }
 
-spec fn total_before(silhouette: Grid, sum: Sum, end: Int, y: Int) -> Int {
-  range_list(0, end).sum(x => if silhouette.is_cardboard(x, y) { term(sum, x, y) } else { 0 })
+spec fn total_before(cardboard: Grid, sum: Sum, end: Int, y: Int) -> Int {
+  range_list(0, end).sum(x => if cardboard.is_cardboard(x, y) { term(sum, x, y) } else { 0 })
 }
 
 // Twice what a run adds to a sum.
@@ -57,30 +57,26 @@ proof fn next_run_is_new(all: [Run], at: Int, sum: Sum, y: Int, end: Int) {
 }
 
 // What a row's first `count` layers add to a sum.
-spec fn partial(silhouette: Grid, sum: Sum, y: Int, count: Int) -> Int {
+spec fn partial(cardboard: Grid, sum: Sum, y: Int, count: Int) -> Int {
   opaque
 
   claim 0 <= result <= side * side
   claim if count <= 0 { result == 0 }
 
-  if 0 <= y < side {
-    covered_total(row(silhouette.layers, y), count, sum, y, side)
-  } else {
-    0
-  }
+  if 0 <= y < side { covered_total(row(cardboard.layers, y), count, sum, y, side) } else { 0 }
 }
 
 // Lane k's sum over the first `count` bands.
-spec fn lane_total(silhouette: Grid, sum: Sum, k: Int, count: Int) -> Int {
+spec fn lane_total(cardboard: Grid, sum: Sum, k: Int, count: Int) -> Int {
   claim 0 <= result <= side * side * max(count, 0)
 
   if count <= 0 { return 0 }
-  lane_total(silhouette, sum, k, count - 1)
-    + partial(silhouette, sum, (count - 1) * band_rows + k, silhouette.layers.size)
+  lane_total(cardboard, sum, k, count - 1)
+    + partial(cardboard, sum, (count - 1) * band_rows + k, cardboard.layers.size)
 }
 
-spec fn lanes_total(silhouette: Grid, sum: Sum, end: Int, count: Int) -> Int {
-  range_list(0, end).sum(k => lane_total(silhouette, sum, k, count))
+spec fn lanes_total(cardboard: Grid, sum: Sum, end: Int, count: Int) -> Int {
+  range_list(0, end).sum(k => lane_total(cardboard, sum, k, count))
 }
 
 spec fn Lanes.twice(self, sum: Sum, k: Int) -> Int {
@@ -94,13 +90,12 @@ spec fn Lanes.twice(self, sum: Sum, k: Int) -> Int {
 }
 
 // The lanes have the bands above this one, and its first `count` layers.
-spec fn Lanes.have_added(self, silhouette: Grid, band: Int, count: Int) -> Bool {
+spec fn Lanes.have_added(self, cardboard: Grid, band: Int, count: Int) -> Bool {
   every k in 0..band_rows {
     every sum: Sum {
       @twice(sum, k)
         == 2 * (
-          lane_total(silhouette, sum, k, band)
-            + partial(silhouette, sum, band * band_rows + k, count)
+          lane_total(cardboard, sum, k, band) + partial(cardboard, sum, band * band_rows + k, count)
         )
     }
   }
@@ -122,8 +117,8 @@ spec fn Lanes.has_grown(self, before: Lanes, layer: Layer, band: Int, k: Int) ->
     and @twice(:y, k) == before.twice(:y, k) + twice_of(run, :y, y)
 }
 
-proof fn lanes_have_room(lanes: Lanes, silhouette: Grid, band: Int, at: Int) {
-  require 0 <= band < bands, lanes.have_added(silhouette, band, at)
+proof fn lanes_have_room(lanes: Lanes, cardboard: Grid, band: Int, at: Int) {
+  require 0 <= band < bands, lanes.have_added(cardboard, band, at)
   claim lanes.have_room()
 
   prove every k in 0..band_rows {
@@ -133,84 +128,82 @@ proof fn lanes_have_room(lanes: Lanes, silhouette: Grid, band: Int, at: Int) {
   }
 }
 
-proof fn row_adds_layer(silhouette: Grid, sum: Sum, y: Int, at: Int) {
-  require 0 <= y < side, 0 <= at < silhouette.layers.size
+proof fn row_adds_layer(cardboard: Grid, sum: Sum, y: Int, at: Int) {
+  require 0 <= y < side, 0 <= at < cardboard.layers.size
 
-  spec all = row(silhouette.layers, y)
-  claim 2 * partial(silhouette, sum, y, at + 1)
-    == 2 * partial(silhouette, sum, y, at) + twice_of(all[at], sum, y)
+  spec all = row(cardboard.layers, y)
+  claim 2 * partial(cardboard, sum, y, at + 1)
+    == 2 * partial(cardboard, sum, y, at) + twice_of(all[at], sum, y)
 
   next_run_is_new(all, at, sum, y, side)
   run_adds_up(all[at], sum, y, side)
 }
 
-proof fn lanes_add_layer(before: Lanes, lanes: Lanes, silhouette: Grid, band: Int, at: Int) {
-  require 0 <= band < bands,
-    0 <= at < silhouette.layers.size,
-    before.have_added(silhouette, band, at)
-  require every k in 0..band_rows { lanes.has_grown(before, silhouette.layers[at], band, k) }
-  claim lanes.have_added(silhouette, band, at + 1)
+proof fn lanes_add_layer(before: Lanes, lanes: Lanes, cardboard: Grid, band: Int, at: Int) {
+  require 0 <= band < bands, 0 <= at < cardboard.layers.size, before.have_added(cardboard, band, at)
+  require every k in 0..band_rows { lanes.has_grown(before, cardboard.layers[at], band, k) }
+  claim lanes.have_added(cardboard, band, at + 1)
 
   prove every k in 0..band_rows {
     every sum: Sum {
       lanes.twice(sum, k)
         == 2 * (
-          lane_total(silhouette, sum, k, band)
-            + partial(silhouette, sum, band * band_rows + k, at + 1)
+          lane_total(cardboard, sum, k, band)
+            + partial(cardboard, sum, band * band_rows + k, at + 1)
         )
     }
   } by {
-    row_adds_layer(silhouette, sum, band * band_rows + k, at)
+    row_adds_layer(cardboard, sum, band * band_rows + k, at)
   }
 }
 
-proof fn row_is_whole(silhouette: Grid, sum: Sum, y: Int, count: Int) {
-  require 0 <= y < side, count >= silhouette.depths[y / band_rows]
-  claim partial(silhouette, sum, y, count) == row_total(silhouette, sum, y)
+proof fn row_is_whole(cardboard: Grid, sum: Sum, y: Int, count: Int) {
+  require 0 <= y < side, count >= cardboard.depths[y / band_rows]
+  claim partial(cardboard, sum, y, count) == row_total(cardboard, sum, y)
 }
 
-proof fn lanes_end_band(lanes: Lanes, silhouette: Grid, band: Int) {
-  require 0 <= band < bands, lanes.have_added(silhouette, band, silhouette.depths[band])
-  claim lanes.have_added(silhouette, band + 1, 0)
+proof fn lanes_end_band(lanes: Lanes, cardboard: Grid, band: Int) {
+  require 0 <= band < bands, lanes.have_added(cardboard, band, cardboard.depths[band])
+  claim lanes.have_added(cardboard, band + 1, 0)
 
   prove every k in 0..band_rows {
     every sum: Sum {
-      lanes.twice(sum, k) == 2 * lane_total(silhouette, sum, k, band + 1)
+      lanes.twice(sum, k) == 2 * lane_total(cardboard, sum, k, band + 1)
     }
   } by {
-    row_is_whole(silhouette, sum, band * band_rows + k, silhouette.depths[band])
+    row_is_whole(cardboard, sum, band * band_rows + k, cardboard.depths[band])
   }
 }
 
-proof fn lane_is_whole(lanes: Lanes, silhouette: Grid, k: Int) {
-  require 0 <= k < band_rows, lanes.have_added(silhouette, bands, 0)
-  claim lanes.twice(:area, k) == 2 * lane_total(silhouette, :area, k, bands)
-  claim lanes.twice(:x, k) == 2 * lane_total(silhouette, :x, k, bands)
-  claim lanes.twice(:y, k) == 2 * lane_total(silhouette, :y, k, bands)
+proof fn lane_is_whole(lanes: Lanes, cardboard: Grid, k: Int) {
+  require 0 <= k < band_rows, lanes.have_added(cardboard, bands, 0)
+  claim lanes.twice(:area, k) == 2 * lane_total(cardboard, :area, k, bands)
+  claim lanes.twice(:x, k) == 2 * lane_total(cardboard, :x, k, bands)
+  claim lanes.twice(:y, k) == 2 * lane_total(cardboard, :y, k, bands)
 }
 
-proof fn lanes_have_band(silhouette: Grid, sum: Sum, band: Int, end: Int) {
+proof fn lanes_have_band(cardboard: Grid, sum: Sum, band: Int, end: Int) {
   require 0 <= band < bands, 0 <= end <= band_rows
   decreases end
 
   spec top = band * band_rows
-  claim lanes_total(silhouette, sum, end, band + 1) - lanes_total(silhouette, sum, end, band)
-    == total_above(silhouette, sum, top + end) - total_above(silhouette, sum, top)
+  claim lanes_total(cardboard, sum, end, band + 1) - lanes_total(cardboard, sum, end, band)
+    == total_above(cardboard, sum, top + end) - total_above(cardboard, sum, top)
 
   if end > 0 {
-    lanes_have_band(silhouette, sum, band, end - 1)
-    row_is_whole(silhouette, sum, top + end - 1, silhouette.layers.size)
+    lanes_have_band(cardboard, sum, band, end - 1)
+    row_is_whole(cardboard, sum, top + end - 1, cardboard.layers.size)
   }
 }
 
-proof fn lanes_have_every_row(silhouette: Grid, sum: Sum, count: Int) {
+proof fn lanes_have_every_row(cardboard: Grid, sum: Sum, count: Int) {
   require 0 <= count <= bands
   decreases count
-  claim lanes_total(silhouette, sum, band_rows, count)
-    == total_above(silhouette, sum, count * band_rows)
+  claim lanes_total(cardboard, sum, band_rows, count)
+    == total_above(cardboard, sum, count * band_rows)
 
   if count > 0 {
-    lanes_have_every_row(silhouette, sum, count - 1)
-    lanes_have_band(silhouette, sum, count - 1, band_rows)
+    lanes_have_every_row(cardboard, sum, count - 1)
+    lanes_have_band(cardboard, sum, count - 1, band_rows)
   }
 }
