@@ -8,7 +8,10 @@ import ./materials { Materials, Weight }
 
 const overhang = 10   // bare stick beyond the outer knots
 const clearance = 10  // between anything and its neighbor
-const knot_room = 5   // between the tie and any other knot
+const knot_room = 5   // between any two knots, whether they're two loads' or one is the tie
+
+// A stick carries up to three creatures and the thread to the next stick.
+const max_pendants = 4
 
 // With more creatures than this below it, a stick balances too near the next one's thread.
 const max_creatures_for_knot_room = 12
@@ -262,10 +265,22 @@ fn pendants_of(
 // place. Place 0 is the left end, and each of the others is after a pendant.
 type Spacing = shared | all_at(Size)
 
-// Looks for a way to hang the pendants that leaves room for the tie. The order that they came in,
-// with shared spacing, looks best. Putting all that's spare in one place moves the tie furthest.
+// Returns every spacing for this many pendants, in the order to try them. Shared spacing looks
+// best, and putting all that's spare in one place moves the tie furthest. The first that works is
+// kept, so another order would change the mobiles that numbers grow.
+fn spacings(count: Size) -> List<Spacing> {
+  claim result.size > 0
+
+  var all: List<Spacing> = [:shared]
+  for place in 1..=count { all.push(:all_at(place)) }
+  all.push(:all_at(0))
+  all
+}
+
+// Looks for a way to hang the pendants that leaves room for the tie. It tries each spacing with
+// each order, starting with the one that they came in, which looks best.
 fn lay_out(pendants: [Pendant], stock: Materials, is_tie_excused: Bool, edit rng: Rng) -> Stick? {
-  require 1 <= pendants.size <= 4
+  require 1 <= pendants.size <= max_pendants
   proved require have_no_negatives(pendants)
 
   // On a stick of 300 mm or more, they always fit, so only the tie can make this give up.
@@ -281,13 +296,11 @@ fn lay_out(pendants: [Pendant], stock: Materials, is_tie_excused: Bool, edit rng
       and (is_tie_excused or stick.has_clear_tie())
   }
 
-  order_count = [1, 2, 6, 24][pendants.size - 1]
-  for round in 0..pendants.size + 2 {
+  for round, spacing in spacings(pendants.size) {
     // The first try has them in the order that they came in.
     invariant round == 0 or not they_fit or (space_out returned some(_) and not is_tie_excused)
 
-    spacing: Spacing = if round == 0 { :shared } else { :all_at(round % (pendants.size + 1)) }
-    for number in 0..order_count {
+    for number in 0..order_count(pendants.size) {
       invariant (round == 0 and number == 0)
         or not they_fit
         or (space_out returned some(_) and not is_tie_excused)
@@ -302,8 +315,14 @@ fn lay_out(pendants: [Pendant], stock: Materials, is_tie_excused: Bool, edit rng
   none
 }
 
-// Each number below the factorial of their count gives another order, and 0 leaves them as they
-// are.
+// Returns how many orders this many pendants can be put in, which is its factorial.
+fn order_count(count: Size) -> Size {
+  claim result > 0
+
+  if count <= 1 { 1 } else { count * order_count(count - 1) }
+}
+
+// Each number below their `order_count` gives another order, and 0 leaves them as they are.
 fn reordered(pendants: [Pendant], number: Size) -> List<Pendant> {
   claim is_permutation(result, pendants), number > 0 or identical(result, pendants)
 
@@ -320,7 +339,7 @@ fn reordered(pendants: [Pendant], number: Size) -> List<Pendant> {
 
 // Gives each pendant room to turn, or returns none if a stick is too short for that.
 fn space_out(pendants: [Pendant], stock: Materials, spacing: Spacing, edit rng: Rng) -> Stick? {
-  require 1 <= pendants.size <= 4
+  require 1 <= pendants.size <= max_pendants
   proved require have_no_negatives(pendants)
   claim (result is not none) == fit_along(pendants, stock.stick_length)
   claim if result is some(stick) {
@@ -333,6 +352,10 @@ fn space_out(pendants: [Pendant], stock: Materials, spacing: Spacing, edit rng: 
     List.filled_by(pendants.size - 1, at => pendants[at].reach + clearance + pendants[at + 1].reach)
   spare = stock.stick_length - 2 * overhang - gaps.sum()
   if spare < 0 { return none }
+
+  // The shares have to fit in what's spare even on a full stick, which has the most gaps. Any stick
+  // is cut to the length that it uses, so one with fewer pendants comes out shorter.
+  max_share = spare / (max_pendants - 1)
 
   var loads = List<Load>(), at = overhang
   for index, pendant in pendants {
@@ -349,14 +372,14 @@ fn space_out(pendants: [Pendant], stock: Materials, spacing: Spacing, edit rng: 
       at == loads[index - 1].at
         and at
           <= overhang + gaps[..index - 1].sum() + match spacing {
-            :shared => (index - 1) * (spare / 3)
+            :shared => (index - 1) * max_share
             :all_at(place) => if place < index { spare } else { 0 }
           }
     }
 
     if index > 0 { at += gaps[index - 1] }
     match spacing {
-      :shared => if index > 0 { at += rng.between(0, spare / 3) }
+      :shared => if index > 0 { at += rng.between(0, max_share) }
       :all_at(place) => if index == place { at += spare }
     }
 

@@ -116,10 +116,15 @@ test "sticks are added if that's what leaves room for the knots" {
   expect creatures_by_stick(sticks).map(hung => hung.size) == [1, 1, 1, 1, 1, 1, 2, 2, 2]
 }
 
+test "the spare length is shared out first, and then tried in each place" {
+  expect spacings(2) == [:shared, :all_at(1), :all_at(2), :all_at(0)]
+}
+
 test "every order along a stick is tried" {
   pendants = List.filled_by(4, drop => Pendant { hanging: :next_stick, weight: 1, drop, reach: 0 })
   orders = List.filled_by(24, number => reordered(pendants, number).map(pendant => pendant.drop))
   expect Set.of(orders).size == 24 and orders[0] == [0, 1, 2, 3]
+  expect [1, 2, 3, 4].map(order_count) == [1, 2, 6, 24]
 }
 
 test "the widest creatures fit on skewers, with very uneven weights" {
