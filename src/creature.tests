@@ -1,5 +1,5 @@
 import ./grid { Pixel }
-import ./helpers { corners_of, expect_good_hole, is_connected, punch_plainly }
+import ./helpers { corners_of, expect_good_hole }
 import ./plain
 import ./sketch { Disc }
 
@@ -7,7 +7,7 @@ test "a creature of any plan is one piece with a good hole" {
   var easel = Easel.new()
   creature = grow(each(Plan.all), random.new(each(0..3)), edit easel)
   silhouette = plain.inside(corners_of(creature.outline))
-  expect is_connected(silhouette)
+  expect plain.is_connected(silhouette)
   expect_good_hole(silhouette, creature.hole)
 
   bounds = creature.outline.bounds
@@ -138,8 +138,8 @@ test "with its eyes punched, a creature of any plan is one piece with a good hol
   expect creature.punched_eyes.size == if plan is :drifter { 2 } else { 1 }
 
   silhouette = plain.inside(corners_of(creature.outline))
-  cardboard = punch_plainly(creature.punched_eyes, silhouette) else panic("every eye has a rim")
-  expect is_connected(cardboard)
+  cardboard = plain.punch_out(creature.punched_eyes, silhouette) else panic("every eye has a rim")
+  expect plain.is_connected(cardboard)
   expect_good_hole(cardboard, creature.hole)
 }
 

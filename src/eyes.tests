@@ -1,6 +1,6 @@
 import math { pi }
 import vectors { vec2 }
-import ./helpers { fill_box, punch_plainly }
+import ./helpers { fill_box }
 import ./moments
 import ./plain { Bitmap }
 
@@ -57,7 +57,7 @@ test "eyes are punched, or refused, as they would be pixel by pixel" (
   pixels.erase_span(2 * Int(notch.1), notch_left, notch_left + 1)
   eyes = places.map(((x, y)) => eye_at(80 + 2 * Int(x), 80 + 2 * Int(y), punch))
 
-  expected = punch_plainly(eyes, Bitmap.of(pixels))
+  expected = plain.punch_out(eyes, Bitmap.of(pixels))
   expect punch_out(eyes, edit pixels) == (expected is not none)
   if expected is some(cardboard) { expect Bitmap.of(pixels) == cardboard }
 }

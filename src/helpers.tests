@@ -1,6 +1,5 @@
-// Slow and obvious ways to make and inspect grids, for the tests of several modules.
+// The setup and the checks that the tests of several modules share.
 import ./brush { Brush }
-import ./eyes { Eye }
 import ./grid { Grid }
 import ./hole { Hole }
 import ./moments { Moments }
@@ -23,37 +22,6 @@ pub fn corners_of(line: Outline) -> List<(Int, Int)> {
 
 pub fn fill_box(edit pixels: Grid, left: Int, top: Int, right: Int, bottom: Int) {
   for y in top..bottom { pixels.fill_span(y, left, right) }
-}
-
-// Erases all that can be reached from one pixel by steps up, down, left and right, and sees whether
-// anything is left.
-pub fn is_connected(take pixels: Bitmap) -> Bool {
-  first = pixels.first_pixel() else return false
-  var waiting = Deque<(Int, Int)>()
-  waiting.push_back((first.x, first.y))
-  while waiting.pop_front() is some((x, y)) {
-    if not pixels.has(x, y) { continue }
-    pixels.flip_span(y, x, x + 1)
-    for next in [(x - 1, y), (x + 1, y), (x, y - 1), (x, y + 1)] { waiting.push_back(next) }
-  }
-
-  pixels.first_pixel() is none
-}
-
-// Punches eyes pixel by pixel, or returns none if there's any waste within 1.05 mm of one.
-pub fn punch_plainly(punched: [Eye], take pixels: Bitmap) -> Bitmap? {
-  for Eye { center, punch } in punched {
-    for y in center.y - 100..center.y + 100 {
-      for x in center.x - 100..center.x + 100 {
-        distance = F64(x - center.x).hypot(F64(y - center.y)) / grid.pixels_per_mm
-        beyond_punch = distance - F64(punch) / 2.0
-        if beyond_punch <= 1.05 and not pixels.has(x, y) { return none }
-        if beyond_punch <= 0.0 { pixels.flip_span(y, x, x + 1) }
-      }
-    }
-  }
-
-  pixels
 }
 
 // Punches the hole pixel by pixel, and checks its rim and the balance of what's left.

@@ -1,6 +1,6 @@
 import random
-import ./helpers { corners_of, fill_box, is_connected }
-import ./plain { Bitmap }
+import ./helpers { corners_of, fill_box }
+import ./plain { Bitmap, is_connected }
 
 data Piece { outline: Outline, silhouette: Bitmap }
 
