@@ -1,7 +1,7 @@
 import random
 import vectors { vec2 }
 import ./anatomy { Plan }
-import ./helpers
+import ./helpers { fitted_sketch }
 import ./plain { Bitmap }
 import ./shapes { Link, touch }
 
@@ -11,7 +11,7 @@ fn expect_same_pixels(fitted: Sketch) {
 
 test "a creature has the pixels that its discs and links give" (seed: u64, plan: Plan) {
   var rng = random.new(seed)
-  expect_same_pixels(anatomy.sketch_of(plan, edit rng).fitted(vec2(2000.0, 1680.0), seed % 2 == 0))
+  expect_same_pixels(fitted_sketch(plan, edit rng, is_mirrored: seed % 2 == 0))
 }
 
 // Wanders about the middle of the grid. A larger `wildness` makes it turn and swell more abruptly.
@@ -121,7 +121,7 @@ fn expect_within_error(discs: [Disc]) {
 
 test "each traced point of a creature is within the route's error" (seed: u64, plan: Plan) {
   var rng = random.new(seed)
-  fitted = anatomy.sketch_of(plan, edit rng).fitted(vec2(2000.0, 1680.0), seed % 2 == 0)
+  fitted = fitted_sketch(plan, edit rng, is_mirrored: seed % 2 == 0)
   for stroke in fitted.strokes { expect_within_error(stroke) }
 }
 

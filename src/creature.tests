@@ -1,5 +1,5 @@
 import ./grid { Pixel }
-import ./helpers { corners_of, expect_good_hole }
+import ./helpers { corners_of, disc_at, expect_good_hole, fitted_sketch }
 import ./plain
 import ./sketch { Disc }
 
@@ -52,8 +52,6 @@ test "a seed repeats its creatures, and no two are alike" {
   expect Set.of(areas).size == 14
 }
 
-fn disc(x: F64, y: F64, radius: F64) -> Disc { Disc { center: vec2(x, y), radius } }
-
 fn blob_from(fitted: Sketch) -> Creature? {
   var easel = Easel.new()
   from_sketch("Blob", fitted, edit easel)
@@ -62,11 +60,11 @@ fn blob_from(fitted: Sketch) -> Creature? {
 fn is_kept(strokes: List<List<Disc>>) -> Bool { blob_from(Sketch { strokes }) is not none }
 
 test "sketches that are in pieces, too thin or too lopsided are refused" {
-  body = disc(450.0, 450.0, 400.0)
+  body = disc_at(450.0, 450.0, 400.0)
   expect is_kept([[body]])
-  expect not is_kept([[body], [disc(1000.0, 1000.0, 50.0)]])
-  expect not is_kept([[disc(200.0, 200.0, 100.0), disc(200.0, 1500.0, 100.0)]])
-  expect not is_kept([[body], [disc(450.0, 450.0, 20.0), disc(1980.0, 450.0, 20.0)]])
+  expect not is_kept([[body], [disc_at(1000.0, 1000.0, 50.0)]])
+  expect not is_kept([[disc_at(200.0, 200.0, 100.0), disc_at(200.0, 1500.0, 100.0)]])
+  expect not is_kept([[body], [disc_at(450.0, 450.0, 20.0), disc_at(1980.0, 450.0, 20.0)]])
 }
 
 test "a tail may end 1,360 pixels from the hole's column, on either side, and no further" {
@@ -74,8 +72,8 @@ test "a tail may end 1,360 pixels from the hole's column, on either side, and no
   var lengths = Set<Int>()
   for out in 1408..1422 {
     tip = middle + way * out
-    tail = [disc(F64(middle), 450.0, 20.0), disc(F64(tip), 450.0, 20.0)]
-    strokes: List<List<Disc>> = [[disc(F64(middle), 450.0, 400.0)], tail]
+    tail = [disc_at(F64(middle), 450.0, 20.0), disc_at(F64(tip), 450.0, 20.0)]
+    strokes: List<List<Disc>> = [[disc_at(F64(middle), 450.0, 400.0)], tail]
     found = hole.find(helpers.draw(Sketch { strokes })) else panic("the body has room for a hole")
     length = (tip - found.center.x).abs() + 20
     expect is_kept(strokes) == (length <= 1360)
@@ -86,13 +84,13 @@ test "a tail may end 1,360 pixels from the hole's column, on either side, and no
 }
 
 test "a sketch is refused if a limb all but touches its body, whichever way it points" {
-  body = disc(900.0, 800.0, 400.0)
+  body = disc_at(900.0, 800.0, 400.0)
   angle = F64(each(0..12)) * 0.53
   (gap, is_wide) = each((3.0, false), (22.0, false), (27.0, true))
 
   // The limb goes out from the body, along it, and back in, to end `gap` pixels away.
   limb = [(0.0, 400.0), (0.0, 650.0), (0.6, 650.0), (0.6, 440.0 + gap)].map(((turn, out)) => {
-    disc(900.0 + out * (angle + turn).cos(), 800.0 + out * (angle + turn).sin(), 40.0)
+    disc_at(900.0 + out * (angle + turn).cos(), 800.0 + out * (angle + turn).sin(), 40.0)
   })
 
   expect is_kept([[body], limb]) == is_wide
@@ -100,7 +98,7 @@ test "a sketch is refused if a limb all but touches its body, whichever way it p
 
 test "a disc's figure is measured from its hole" {
   // It's two inches across, and its hole is a little over 5 mm from the top.
-  blob = blob_from(Sketch { strokes: [[disc(700.5, 800.0, 576.0)]] }) else panic("a disc hangs")
+  blob = blob_from(Sketch { strokes: [[disc_at(700.5, 800.0, 576.0)]] }) else panic("a disc hangs")
   expect blob.figure() == Figure { area: blob.hole.sums_left.area, reach: 26, above: 6, below: 46 }
 }
 
@@ -109,8 +107,7 @@ test "every plan often gives a creature, so regrowing soon ends" {
   plan = each(Plan.all)
   var rng = random.new(1), kept = 0
   for _ in 0..20 {
-    attempt = anatomy.sketch_of(plan, edit rng).fitted(vec2(F64(max_width), F64(max_height)), false)
-    kept += Int(blob_from(attempt) is not none)
+    kept += Int(blob_from(fitted_sketch(plan, edit rng)) is not none)
   }
 
   expect kept >= 5
@@ -119,7 +116,7 @@ test "every plan often gives a creature, so regrowing soon ends" {
 test "sketches on one easel are cut and hung as the plain methods would" (seed: u64, plan: Plan) {
   var rng = random.new(seed), easel = Easel.new()
   for _ in 0..3 {
-    attempt = anatomy.sketch_of(plan, edit rng).fitted(vec2(F64(max_width), F64(max_height)), false)
+    attempt = fitted_sketch(plan, edit rng)
     found = from_sketch("Blob", attempt, edit easel)
     piece = plain.cut_around(plain.draw(attempt)) else panic("every part is attached")
     expect plain.Bitmap.of(easel.pixels) == piece.silhouette
@@ -187,7 +184,7 @@ fn punched_blob(strokes: List<List<Disc>>, eye: Disc) -> Creature? {
 }
 
 fn hole_in_disc(eye_x: F64, eye_y: F64) -> Pixel? {
-  punched_blob([[disc(700.5, 800.0, 576.0)]], disc(eye_x, eye_y, 50.0))?.hole.center
+  punched_blob([[disc_at(700.5, 800.0, 576.0)]], disc_at(eye_x, eye_y, 50.0))?.hole.center
 }
 
 test "the hole moves away from an eye's side, and below an eye that's in its way" {
@@ -202,8 +199,8 @@ test "a creature can't take the punch if an eye is at its edge, or leaves no spo
 }
 
 test "a creature can't take the punch if its hole would move too far from its tail" {
-  tail = [disc(450.0, 450.0, 20.0), disc(1854.0, 450.0, 20.0)]
-  strokes: List<List<Disc>> = [[disc(450.0, 450.0, 400.0)], tail]
-  expect punched_blob(strokes, disc(250.0, 450.0, 50.0)) is not none
-  expect punched_blob(strokes, disc(750.0, 450.0, 50.0)) is none
+  tail = [disc_at(450.0, 450.0, 20.0), disc_at(1854.0, 450.0, 20.0)]
+  strokes: List<List<Disc>> = [[disc_at(450.0, 450.0, 400.0)], tail]
+  expect punched_blob(strokes, disc_at(250.0, 450.0, 50.0)) is not none
+  expect punched_blob(strokes, disc_at(750.0, 450.0, 50.0)) is none
 }

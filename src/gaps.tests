@@ -1,15 +1,13 @@
 import random
-import vectors { vec2 }
 import ./anatomy { Plan }
-import ./cut
 import ./grid { Grid }
-import ./helpers { corners_of }
+import ./helpers { corners_of, fitted_sketch, outline_of }
 import ./moments
 
 test "a trail follows the whole outline, and sweeps the area inside it" (seed: u64, plan: Plan) {
   var rng = random.new(seed)
-  var pixels = helpers.draw(anatomy.sketch_of(plan, edit rng).fitted(vec2(2000.0, 1680.0), false))
-  line = Outline.of(cut.around(edit pixels) else panic("every part is attached"), pixels)
+  var pixels = helpers.draw(fitted_sketch(plan, edit rng))
+  line = outline_of(edit pixels) else panic("every part is attached")
   points = Trail.of(line).points
 
   var corners: List<(Int, Int)> = [(points[0].x, points[0].y)]
@@ -37,8 +35,8 @@ fn can_cut(blocks: [Block], facing: Int) -> Bool {
     }
   }
 
-  passages = cut.around(edit pixels) else panic("the blocks are one piece")
-  Trail.of(Outline.of(passages, pixels)).lets_scissors_in()
+  line = outline_of(edit pixels) else panic("the blocks are one piece")
+  Trail.of(line).lets_scissors_in()
 }
 
 // Returns the cardboard around a gap that has a straight neck, and then a chamber. Each size is a

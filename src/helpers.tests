@@ -1,16 +1,34 @@
 // The setup and the checks that the tests of several modules share.
+import random { Rng }
+import vectors { vec2 }
+import ./anatomy { Plan }
 import ./brush { Brush }
+import ./creature { max_height, max_width }
+import ./cut
 import ./grid { Grid }
 import ./hole { Hole }
 import ./moments { Moments }
 import ./outline { Outline }
 import ./plain { Bitmap }
-import ./sketch { Sketch }
+import ./sketch { Disc, Sketch }
+
+pub fn disc_at(x: F64, y: F64, radius: F64) -> Disc { Disc { center: vec2(x, y), radius } }
+
+// Returns a random sketch of this plan, at a creature's size.
+pub fn fitted_sketch(plan: Plan, edit rng: Rng, is_mirrored: Bool = false) -> Sketch {
+  anatomy.sketch_of(plan, edit rng).fitted(vec2(F64(max_width), F64(max_height)), is_mirrored)
+}
 
 pub fn draw(fitted: Sketch) -> Grid {
   var pixels = Grid.new(), pen = Brush.new()
   pen.draw(fitted, edit pixels)
   pixels
+}
+
+// Returns none if the cut refuses the drawing. Otherwise the grid is left with what it encloses.
+pub fn outline_of(edit drawing: Grid) -> Outline? {
+  passages = try cut.around(edit drawing)
+  Outline.of(passages, drawing)
 }
 
 pub fn corners_of(line: Outline) -> List<(Int, Int)> {

@@ -129,7 +129,7 @@ test "every order along a stick is tried" {
 
 test "the widest creatures fit on skewers, with very uneven weights" {
   figures = List.filled_by(each(1..30), index => {
-    Figure { area: if index % 4 == 0 { 4_000_000 } else { 1 }, reach: 60, above: 30, below: 45 }
+    figure_of(if index % 4 == 0 { 4_000_000 } else { 1 }, 60)
   })
 
   expect_sound(figures, Materials {}, arrange(figures, Materials {}, u64(each(0..5))))

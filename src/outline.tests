@@ -1,5 +1,5 @@
 import random
-import ./helpers { corners_of, fill_box }
+import ./helpers { corners_of, fill_box, outline_of }
 import ./plain { Bitmap, is_connected }
 
 data Piece { outline: Outline, silhouette: Bitmap }
@@ -7,12 +7,12 @@ data Piece { outline: Outline, silhouette: Bitmap }
 // Also checks the answer against a walk from pixel to pixel.
 fn cut_around(take drawing: Grid) -> Piece? {
   expected = plain.cut_around(Bitmap.of(drawing))
-  passages = cut.around(edit drawing) else {
+  line = outline_of(edit drawing) else {
     expect expected is none
     return none
   }
 
-  piece = Piece { outline: Outline.of(passages, drawing), silhouette: Bitmap.of(drawing) }
+  piece = Piece { outline: line, silhouette: Bitmap.of(drawing) }
   expect expected
     == plain.Piece { corners: corners_of(piece.outline), silhouette: piece.silhouette }
   piece

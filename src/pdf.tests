@@ -1,6 +1,5 @@
-import ./cut
-import ./helpers { corners_of }
-import ./sketch { Disc, Sketch }
+import ./helpers { corners_of, disc_at, outline_of }
+import ./sketch { Sketch }
 
 test "the index leads to every object" {
   page_count = each(1..4)
@@ -34,9 +33,8 @@ test "an object that the index couldn't point to is refused" {
 }
 
 test "a polygon has a line for each corner, wherever the pieces end" (padding: u8, stride: u8) {
-  disc = Disc { center: vec2(1000.2, 1000.2), radius: 1000.0 }
-  var pixels = helpers.draw(Sketch { strokes: [[disc]] })
-  line = Frozen.of(Outline.of(cut.around(edit pixels) else panic("a disc is whole"), pixels))
+  var pixels = helpers.draw(Sketch { strokes: [[disc_at(1000.2, 1000.2, 1000.0)]] })
+  line = Frozen.of(outline_of(edit pixels) else panic("a disc is whole"))
 
   var page = Page.new(), expected = " ".repeat(padding)
   page.content.extend(expected)

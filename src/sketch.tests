@@ -1,10 +1,6 @@
 import math { pi }
-import ./cut
-import ./helpers { draw }
+import ./helpers { disc_at, draw, outline_of }
 import ./moments
-import ./outline { Outline }
-
-fn disc_at(x: F64, y: F64, radius: F64) -> Disc { Disc { center: vec2(x, y), radius } }
 
 fn area_of(stroke: Stroke) -> F64 {
   F64(moments.measure(draw(Sketch { strokes: [stroke] })).area)
@@ -28,8 +24,7 @@ test "any stroke, however thin, is fitted as one piece inside its box" (
 ) {
   stroke = steps.map(((x, y, radius)) => disc_at(F64(x), F64(y), 0.001 + F64(radius)))
   var drawing = draw(Sketch { strokes: [stroke] }.fitted(vec2(2048.0, 900.0), is_mirrored))
-  passages = cut.around(edit drawing) else panic("it fell apart")
-  bounds = Outline.of(passages, drawing).bounds
+  bounds = outline_of(edit drawing)?.bounds else panic("it fell apart")
   expect bounds.bottom <= 900
   expect bounds.right >= 2048 - 35 or bounds.bottom >= 900 - 35
 }
