@@ -42,6 +42,36 @@ pub fn fill_box(edit pixels: Grid, left: Int, top: Int, right: Int, bottom: Int)
   for y in top..bottom { pixels.fill_span(y, left, right) }
 }
 
+// Each word is a row, in which # is cardboard.
+pub fn picture(rows: Str) -> Grid {
+  var pixels = Grid.new()
+  for y, row in rows.words().list() {
+    for x, pixel in row.bytes {
+      if pixel == '#' { pixels.fill_span(y, x, x + 1) }
+    }
+  }
+
+  pixels
+}
+
+// Each of these is the top left corner of a square of 24 pixels, in another part of the grid.
+pub const tangle_corners = [0, 20, grid.side - 24]
+
+// Replaces the drawing with random lines, each a pixel thick, in one of those squares.
+pub fn draw_tangle(edit drawing: Grid, corner: Int, edit rng: Rng) {
+  drawing.clear()
+  for _ in 0..rng.below(60) {
+    (width, height) = if rng.chance(0.5) {
+      (1, rng.between(1, 24))
+    } else {
+      (rng.between(1, 24), 1)
+    }
+
+    (left, top) = (corner + rng.between(0, 24 - width), corner + rng.between(0, 24 - height))
+    fill_box(edit drawing, left, top, left + width, top + height)
+  }
+}
+
 // Punches the hole pixel by pixel, and checks its rim and the balance of what's left.
 pub fn expect_good_hole(cardboard: Bitmap, found: Hole) {
   var left = Moments { area: 0, x: 0, y: 0 }, nearest_gap_squared = Int.max_value()
