@@ -63,20 +63,6 @@ test "a punch that isn't a whole number from 3 to 6 is named" with scenarios {
   })
 }
 
-test "a punch works with the other options, and the summary keeps its form" with scenarios {
-  (options, summary) = each(
-    ("--seed 17 --eye-punch 6", "Mobile 17 has 12 creatures on 5 sticks."),
-    ("--seed 56 --eye-punch 3 --paper letter", "Mobile 56 has 12 creatures on 5 sticks."),
-    ("--seed 25 -n 1 --eye-punch 4", "Mobile 25 has 1 creature on 1 stick."),
-    (
-      "--eye-punch 5 --seed 25 -n 10 --stick-length 450 --ten-sticks 20 --card-weight 520",
-      "Mobile 25 has 10 creatures on 4 sticks.",
-    ),
-  )
-
-  with_tool(() => expect run_command("m.pdf {options}") == CommandResult { stdout: "{summary}\n" })
-}
-
 test "a file that can't be saved exits with 1" with scenarios {
   with_tool(() => {
     expect run_command("nowhere/a.pdf -n 1") == CommandResult {

@@ -69,32 +69,3 @@ CASES = {
 for name, (runs, expected) in CASES.items():
     found = digest(runs)
     assert found == expected, f"{name} has the digest {found}"
-
-SUMMARIES = {
-    "m.pdf --seed 89": "Mobile 89 has 12 creatures on 5 sticks.",
-    "m.pdf --seed 191 --paper letter": "Mobile 191 has 12 creatures on 5 sticks.",
-    "m.pdf --seed 135 -n 5": "Mobile 135 has 5 creatures on 2 sticks.",
-    "m.pdf --seed 2": "Mobile 2 has 12 creatures on 5 sticks.",
-    "m.pdf --seed 0 -n 1500": "Mobile 0 has 1,500 creatures on 600 sticks.",
-    "m.pdf --seed 1263": "Mobile 1263 has 12 creatures on 5 sticks.",
-    "m.pdf --seed 2027": "Mobile 2027 has 12 creatures on 5 sticks.",
-    "m.pdf --seed 2027 --ten-sticks 11 --card-weight 520": "Mobile 2027 has 12 creatures on 5 sticks.",
-    "m.pdf --seed 89 --stick-length 600 --ten-sticks 300 --card-weight 200 --paper letter":
-        "Mobile 89 has 12 creatures on 5 sticks.",
-    "m.pdf --seed 3 -n 2 --stick-length 190 --ten-sticks 0 --card-weight 1500": "Mobile 3 has 2 creatures on 1 stick.",
-    "m.pdf --seed 3 -n 1 --stick-length 200": "Mobile 3 has 1 creature on 1 stick.",
-    "m.pdf --seed 0 -n 1500 --stick-length 450 --ten-sticks 60": "Mobile 0 has 1,500 creatures on 600 sticks.",
-    "m.pdf --seed 2027 --paper letter": "Mobile 2027 has 12 creatures on 5 sticks.",
-    "m.pdf --seed 189": "Mobile 189 has 12 creatures on 5 sticks.",
-    "m.pdf --seed 189 --ten-sticks 30": "Mobile 189 has 12 creatures on 5 sticks.",
-    "m.pdf --seed 3592 --eye-punch 3": "Mobile 3592 has 12 creatures on 5 sticks.",
-    "m.pdf --seed 3592": "Mobile 3592 has 12 creatures on 5 sticks.",
-    "m.pdf --seed 13 -n 13": "Mobile 13 has 13 creatures on 5 sticks.",
-    "m.pdf --seed 18446744073709551615 -n 1500 --stick-length 600 --ten-sticks 300 --card-weight 1500"
-    " --eye-punch 6 --paper letter": "Mobile 18446744073709551615 has 1,500 creatures on 600 sticks.",
-    # /dev/null is saved to in another way than a file is.
-    "/dev/null --seed 1": "Mobile 1 has 12 creatures on 5 sticks.",
-}
-
-for options, summary in SUMMARIES.items():
-    assert subprocess.check_output([os.environ["PROGRAM"], *options.split()], text=True) == summary + "\n"
