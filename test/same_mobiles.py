@@ -1,26 +1,9 @@
 #!/usr/bin/env python3
 """Checks that a mobile's number, which is printed on the guide, still grows the same mobile."""
 import hashlib
-import os
 import re
-import subprocess
 
-
-def digest(runs):
-    """Returns a digest of all that these runs print and save."""
-    total = hashlib.sha256()
-    for seed, count, paper in runs:
-        options = ["--seed", str(seed), "-n", str(count), "--paper", paper]
-        total.update(subprocess.check_output([os.environ["PROGRAM"], "same.pdf", *options]))
-        with open("same.pdf", "rb") as file:
-            total.update(file.read())
-    return total.hexdigest()[:32]
-
-
-def pdf_of(seed, options):
-    subprocess.check_output([os.environ["PROGRAM"], "same.pdf", "--seed", str(seed), *options.split()])
-    with open("same.pdf", "rb") as file:
-        return file.read()
+from program import grow
 
 
 def creatures_in(pdf):
@@ -36,14 +19,17 @@ def sticks_in(pdf):
 
 
 def digest_of(parts):
-    return hashlib.sha256(b"".join(parts)).hexdigest()[:32]
+    digest = hashlib.sha256()
+    for part in parts:
+        digest.update(part)
+    return digest.hexdigest()[:32]
 
 
 # A number keeps its creatures from one version to the next, so these are the first version's.
 # They're the mobiles up to 60 in which no line under 2 mm shuts off over 10 square millimeters.
 KEPT = [2, 6, 8, 10, 11, 12, 15, 19, 20, 22, 24, 29, 34, 35, 40, 43, 45, 52, 54, 55, 57, 58]
 for materials in "", "--stick-length 190 --ten-sticks 300 --card-weight 200":
-    found = digest_of(creatures_in(pdf_of(seed, materials)) for seed in KEPT)
+    found = digest_of(creatures_in(grow(f"--seed {seed} {materials}").pdf) for seed in KEPT)
     assert found == "db137bb24f31074450aab7cce26a7f45", f"creatures have changed, and have the digest {found}"
 
 # The pages' words and layout may change, but the same options keep their creatures and sticks.
@@ -55,17 +41,17 @@ MOBILES = {
 }
 
 for options, expected in MOBILES.items():
-    pdfs = (pdf_of(seed, options) for seed in [*range(50), 189, 2027, 3592, 2**64 - 1])
+    pdfs = (grow(f"--seed {seed} {options}").pdf for seed in [*range(50), 189, 2027, 3592, 2**64 - 1])
     found = digest_of(creatures_in(pdf) + sticks_in(pdf) for pdf in pdfs)
     assert found == expected, f"the mobiles for '{options}' have changed, and have the digest {found}"
 
-# Within one version, the same options give the same bytes.
-CASES = {
-    "a whole school": ([(seed, 12, "a4") for seed in range(1, 501)], "481cd17e32df2bdadb33314ea2d13d5e"),
-    "small mobiles": ([(2**64 - count, count, "letter") for count in range(1, 15)], "56daf25d881ddd59c2017f859e830d68"),
-    "a large mobile": ([(0, 1500, "a4")], "12e21cac82c3c730dbf0b3e0af31ccb6"),
+# Within one version, the same options print and save the same bytes.
+WHOLE_RUNS = {
+    "481cd17e32df2bdadb33314ea2d13d5e": [f"--seed {seed} -n 12 --paper a4" for seed in range(1, 501)],
+    "56daf25d881ddd59c2017f859e830d68": [f"--seed {2**64 - count} -n {count} --paper letter" for count in range(1, 15)],
+    "12e21cac82c3c730dbf0b3e0af31ccb6": ["--seed 0 -n 1500 --paper a4"],
 }
 
-for name, (runs, expected) in CASES.items():
-    found = digest(runs)
-    assert found == expected, f"{name} has the digest {found}"
+for expected, runs in WHOLE_RUNS.items():
+    found = digest_of(mobile.summary + mobile.pdf for mobile in map(grow, runs))
+    assert found == expected, f"the runs that start with '{runs[0]}' have the digest {found}"
