@@ -7,56 +7,13 @@ import math
 import os
 import re
 import subprocess
-from collections import defaultdict
 from dataclasses import dataclass
-from itertools import chain, groupby, permutations, product
+from itertools import chain, permutations
 
-MM_PER_POINT = 25.4 / 72
-PIXEL = 25.4 / 576
+from measure.geometry import PIXEL, are_apart, box, center_of, most_shut_off, room_around
+from measure.pdf import BLACK, GRAY, MM_PER_POINT, RED, read_page
+
 PAPERS = {"a4": (210, 297), "letter": (215.9, 279.4)}
-BLACK, GRAY, RED = (0, 0, 0), (0.55, 0.55, 0.55), (0.85, 0.1, 0.1)
-
-# Helvetica's standard measurements, in thousandths of the font's size.
-ASCENT, DESCENT = 729, 220
-WIDTHS = {
-    "/Plain": {
-        222: "'ijl", 278: " ,.:Ift", 333: "r", 500: "Jcksvxyz", 556: "0123456789Labdeghnopqu",
-        611: "FTZ", 667: "ABEKPSVXY", 722: "CDHNRUw", 778: "GOQ", 833: "Mm", 944: "W",
-    },
-    "/Bold": {
-        278: " ,.Iijl", 333: ":ft", 389: "r", 500: "z", 556: "0123456789Jaceksvxy",
-        611: "FLTZbdghnopqu", 667: "EPSVXY", 722: "ABCDHKNRU", 778: "GOQw", 833: "M", 889: "m", 944: "W",
-    },
-}
-WIDTH_OF = {
-    (font, letter): width for font in WIDTHS for width, letters in WIDTHS[font].items() for letter in letters
-}
-
-# The parts of a line that vary, and the widest that each can be. All digits are equally wide.
-LONGEST = {
-    r"\d+\. \w+(?=, thread|$)": "100000. Scrimbington",
-    r"(?<=[Ss]tick )\d+": "40000",
-    r"\d+(?= mm)": "300",
-    r"(?<=You need )[\d,]+ sticks?": "100,000 sticks",
-    r"[\d.]+(?= g,)": "29.95",
-    r"\d+(?= g per)": "1500",
-    r"(?<=[Mm]obile )\d+": str(2**64 - 1),
-    r"(?<=page )\d+ of \d+": "100000 of 100000",
-}
-
-
-@dataclass
-class Path:
-    color: tuple
-    points: list  # in millimeters from the page's bottom left corner
-    is_closed: bool
-    is_dashed: bool
-
-
-@dataclass
-class Text:
-    words: str
-    box: tuple  # its left, bottom, right and top
 
 
 @dataclass
@@ -91,70 +48,6 @@ class Materials:
         return Materials(length, ten_sticks, self.card_weight or 450)
 
 
-def width_of(words, font):
-    """Returns the width that a line would have with the longest name and numbers that any mobile has."""
-    widest = words
-    for pattern, longest in LONGEST.items():
-        widest = re.sub(pattern, longest, widest)
-    actual, most = (sum(WIDTH_OF[font, letter] for letter in line) for line in (words, widest))
-    assert actual <= most, f"{words} is wider than {widest}"
-    return most
-
-
-def read_page(content):
-    """Returns a page's paths and its lines of text, each with the room that it needs at its widest."""
-    paths, texts, numbers, points, saved = [], [], [], [], []
-    (sx, sy, tx, ty), color, is_dashed = (MM_PER_POINT, MM_PER_POINT, 0, 0), (0, 0, 0), False
-    for token in re.findall(r"\((?:\\.|[^\\)])*\)|\S+", content):
-        if token[0] in "-0123456789":
-            numbers.append(float(token))
-            continue
-        if token[0] == "(":
-            words = token[1:-1]
-            length = width_of(words, font)
-            corners = (x, y + size * DESCENT / 1000), (x + size * length / 1000, y - size * ASCENT / 1000)
-            texts.append(Text(words, box([(sx * x + tx, sy * y + ty) for x, y in corners])))
-        elif token in WIDTHS:
-            font = token
-        elif token == "Tf":
-            (size,) = numbers
-        elif token == "Tm":
-            *turn, x, y = numbers
-            assert turn == [1, 0, 0, -1]
-        elif token == "q":
-            saved.append((sx, sy, tx, ty, color, is_dashed))
-        elif token == "Q":
-            sx, sy, tx, ty, color, is_dashed = saved.pop()
-        elif token == "cm":
-            a, b, c, d, e, f = numbers
-            assert b == c == 0
-            sx, sy, tx, ty = sx * a, sy * d, tx + sx * e, ty + sy * f
-        elif token == "RG":
-            color = tuple(numbers)
-        elif token == "]":
-            is_dashed = bool(numbers)
-        elif token in ("m", "l", "c"):
-            assert len(numbers) == (6 if token == "c" else 2)
-            points.append((sx * numbers[-2] + tx, sy * numbers[-1] + ty))
-        elif token in ("S", "s"):
-            paths.append(Path(color, points, token == "s", is_dashed))
-            points = []
-        else:
-            assert token in ("w", "J", "j", "BT", "ET", "Tj", "[", "d"), token
-        numbers = []
-    assert not saved and not points
-    return paths, texts
-
-
-def box(points):
-    xs, ys = zip(*points)
-    return min(xs), min(ys), max(xs), max(ys)
-
-
-def are_apart(a, b):
-    return a[2] < b[0] or b[2] < a[0] or a[3] < b[1] or b[3] < a[1]
-
-
 def check_layout(paths, texts, width, height):
     """Checks that all is inside the margins, and that each line of text is clear of all else."""
     left, bottom, right, top = box([point for path in paths for point in path.points])
@@ -166,54 +59,6 @@ def check_layout(paths, texts, width, height):
         assert min(left, bottom, width - right, height - top) >= 10, f"a printer would clip {text}"
         assert all(are_apart(text.box, other) for other in taken), f"something runs into {text}"
         taken.append(text.box)
-
-
-def most_shut_off(outline, mouth):
-    """Returns the most waste, in square millimeters, that a line shorter than `mouth` shuts off.
-
-    Its ends are tried a pixel apart. It may skip a loop that's under 10 mm long, which can't
-    enclose even 8 square millimeters.
-    """
-    points, swept = [outline[0]], [0]
-    for (x0, y0), (x1, y1) in zip(outline, outline[1:] + outline[:1]):
-        count = round((abs(x1 - x0) + abs(y1 - y0)) / PIXEL)
-        for done in range(1, count + 1):
-            x, y = x0 + (x1 - x0) * done / count, y0 + (y1 - y0) * done / count
-            swept.append(swept[-1] + (points[-1][0] * y - points[-1][1] * x) / 2)
-            points.append((x, y))
-
-    # The cut goes clockwise around cardboard, and so the other way around waste.
-    assert swept[-1] < 0
-    most, visits = 0, defaultdict(list)
-    for (column, row), run in groupby(range(len(points)), lambda at: tuple(n // mouth for n in points[at])):
-        run = list(run)
-        for cell in product((column - 1, column, column + 1), (row - 1, row, row + 1)):
-            for earlier in visits[cell]:
-                if (run[-1] - earlier[0]) * PIXEL < 10 - mouth:
-                    continue
-                for start, end in product(earlier, run):
-                    (x0, y0), (x1, y1) = points[start], points[end]
-                    if math.hypot(x1 - x0, y1 - y0) < mouth:
-                        most = max(most, swept[end] - swept[start] + (x1 * y0 - y1 * x0) / 2)
-        visits[column, row].append(run)
-    return most
-
-
-def center_of(points):
-    left, bottom, right, top = box(points)
-    return (left + right) / 2, (bottom + top) / 2
-
-
-def room_around(center, outline):
-    """Returns how far a point is from the cut, which has to go around it."""
-    points = [(x - center[0], y - center[1]) for x, y in outline]
-    room, crossings = math.inf, 0
-    for (x1, y1), (x0, y0) in zip(points, points[1:] + points[:1]):
-        crossings += (y0 < 0) != (y1 < 0) and x0 > 0
-        assert x0 == x1 or y0 == y1
-        room = min(room, math.hypot(sorted((x0, 0, x1))[1], sorted((y0, 0, y1))[1]))
-    assert crossings % 2 == 1, "a circle is outside the creature"
-    return room
 
 
 def check_eyes(outline, hole, hole_radius, eyes, punch):
