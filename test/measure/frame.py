@@ -1,23 +1,46 @@
 """Checks what the pages share: the margins, the header and the footer."""
-from .geometry import are_apart, box
+from .geometry import are_apart
 
 
-def check_layout(paths, texts, width, height):
+def check_layout(page):
     """Checks that all is inside the margins, and that each line of text is clear of all else."""
-    left, bottom, right, top = box([point for path in paths for point in path.points])
-    assert min(left, bottom, width - right, height - top) >= 10, "a printer would clip this"
+    width, height = page.size
 
-    taken = [box(path.points) for path in paths]
-    for text in texts:
-        left, bottom, right, top = text.box
-        assert min(left, bottom, width - right, height - top) >= 10, f"a printer would clip {text}"
+    def is_inside_margins(left, bottom, right, top):
+        return min(left, bottom, width - right, height - top) >= 10
+
+    taken = [path.box for path in page.paths]
+    assert taken and all(is_inside_margins(*box) for box in taken), "a printer would clip a line"
+    for text in page.texts:
+        assert is_inside_margins(*text.box), f"a printer would clip {text}"
         assert all(are_apart(text.box, other) for other in taken), f"something runs into {text}"
         taken.append(text.box)
 
 
-def check_bar(paths, texts):
+def check_footer(page, seed, page_count):
+    *_, footer = page.texts
+    assert footer.words == f"Mobile {seed}, page {page.number} of {page_count}"
+
+
+# The rest is for the pages that have a header, which are those of strips and of templates.
+
+
+def advice_of(page):
+    """Returns the header's line that says what to do with the page."""
+    _bar_label, advice, *_ = page.texts
+    return advice.words
+
+
+def body_of(page):
+    """Returns the lines of text between the header and the footer."""
+    _bar_label, _advice, *body, _footer = page.texts
+    return body
+
+
+def check_bar(page):
     """Checks that a page has a bar of 100 mm, with its label beside it."""
-    (label,) = [text.box for text in texts if text.words == "This bar is 100 mm long at actual size."]
-    left, bottom, right, top = box(paths[0].points)
+    (label,) = [text.box for text in page.texts if text.words == "This bar is 100 mm long at actual size."]
+    bar, *_ = page.paths
+    left, bottom, right, top = bar.box
     assert abs(right - left - 100) < 0.01 and bottom == top
     assert 0 < label[0] - right < 3 and label[1] < top < label[3]

@@ -32,7 +32,16 @@ def check_room_for_knots(length, tie, marks, is_tie_excused):
     assert all(abs(a - b) >= 5 for a, b in permutations(spaced, 2)), "a knot has no room to slide"
 
 
-def read_guide(guide):
+def words_of(pages):
+    """Returns the guide's lines of text, without the footers."""
+    lines = []
+    for page in pages:
+        *body, _footer = page.texts
+        lines += [text.words + "\n" for text in body]
+    return "".join(lines)
+
+
+def read_sticks(guide):
     sticks = []
     pattern = r"Stick (\d+): (\d+) mm long\nHang it by the (\d+) mm mark((?:\n\d+ mm: .*)+)"
     for number, length, tie, lines in re.findall(pattern, guide):
@@ -45,7 +54,7 @@ def read_guide(guide):
 def check_sticks(guide, figures, materials):
     """Follows the guide from the lowest stick up, and weighs the printed areas and lengths in grams."""
     unhung = {name: figure.area * materials.card_weight / 1e6 for name, figure in figures.items()}
-    sticks = read_guide(guide)
+    sticks = read_sticks(guide)
     assert re.search(f"You need {len(sticks):,} sticks? of {materials.stick_length} mm,", guide)
     assert f"sticks that weigh {materials.ten_sticks:g} g, and cardboard of {materials.card_weight} g per" in guide
     if materials.stick_length >= 300:

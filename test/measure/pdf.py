@@ -1,6 +1,7 @@
 """Reads the lines and the text on a PDF's pages."""
 import re
 from dataclasses import dataclass
+from functools import cached_property
 
 from .geometry import box
 
@@ -43,11 +44,51 @@ class Path:
     is_closed: bool
     is_dashed: bool
 
+    @cached_property
+    def box(self):
+        return box(self.points)
+
 
 @dataclass
 class Text:
     words: str
     box: tuple  # its left, bottom, right and top
+
+
+@dataclass
+class Page:
+    """A page is only read once it's looked at, since a large mobile has too many templates to read."""
+
+    number: int
+    size: tuple  # its width and height
+    content: str
+
+    @cached_property
+    def paths_and_texts(self):
+        return read_content(self.content)
+
+    @property
+    def paths(self):
+        paths, _ = self.paths_and_texts
+        return paths
+
+    @property
+    def texts(self):
+        _, texts = self.paths_and_texts
+        return texts
+
+
+def read_pages(pdf):
+    pdf = pdf.decode("ascii")
+    media_box = re.search(r"/MediaBox \[0 0 (\S+) (\S+)\]", pdf).groups()
+    size = tuple(round(float(points) * MM_PER_POINT, 1) for points in media_box)
+
+    pages = []
+    for number, stream in enumerate(re.finditer(r"/Length (\d+) >>\nstream\n", pdf), 1):
+        content = pdf[stream.end():pdf.index("\nendstream", stream.end())]
+        assert len(content) == int(stream[1])
+        pages.append(Page(number, size, content))
+    return pages
 
 
 def width_of(words, font):
@@ -60,7 +101,7 @@ def width_of(words, font):
     return most
 
 
-def read_page(content):
+def read_content(content):
     """Returns a page's paths and its lines of text, each with the room that it needs at its widest."""
     paths, texts, numbers, points, saved = [], [], [], [], []
     (sx, sy, tx, ty), color, is_dashed = (MM_PER_POINT, MM_PER_POINT, 0, 0), (0, 0, 0), False

@@ -1,14 +1,14 @@
 """Measures the full-size strips, and checks them against the guide."""
 import re
 
-from .geometry import box
+from .frame import body_of
 from .guide import Stick
 from .pdf import BLACK, GRAY, RED
 
 
 def add_piece(stick, lines, texts, is_first, is_last):
     """Measures one piece of a strip, and adds it to the end of the stick."""
-    boxes = [(path.color, *box(path.points)) for path in lines]
+    boxes = [(path.color, *path.box) for path in lines]
     (left, band_top, right), lower_edge = [(x0, y0, x1) for _, x0, y0, x1, y1 in boxes if y0 == y1]
     band_bottom = lower_edge[1]
     assert lower_edge == (left, band_bottom, right)
@@ -42,8 +42,9 @@ def add_piece(stick, lines, texts, is_first, is_last):
     stick.length += right - left
 
 
-def read_strips(paths, texts, sticks):
+def add_strips(sticks, page):
     """Measures a page's strips, and adds them to the sticks. A piece reaches down to the next heading."""
+    texts = body_of(page)
     headings = [text for text in texts if text.words.startswith("Stick ")]
     tops = [heading.box[3] for heading in headings]
     piece = count = 0
@@ -53,10 +54,18 @@ def read_strips(paths, texts, sticks):
             piece, count = 0, int(heading.words.partition(" of ")[2] or 1)
         piece += 1
         assert heading.words == f"Stick {len(sticks)}" + f", piece {piece} of {count}" * (count > 1)
-        lines = [path for path in paths if bottom < box(path.points)[1] < top]
+        lines = [path for path in page.paths if bottom < path.box[1] < top]
         words = [text for text in texts if bottom < text.box[1] < top and text is not heading]
         add_piece(sticks[-1], lines, words, piece == 1, piece == count)
     assert piece == count > 0, "a strip goes on to another page"
+
+
+def read_strips(pages):
+    """Returns the sticks that someone would make by these pages."""
+    sticks = []
+    for page in pages:
+        add_strips(sticks, page)
+    return sticks
 
 
 def check_strips(strips, sticks):
