@@ -1,4 +1,4 @@
-// No creature is known to balance inside an eye, so test/printed.py only meets spots.
+// No creature is known to balance inside an eye, so the scripts in test/ only meet spots.
 test "an eye keeps a cross out as far as it's printed, whether it's drawn or punched" (
   seed: u64,
   punch: Punch?,

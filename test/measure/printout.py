@@ -49,6 +49,7 @@ class Printout:
         self.seed, self.count, self.paper, self.materials, self.punch = seed, count, paper, materials, punch
         options = f"--seed {seed} -n {count} --paper {paper} {materials.options()}"
         options += f" --eye-punch {punch}" if punch else ""
+        print(options)  # If a check fails, this shows which mobile it was.
         self.pages = read_pages(grow(options).pdf)
 
         self.guide_pages = list(takewhile(is_guide, self.pages))
