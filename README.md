@@ -79,7 +79,8 @@ These things are **proved** for every mobile:
 - While the sticks are level, each creature has 10 mm to spare as it turns. That goes by a box around
   the creature, and it's only tested that the box holds all of it.
 - A strip that's too long for the page is split more than 3 mm from any knot.
-- The program exits with 0 if saving reports no failure, and with 1 if it reports one.
+- With good options, the program tries to save the PDF. It returns 1 if that reports a failure, and
+  otherwise 0.
 
 These are **checked on every run**, and the program tries another creature or layout if one fails:
 - A creature is one piece before its eyes are punched. The check doesn't ask how thick a joint is.
@@ -93,9 +94,10 @@ Everything else is **only tested**, including these:
   margins for themselves, but nobody has tried a real printer.
 - A creature is still one piece once its eyes are punched.
 - Sticks of 300 mm or more carry two or three creatures each. Any three are proved to fit along one,
-  but not to leave room for the knot that it hangs by.
+  with the thread to the next stick, but not to leave room for the knot that it hangs by.
 - A mobile's number grows the same mobile again, even in a later version.
 - A save that fails says so, and a kill or a power loss leaves the old file or the whole new one.
+- A run that has saved its PDF exits with 0 even if its line can't be printed.
 - The program always finds creatures and a way to hang them, and doesn't crash.
 
 ## Working on the program
