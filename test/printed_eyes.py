@@ -33,7 +33,8 @@ check_mobile(Printout(25, count=1, punch=4))
 check_mobile(Printout(25, count=10, materials=Materials(stick_length=450, ten_sticks=20, card_weight=520), punch=5))
 
 # The eyes count for most with the largest punch, the heaviest cardboard and sticks that weigh nothing.
-check_mobile(Printout(4, paper="letter", materials=Materials(stick_length=190, ten_sticks=0, card_weight=1500), punch=6))
+materials = Materials(stick_length=190, ten_sticks=0, card_weight=1500)
+check_mobile(Printout(4, paper="letter", materials=materials, punch=6))
 
 # This has ten creatures of each kind, with the punch that leaves the least cardboard around an eye.
 check_mobile(Printout(5, count=70, punch=6))
